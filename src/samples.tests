@@ -1,0 +1,54 @@
+// Small trees for the tests, written by hand or generated.
+import ./layers { Contents, Entry, Tree }
+
+pub fn file(text: Str) -> Entry { :file(Contents.of(text)) }
+
+// Reads a listing such as "Data/a=old Saves/ start>Data/a", which has a file that holds "old", an
+// empty folder and a link. The folders above each are added.
+pub fn tree(listing: Str) -> Tree {
+  var entries = Map<Text, Entry>()
+  for word in listing.words() {
+    (path, entry) = if word.cut('=') is (name, some(text)) {
+      (name, file(text))
+    } else if word.cut('>') is (name, some(target)) {
+      (name, Entry.link(target))
+    } else {
+      (word.trim_suffix("/"), Entry.folder)
+    }
+
+    for above in layers.folders_above(path) { entries[above] = :folder }
+    entries[path] = entry
+  }
+
+  entries
+}
+
+// There are few paths and contents, so that generated trees overlap and their kinds clash.
+pub table Spot | path: Str {
+  a            | "a"
+  b            | "b"
+  c            | "c"
+  in_c         | "c/a"
+  deep_in_c    | "c/a/b"
+}
+
+pub table Filling | suffix: Str {
+  one             | "=1"
+  two             | "=2"
+  three           | "=3"
+  folder          | "/"
+  link            | ">a"
+}
+
+pub data Sketch { items: List<(Spot, Filling)> }
+
+// A later item replaces whatever is in its way.
+pub fn Sketch.tree(self) -> Tree {
+  var words = List<(Str, Str)>()
+  for (spot, filling) in @items {
+    words.retain(((path, _)) => not path.starts_with("{spot.path}/"))
+    words.push((spot.path, filling.suffix))
+  }
+
+  tree(words.map(((path, suffix)) => "{path}{suffix}").join(" "))
+}
