@@ -1,0 +1,30 @@
+import ./samples { tree }
+
+fn overwrites(game: Str, listings: [Str]) -> List<Overwrite> {
+  find_overwrites(listings.map(listing => Mod { name: listing, tree: tree(listing) }), tree(game))
+}
+
+test "the mod whose version the game has overwrote the others" {
+  expect overwrites("d/a=2 d/b=2 c=3", ["d/b=1 d/a=1 c=1", "d/a=2 d/b=2", "c=3"]) == [
+    Overwrite { loser: 0, winners: [1], paths: ["d/a", "d/b"] },
+    Overwrite { loser: 0, winners: [2], paths: ["c"] },
+  ]
+}
+
+test "either of two mods that share a file may have overwritten a third" {
+  expect overwrites("a=2", ["a=2", "a=1", "a=2"])
+    == [Overwrite { loser: 1, winners: [0, 2], paths: ["a"] }]
+}
+
+test "a file that's shared, edited or deleted says nothing about the order" {
+  expect overwrites("shared=1 edited=9", ["shared=1 edited=1 gone=1", "shared=1 edited=2 gone=2"])
+    .is_empty()
+}
+
+test "a file in place of a folder counts against what was inside" {
+  expect overwrites("d/b=2", ["d/a=1", "d=1", "d/b=2"]) == [
+    Overwrite { loser: 1, winners: [0, 2], paths: ["d"] },
+    Overwrite { loser: 0, winners: [1], paths: ["d/a"] },
+    Overwrite { loser: 1, winners: [2], paths: ["d/b"] },
+  ]
+}
