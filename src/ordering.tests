@@ -1,0 +1,74 @@
+fn overwrite(loser: Size, winners: List<Size>, files: Size = 1) -> Overwrite {
+  Overwrite { loser, winners, paths: List.filled_by(files, n => "file{n}") }
+}
+
+test "a winner comes after its loser, and other mods keep their order" {
+  expect find_order(0, []) == Ordering { order: [], contradictions: [] }
+  expect find_order(3, []).order == [0, 1, 2]
+  expect find_order(4, [overwrite(2, [1]), overwrite(1, [0])])
+    == Ordering { order: [2, 1, 0, 3], contradictions: [] }
+}
+
+test "one winner of a shared file is enough" {
+  expect find_order(3, [overwrite(1, [0, 2]), overwrite(2, [1])])
+    == Ordering { order: [2, 1, 0], contradictions: [] }
+}
+
+test "the overwrite with the fewest files in a circle is overruled" {
+  circle = [overwrite(0, [1], files: 5), overwrite(1, [2]), overwrite(2, [0], files: 2)]
+  expect find_order(3, circle) == Ordering {
+    order: [2, 0, 1],
+    contradictions: [Contradiction { overruled: 1, against: [2, 0] }],
+  }
+}
+
+test "a contradiction names the shortest circle" {
+  chain = [overwrite(0, [1], 3), overwrite(1, [2], 3), overwrite(0, [2], 2), overwrite(2, [0])]
+  expect find_order(3, chain).contradictions == [Contradiction { overruled: 3, against: [2] }]
+}
+
+// The slow and obvious model: lay out every order, and see what it explains.
+fn every_order(count: Size) -> List<List<Size>> {
+  if count == 0 { return [[]] }
+  var orders = List<List<Size>>()
+  for shorter in every_order(count - 1) {
+    for at in 0..count {
+      var order = shorter
+      order.insert(at, count - 1)
+      orders.push(order)
+    }
+  }
+
+  orders
+}
+
+fn explains(order: [Size], overwrite: Overwrite) -> Bool {
+  order.last_where(mod => mod == overwrite.loser or overwrite.winners.has(mod)) != overwrite.loser
+}
+
+type OneOfFive = Int where 0 <= it < 5
+type FewFiles = Int where 1 <= it <= 3
+
+test "agrees with trying every order" (drawn: List<(OneOfFive, OneOfFive, OneOfFive?, FewFiles)>) {
+  overwrites = drawn.filter_map(((loser, winner, other, files)) => {
+    var winners: List<Size> = [winner]
+    if other is some(second) { winners.push_unique(second) }
+    if winners.has(loser) { none } else { some(overwrite(loser, winners, files)) }
+  })
+
+  found = find_order(5, overwrites)
+  orders = every_order(5)
+  expect orders.has(found.order)
+  for rule, each_overwrite in overwrites {
+    expect explains(found.order, each_overwrite)
+      != found.contradictions.any(contradiction => contradiction.overruled == rule)
+  }
+
+  for Contradiction { overruled, against } in found.contradictions {
+    expect against.all(rule => overwrites[rule].paths.size >= overwrites[overruled].paths.size)
+    expect against.all(rule => explains(found.order, overwrites[rule]))
+    expect not orders.any(order => {
+      (against + [overruled]).all(rule => explains(order, overwrites[rule]))
+    })
+  }
+}
