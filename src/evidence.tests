@@ -1,7 +1,8 @@
 import ./samples { tree }
 
 fn overwrites(game: Str, listings: [Str]) -> List<Overwrite> {
-  find_overwrites(listings.map(listing => Mod { name: listing, tree: tree(listing) }), tree(game))
+  library = listings.map(listing => Mod { name: listing, tree: tree(listing) })
+  find_overwrites(library, List<Size>.filled_by(library.size, index => index), tree(game))
 }
 
 test "the mod whose version the game has overwrote the others" {

@@ -1,0 +1,47 @@
+// Splits a game folder into the clean game, mods in an order, and a last layer of everything else.
+import ./detection { Mod, Verdict }
+import ./evidence { Overwrite }
+import ./layers { Layer, Tree }
+import ./ordering { Contradiction }
+
+// What was found in the three folders that the player named.
+pub data Survey { game: Tree, clean: Tree, library: List<Mod> }
+
+// Mods are given by their positions in the library.
+pub data Plan {
+  verdicts: List<Verdict>,  // one for each mod in the library
+  order: List<Size>,        // the installed mods, the earliest first
+  overwrites: List<Overwrite>,
+  contradictions: List<Contradiction>,
+  personal: Layer,
+}
+
+// Returns the clean game with these mods laid over it in turn.
+pub fn Survey.modded(self, order: [Size]) -> Tree {
+  var tree = @clean
+  for index in order { Layer { entries: @library[index].tree }.lay_over(edit tree) }
+  tree
+}
+
+pub fn make_plan(survey: Survey) -> Plan {
+  require layers.is_well_formed(survey.game)
+
+  // The layers reproduce the game, whatever was detected and however it was ordered.
+  claim result.personal.laid_over(survey.modded(result.order)) == survey.game
+
+  // Each mod in the order is there on a file that it shares with no other.
+  claim every index in result.order {
+    result.verdicts[index] is :installed(path)
+      and detection.owns(survey.library, index, path, survey.clean, survey.game)
+  }
+
+  library = survey.library
+  everything = List<Size>.filled_by(library.size, index => index)
+  verdicts = everything.map(index => detection.judge(library, index, survey.clean, survey.game))
+  installed = everything.filter(index => verdicts[index] is :installed(_))
+  overwrites = evidence.find_overwrites(library, installed, survey.game)
+  found = ordering.find_order(library.size, overwrites)
+  order = found.order.filter(index => verdicts[index] is :installed(_))
+  personal = layers.difference(survey.modded(order), survey.game)
+  Plan { verdicts, order, overwrites, contradictions: found.contradictions, personal }
+}

@@ -1,0 +1,53 @@
+import ./samples { Sketch, tree }
+
+fn survey(clean: Str, game: Str, mods: [Str]) -> Survey {
+  Survey {
+    game: tree(game),
+    clean: tree(clean),
+    library: mods.map(listing => Mod { name: listing, tree: tree(listing) }),
+  }
+}
+
+test "mods, their order and the player's changes are told apart" {
+  plan = make_plan(
+    survey(clean: "sword=0 ini=0 intro=0", game: "sword=1 one=1 two=2 ini=9 saves/a=9", mods: [
+      "sword=1 one=1", "sword=3 three=3", "sword=2 two=2",
+    ])
+  )
+
+  expect plan.order == [2, 0] and plan.contradictions.is_empty()
+  expect plan.personal == Layer { entries: tree("ini=9 saves/a=9"), deleted: Set.of(["intro"]) }
+}
+
+test "the last layer has the files of an overruled overwrite" {
+  plan = make_plan(survey("", "a=1 b=1 c=2", ["a=1 b=1 c=1", "a=2 b=2 c=2"]))
+  expect plan.order == [1, 0] and plan.contradictions.size == 1
+  expect plan.personal == Layer { entries: tree("c=2") }
+}
+
+test "the last layer has files that only uncertain mods explain" {
+  plan = make_plan(survey("", "a=1", ["a=1", "a=1 b=1"]))
+  expect plan.order.is_empty() and plan.personal == Layer { entries: tree("a=1") }
+}
+
+test "the layers reproduce any game" (clean: Sketch, game: Sketch, sketches: List<Sketch>) {
+  library = sketches.map(sketch => Mod { name: "", tree: sketch.tree() })
+  plan = make_plan(Survey { game: game.tree(), clean: clean.tree(), library })
+  mods = plan.order.map(index => Layer { entries: library[index].tree })
+  expect layers.flatten([Layer { entries: clean.tree() }] + mods + [plan.personal]) == game.tree()
+}
+
+// Each mod gets a file of its own, so that it's recognized, and a random turn to be installed.
+test "a game that only had mods copied over it needs no last layer" (sketches: List<(Sketch, u8)>) {
+  library = List.filled_by(sketches.size, index => {
+    var entries = sketches[index].0.tree()
+    entries["readme{index}"] = samples.file("")
+    Mod { name: "", tree: entries }
+  })
+
+  turns = List<Size>.filled_by(library.size, index => index).sorted_by(index => sketches[index].1)
+  game = layers.flatten(turns.map(index => Layer { entries: library[index].tree }))
+  plan = make_plan(Survey { game, clean: Map(), library })
+  expect plan.order.sorted() == turns.sorted() and plan.contradictions.is_empty()
+  expect plan.personal == Layer { entries: Map() }
+}
