@@ -1,0 +1,60 @@
+// Reads folders into trees. It follows no link inside them, and fails if anything can't be read,
+// since a plan that left something out wouldn't reproduce the game.
+import cores
+import file_details
+import io
+import sha256
+import system
+import ./detection { Mod }
+import ./layers { Contents, Entry, Tree }
+
+// Works out the Contents of a file that arrives in pieces.
+pub type Hasher { size: Size = 0, hash: sha256.Sha256 }
+
+pub fn Hasher.new() -> Hasher { Hasher { hash: sha256.Sha256.new() } }
+
+pub fn Hasher.add(edit self, piece: [u8]) {
+  @size += piece.size
+  @hash.add(piece)
+}
+
+pub fn Hasher.contents(self) -> Contents { Contents { size: @size, digest: @hash.digest() } }
+
+fn hash_file(file: io.File) -> Contents {
+  file.fail_if_changed(() => {
+    var hasher = Hasher.new()
+    file.read_with(piece => hasher.add(piece))
+    hasher.contents()
+  })
+}
+
+fn read_entry(top: io.Folder, found: io.Entry) -> Entry {
+  match found.stat.kind {
+    :folder => :folder
+    :file => :file(hash_file(top.open(found.name)))
+    :link => :link(system.decode_file_name(file_details.link_target_in(top, found.name)))
+    :pipe | :socket | :char_device | :block_device | :unknown =>
+      fail top.error(found.name, :not_file)
+  }
+}
+
+pub fn scan(top: io.Folder) -> Tree {
+  listing = top.walk(enter: _ => true)
+  Map.of_pairs(cores.map(listing, found => (copy found.name, read_entry(top, found))))
+}
+
+// `skipped` names what isn't a folder, such as an archive that wasn't unpacked.
+pub data Library { mods: List<Mod>, skipped: List<Text> }
+
+pub fn scan_library(top: io.Folder) -> Library {
+  var library = Library { mods: [], skipped: [] }
+  for found in top.list() {
+    if found.stat.kind is :folder {
+      library.mods.push(Mod { name: found.name, tree: scan(top.subfolder(found.name)) })
+    } else {
+      library.skipped.push(found.name)
+    }
+  }
+
+  library
+}
