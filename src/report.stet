@@ -1,0 +1,156 @@
+// Describes a plan for the player.
+import printf
+import unicode
+import ./evidence { Overwrite }
+import ./layers { Entry, Tree }
+import ./planning { Plan, Survey }
+
+// How much of a long list is shown. Installed mods and contradictions are never left out.
+pub table Detail | max_items: Size | max_examples: Size {
+  brief          | 20              | 3
+  full           | Size.largest()  | Size.largest()
+}
+
+type Report { survey: read Survey, plan: read Plan, detail: Detail, text: Text = "" }
+
+// Names come from other people's mods, so they mustn't reach the terminal as they are.
+fn Report.line(edit self, line: Str) { @text.add("{printf.replace_control_chars(line)}\n") }
+
+fn Report.heading(edit self, title: Str) {
+  @text.add("\n")
+  @line(title)
+}
+
+fn Report.count_rest(edit self, indent: Str, total: Size, shown: Size) {
+  if total > shown {
+    @line("{indent}and {(total - shown).with_commas()} more (--all lists them)")
+  }
+}
+
+fn Report.list(edit self, indent: Str, lines: [Text], most: Size) {
+  for line in lines.first_items(most) { @line("{indent}{line}") }
+  @count_rest(indent, lines.size, most)
+}
+
+fn Report.section(edit self, title: Str, lines: [Text]) {
+  if lines.is_empty() { return }
+  @heading(title)
+  @list("  ", lines, @detail.max_items)
+}
+
+fn Report.names(self, mods: [Size]) -> Text {
+  mods.map(index => @survey.library[index].name[..]).join(" or ")
+}
+
+fn size_of(tree: Tree) -> Text {
+  files = tree.count((_, entry) => entry is not :folder)
+  bytes = tree.map((_, entry) => if entry is :file(contents) { contents.size } else { 0 }).sum()
+  "{files.with_noun("file")}, {printf.format_size(bytes, :decimal)}"
+}
+
+// What became of one of an installed mod's files.
+table Fate    | title: Str {
+  in_place    | "In place"
+  overwritten | "Overwritten"
+  changed     | "Changed"
+  missing     | "Missing"
+}
+
+fn fate_of(path: Str, entry: Entry, modded: Tree, game: Tree) -> Fate {
+  found = game.get(path) else return :missing
+  if found == entry {
+    :in_place
+  } else if modded.get(path) == found {
+    :overwritten
+  } else {
+    :changed
+  }
+}
+
+fn Report.installed_mods(edit self) {
+  if @plan.order.is_empty() { return @heading("No mod was recognized.") }
+
+  modded = @survey.modded(@plan.order)
+  titles = Fate.all.map(fate => "{fate.title}")
+  var rows: List<List<Text>> = [["#", "Mod"] + titles + ["Recognized by"]]
+  for position, index in @plan.order {
+    mod = @survey.library[index]
+    :installed(own_file) = @plan.verdicts[index] else panic("only installed mods are in the order")
+    fates = mod.tree.filter_map((path, entry) => {
+      if entry is :folder { none } else { some(fate_of(path, entry, modded, @survey.game)) }
+    })
+
+    counts = Fate.all.map(fate => fates.count(each => each == fate).with_commas())
+    rows.push(["{position + 1}", mod.name] + counts + [own_file])
+  }
+
+  @heading("Installed mods, the earliest first:")
+  alignments: List<unicode.Align> = [:right, :left, :right, :right, :right, :right]
+  for line in unicode.format_table(rows, alignments).lines() { @line("  {line}") }
+  if @plan.order.size > 1 {
+    @line("  Where the files don't decide the order, it goes by name.")
+  }
+}
+
+fn Report.overwrite(edit self, indent: Str, overwrite: Overwrite, remark: Str = "") {
+  winners = @names(overwrite.winners)
+  files = overwrite.paths.size.with_noun("file")
+  @line("{indent}{winners} overwrote {@names([overwrite.loser])} in {files}{remark}")
+  @list("{indent}    ", overwrite.paths, @detail.max_examples)
+}
+
+fn Report.overwrites(edit self) {
+  plan = @plan
+  overruled = Set.of(plan.contradictions.map(contradiction => contradiction.overruled))
+  followed =
+    List<Size>.filled_by(plan.overwrites.size, at => at).filter(at => not overruled.has(at))
+  if followed.is_empty() { return }
+
+  @heading("Evidence for that order:")
+  for at in followed.first_items(@detail.max_items) { @overwrite("  ", plan.overwrites[at]) }
+  @count_rest("  ", followed.size, @detail.max_items)
+}
+
+fn Report.contradictions(edit self) {
+  plan = @plan
+  for index, contradiction in plan.contradictions {
+    @heading("Contradiction {index + 1}: no order explains all of these.")
+    for at in contradiction.against { @overwrite("  ", plan.overwrites[at]) }
+    @overwrite(
+      "  ",
+      plan.overwrites[contradiction.overruled],
+      " (overruled: left to the last layer)",
+    )
+  }
+}
+
+fn Report.other_mods(edit self, skipped: [Text]) {
+  var uncertain = List<Text>(), absent = List<Text>()
+  for index, mod in @survey.library {
+    match @plan.verdicts[index] {
+      :installed(_) => {}
+      :uncertain => uncertain.push(mod.name)
+      :absent => absent.push(mod.name)
+    }
+  }
+
+  @section(
+    "Not called installed, since other mods have all of their files that were found:",
+    uncertain,
+  )
+  @section("No trace of these mods:", absent)
+  @section("Skipped in the library, since they aren't folders:", skipped)
+}
+
+// `skipped` names what the library has besides mods.
+pub fn describe(survey: Survey, plan: Plan, skipped: [Text], detail: Detail) -> Text {
+  var report = Report { survey, plan, detail }
+  report.line("Scanned folder: {size_of(survey.game)}")
+  report.line("Clean game: {size_of(survey.clean)}")
+  report.installed_mods()
+  report.overwrites()
+  report.contradictions()
+  report.other_mods(skipped)
+  report.heading("Last layer: {size_of(plan.personal.entries)}")
+  report.text
+}
