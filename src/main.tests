@@ -49,7 +49,13 @@ const tangled_report = """
   Skipped in the library, since they aren't folders:
     Sky.zip
 
-  Last layer: 2 files, 8 B
+  Last layer, of unexplained changes: 2 files, 8 B
+    Edited:
+      game.ini
+    Added:
+      Saves/one
+    Deleted:
+      Movies/
 
   """
 
@@ -74,6 +80,39 @@ test "a preview shows contradictory evidence" with scenarios {
         Two overwrote One in 1 file (overruled: left to the last layer)
             c
       """)
+  })
+}
+
+test "a preview says where unexplained files may be from" with scenarios {
+  files = """
+    clean/a=0 game/a=0 game/own=1 game/b=9 game/Data/oak=green game/lib=common
+    library/One/own=1 library/One/a=1 library/One/b=1 library/One/c=1
+    library/Trees/v2/oak=green library/Two/lib=common library/Three/lib=common
+    """
+
+  with_files(files, () => {
+    expect run_command("preview {inputs}").stdout.ends_with("""
+        Edited:
+          b  (was from One)
+        Put back as in the clean game:
+          a  (was from One)
+        Added:
+          Data/oak  (same as v2/oak in Trees)
+          lib  (same as in Three or Two)
+        Deleted:
+          c  (was from One)
+
+      """)
+    expect run_command("preview {inputs}").stdout
+      .contains("1  One         1            0        2        1  own")
+  })
+}
+
+test "a clean game needs no layers" with scenarios {
+  with_files(tangled, () => {
+    preview = run_command("preview clean --clean clean --mods library").stdout
+    expect preview.contains("No mod was recognized.")
+    expect preview.ends_with("There are no unexplained changes.\n")
   })
 }
 

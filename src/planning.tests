@@ -1,12 +1,4 @@
-import ./samples { Sketch, tree }
-
-fn survey(clean: Str, game: Str, mods: [Str]) -> Survey {
-  Survey {
-    game: tree(game),
-    clean: tree(clean),
-    library: mods.map(listing => Mod { name: listing, tree: tree(listing) }),
-  }
-}
+import ./samples { Sketch, survey, tree }
 
 test "mods, their order and the player's changes are told apart" {
   plan = make_plan(

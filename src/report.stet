@@ -1,6 +1,7 @@
 // Describes a plan for the player.
 import printf
 import unicode
+import ./changes { Change }
 import ./evidence { Overwrite }
 import ./layers { Entry, Tree }
 import ./planning { Plan, Survey }
@@ -142,6 +143,38 @@ fn Report.other_mods(edit self, skipped: [Text]) {
   @section("Skipped in the library, since they aren't folders:", skipped)
 }
 
+fn Report.describe_change(self, change: Change) -> Text {
+  var remarks = List<Text>()
+  if change.replaces is some(mod) { remarks.push("was from {@names([mod])}") }
+  if change.twins.first() is some(twin) {
+    place = if twin.path == change.path { "" } else { "{twin.path} " }
+    remarks.push("same as {place}in {@names(change.twins.map(each => each.mod))}")
+  }
+
+  name = if change.is_folder { "{change.path}/" } else { change.path }
+  if remarks.is_empty() { name } else { "{name}  ({remarks.join("; ")})" }
+}
+
+table title_of(kind: changes.Kind) -> Str {
+  :edited   => "Edited"
+  :restored => "Put back as in the clean game"
+  :added    => "Added"
+  :deleted  => "Deleted"
+}
+
+fn Report.last_layer(edit self) {
+  found = changes.list_changes(@survey, @plan)
+  if found.is_empty() { return @heading("There are no unexplained changes.") }
+
+  @heading("Last layer, of unexplained changes: {size_of(@plan.personal.entries)}")
+  for kind in changes.Kind.all {
+    lines = found.filter(change => change.kind == kind).map(change => @describe_change(change))
+    if lines.is_empty() { continue }
+    @line("  {title_of(kind)}:")
+    @list("    ", lines, @detail.max_items)
+  }
+}
+
 // `skipped` names what the library has besides mods.
 pub fn describe(survey: Survey, plan: Plan, skipped: [Text], detail: Detail) -> Text {
   var report = Report { survey, plan, detail }
@@ -151,6 +184,6 @@ pub fn describe(survey: Survey, plan: Plan, skipped: [Text], detail: Detail) -> 
   report.overwrites()
   report.contradictions()
   report.other_mods(skipped)
-  report.heading("Last layer: {size_of(plan.personal.entries)}")
+  report.last_layer()
   report.text
 }

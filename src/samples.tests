@@ -1,5 +1,7 @@
 // Small trees for the tests, written by hand or generated.
+import ./detection { Mod }
 import ./layers { Contents, Entry, Tree }
+import ./planning { Survey }
 
 pub fn file(text: Str) -> Entry { :file(Contents.of(text)) }
 
@@ -21,6 +23,14 @@ pub fn tree(listing: Str) -> Tree {
   }
 
   entries
+}
+
+pub fn survey(clean: Str, game: Str, mods: [Str]) -> Survey {
+  Survey {
+    game: tree(game),
+    clean: tree(clean),
+    library: mods.map(listing => Mod { name: listing, tree: tree(listing) }),
+  }
 }
 
 // There are few paths and contents, so that generated trees overlap and their kinds clash.
