@@ -1,0 +1,89 @@
+// Makes a new folder, which appears complete or not at all. It's the only module that writes.
+import file_details
+import file_trees
+import io
+import system { EntryMetadata, UnpackStep }
+import ./layers { Contents, Entry }
+import ./scanning { Hasher }
+
+// Something that a scan found at `path`, in the folder that has the position `source`.
+pub data Original { source: Size, path: Text, entry: Entry }
+
+pub type Filling = copy_of(Original) | new_folder | new_file(Text)
+
+pub data Item { path: Text, filling: Filling }
+
+// A file that's partly copied.
+type Transfer { file: io.File, expected: Contents, at: Size = 0, hasher: Hasher }
+
+// Adds the next piece of the file to `out`, or returns false at its end. What was copied is
+// compared with what was scanned, so a file that has changed since then can't spoil the layers.
+fn Transfer.advance(edit self, edit out: List<u8>) -> Bool {
+  piece = @file.next_at(edit @at) else {
+    if @hasher.contents() != @expected { fail @file.error(:changed) }
+    return false
+  }
+
+  @hasher.add(piece)
+  out.extend(piece)
+  true
+}
+
+type Copier { sources: [io.Folder], items: [Item], done: Size = 0, transfer: Transfer? = none }
+
+fn Copier.start_copy(edit self, path: Str, original: Original) -> UnpackStep {
+  source = @sources[original.source]
+  details =
+    file_details.metadata_in(source, original.path) else fail source.error(original.path, :missing)
+  kept = EntryMetadata { mode: details.mode & 0o777, modified: details.modified.seconds }
+  match original.entry {
+    :folder => :folder(path, kept)
+    :link(target) => :link(path, target, kept)
+    :file(expected) => {
+      @transfer = Transfer { file: source.open(original.path), expected, hasher: Hasher.new() }
+      :file(path, kept)
+    }
+  }
+}
+
+fn Copier.step(edit self, edit out: List<u8>) -> UnpackStep {
+  if edit @transfer is some(transfer) and transfer.advance(edit out) { return :bytes }
+
+  @transfer = none
+  item = @items.get(@done) else return :done
+  @done += 1
+  match item.filling {
+    :copy_of(original) => @start_copy(item.path, original)
+    :new_folder => :folder(item.path, EntryMetadata {})
+    :new_file(text) => {
+      out.extend(text)
+      :file(item.path, EntryMetadata {})
+    }
+  }
+}
+
+// Creates the folder `to`, which mustn't exist. Each folder has to come before the items inside it.
+pub fn save_new_folder(to: Path, sources: [io.Folder], items: [Item]) {
+  // The default limits are for strangers' archives, but these files are on the player's disk
+  // already. Links are copied as they are, wherever they lead, and none is followed.
+  options = system.TreeOptions {
+    max_total_bytes: Size.largest(),
+    max_entries: Size.largest(),
+    max_name_bytes: Size.largest(),
+    max_depth: Size.largest(),
+    special_files: :inside_links_or_reject,
+    allow_control_chars: true,
+    allow_executable: true,
+    mode: 0o666,
+  }.any_links()
+
+  var copier = Copier { sources, items }
+  keep = file_trees.Preserve { times: true, modes: true }
+  _ = file_trees.save_tree_preserving(
+    to,
+    options,
+    keep,
+    none,
+    (_, edit out) => copier.step(edit out),
+  )
+}
