@@ -1,9 +1,12 @@
 // untangle: separates a hand-modified game folder into the clean game, mods and personal edits.
 import cli
+import error
 import io
 import system
+import ./arrangement
 import ./planning { Survey }
 import ./report
+import ./saving
 import ./scanning
 
 // Separates a hand-modified game folder into the clean game, mods and personal edits.
@@ -11,6 +14,7 @@ data Options { command: Command }
 
 type Command =
   | preview(game: cli.File, Preview)  // show the plan, and write nothing
+  | apply(game: cli.File, Apply)      // write the layers to a new folder
 
 data Preview {
   clean: cli.File,  // an unmodified copy of the game
@@ -18,19 +22,37 @@ data Preview {
   all: Bool,        // don't shorten long lists
 }
 
+data Apply {
+  clean: cli.File,  // an unmodified copy of the game
+  mods: cli.File,   // the library, with a folder for each unpacked mod
+  to: cli.File,     // where to write the layers. It mustn't exist yet
+}
+
 Options is cli.Cli { command as "COMMAND" }
 Preview is cli.Cli { clean as "--clean FOLDER", mods as "--mods FOLDER" }
+
+Apply is cli.Cli {
+  clean as "--clean FOLDER", mods as "--mods FOLDER", to as "--to FOLDER"
+}
 
 // A request that's turned down before any work is done.
 type Refusal { message: Text }
 
 data Inputs { game: Path, clean: Path, mods: Path }
 
+fn Inputs.open(self, source: arrangement.Source) -> io.Folder {
+  match source {
+    :game => io.Folder.open_to_read(@game)
+    :clean => io.Folder.open_to_read(@clean)
+    :library => io.Folder.open_to_read(@mods)
+  }
+}
+
 // Returns what the folders hold, and the names in the library that aren't mods.
 fn Inputs.survey(self) -> (Survey, List<Text>) {
-  game = io.Folder.open_to_read(@game)
-  clean = io.Folder.open_to_read(@clean)
-  mods = io.Folder.open_to_read(@mods)
+  game = @open(:game)
+  clean = @open(:clean)
+  mods = @open(:library)
 
   // The game would be taken for a mod, which shares every file of the real ones.
   if io.is_within(@game, @mods) or io.is_within(@clean, @mods) {
@@ -49,11 +71,33 @@ fn preview(inputs: Inputs, detail: report.Detail) {
   Console.print(report.describe(survey, planning.make_plan(survey), skipped, detail).trim_end())
 }
 
+// Saving would refuse a name that's taken too, but only after a scan that can take minutes.
+fn check_destination(to: Path, inputs: [Path]) {
+  if io.stat_no_follow(to) is not none { fail io.error(to, :exists) }
+  if inputs.any(input => io.is_within(to, input)) {
+    fail Refusal { message: "--to has to be outside the folders that are read" }
+  }
+}
+
+fn apply(inputs: Inputs, to: Path) {
+  check_destination(to, [inputs.game, inputs.clean, inputs.mods])
+  (survey, skipped) = inputs.survey()
+  plan = planning.make_plan(survey)
+  items = arrangement.list_items(survey, plan, report.describe(survey, plan, skipped, :full))
+  saving.save_new_folder(to, arrangement.Source.all.map(source => inputs.open(source)), items)
+  Console.print(report.describe(survey, plan, skipped, :brief))
+  Console.print("Wrote the layers to {to}.")
+}
+
 fn run(command: Command) {
   match command {
     :preview(game, options) => {
       inputs = Inputs { game: game.path(), clean: options.clean.path(), mods: options.mods.path() }
       preview(inputs, if options.all { :full } else { :brief })
+    }
+    :apply(game, options) => {
+      inputs = Inputs { game: game.path(), clean: options.clean.path(), mods: options.mods.path() }
+      apply(inputs, options.to.path())
     }
   }
 }
@@ -64,6 +108,7 @@ fn main() -> u8 {
     return match failure {
       Refusal(refusal) => io.report(2, "untangle: {system.unquoted_line(refusal.message)}")
       io.Error(e) => io.report(1, "untangle: {e}")
+      error.Error(e) => io.report(1, "untangle: {e.detail()}")
     }
   }
 

@@ -1,5 +1,11 @@
 // These tests run the real main on a simulated machine.
-import server/scenarios { CommandResult, run_command, write_file }
+import io
+import server/scenarios {
+  CommandResult, check_all_or_nothing, check_concurrent, main_host, read_file, run_command,
+  write_file,
+}
+import ./samples { tree }
+import ./layers
 
 // Runs a scene on a machine that has these files, each of which is written as PATH=CONTENTS.
 fn with_files(listing: Str, scene: fn()) {
@@ -141,5 +147,71 @@ test "folders that can't be used are reported" with scenarios {
     }
 
     expect run_command("preview game").exit_code == 2
+  })
+}
+
+fn scan(folder: Path) -> layers.Tree {
+  main_host().run_function(() => {
+    scanning.scan(io.Folder.open_to_read(folder)) catch e { panic("couldn't scan: {e}") }
+  })
+}
+
+test "applying writes the layers, and changes nothing else" with scenarios {
+  with_files(tangled, () => {
+    before = scan(".")
+    expect run_command("apply {inputs} --to out")
+      == CommandResult { stdout: "{tangled_report}\nWrote the layers to out.\n" }
+    expect scan("out/clean") == scan("clean")
+    expect scan("out/mods")
+      == scan("library").filter((path, _) => path.cut('/').0 is "Armor" | "Swords")
+    expect scan("out/personal") == tree("game.ini=hard Saves/one=hero")
+    expect read_file("out/report.txt") == tangled_report
+    expect read_file("out/layers.json") == """
+      \{
+        "order": [
+          "Armor",
+          "Swords"
+        ],
+        "deleted": [
+          "Movies",
+          "Movies/intro"
+        ]
+      }
+
+      """
+    expect scan(".").filter((path, _) => path.cut('/').0 != "out") == before
+  })
+}
+
+test "the destination has to be new, and outside the inputs" with scenarios {
+  with_files("{tangled} taken/mine=1", () => {
+    before = scan(".")
+    expect run_command("apply {inputs} --to taken")
+      == CommandResult { exit_code: 1, stderr: "untangle: \"taken\": it already exists\n" }
+
+    for inside in ["game/out", "clean/Data/out", "library/out", "taken/../game/out"] {
+      expect run_command("apply {inputs} --to {inside}") == CommandResult {
+        exit_code: 2,
+        stderr: "untangle: --to has to be outside the folders that are read\n",
+      }
+    }
+
+    expect scan(".") == before
+  })
+}
+
+const small = "clean/a=0 clean/b=0 library/One/a=1 game/a=1 game/c=9"
+
+test "whatever fails, the layers are written whole or not at all" with scenarios {
+  with_files(small, () => check_all_or_nothing("apply {inputs} --to out"))
+}
+
+test "two runs can't mix their layers" with scenarios {
+  with_files(small, () => {
+    check_concurrent(
+      "apply {inputs} --to out",
+      "apply clean --clean clean --mods library --to out",
+      busy: ["it's busy"],
+    )
   })
 }
