@@ -5,6 +5,7 @@ import io
 import system
 import ./arrangement
 import ./planning { Survey }
+import ./rebuilding
 import ./report
 import ./saving
 import ./scanning
@@ -13,8 +14,9 @@ import ./scanning
 data Options { command: Command }
 
 type Command =
-  | preview(game: cli.File, Preview)  // show the plan, and write nothing
-  | apply(game: cli.File, Apply)      // write the layers to a new folder
+  | preview(game: cli.File, Preview)    // show the plan, and write nothing
+  | apply(game: cli.File, Apply)        // write the layers to a new folder
+  | rebuild(layers: cli.File, Rebuild)  // lay those layers over each other, in a new folder
 
 data Preview {
   clean: cli.File,  // an unmodified copy of the game
@@ -28,12 +30,18 @@ data Apply {
   to: cli.File,     // where to write the layers. It mustn't exist yet
 }
 
+data Rebuild {
+  to: cli.File,  // where to write the game. It mustn't exist yet
+}
+
 Options is cli.Cli { command as "COMMAND" }
 Preview is cli.Cli { clean as "--clean FOLDER", mods as "--mods FOLDER" }
 
 Apply is cli.Cli {
   clean as "--clean FOLDER", mods as "--mods FOLDER", to as "--to FOLDER"
 }
+
+Rebuild is cli.Cli { to as "--to FOLDER" }
 
 // A request that's turned down before any work is done.
 type Refusal { message: Text }
@@ -89,6 +97,14 @@ fn apply(inputs: Inputs, to: Path) {
   Console.print("Wrote the layers to {to}.")
 }
 
+fn rebuild(from: Path, to: Path) {
+  check_destination(to, [from])
+  top = io.Folder.open_to_read(from)
+  items = rebuilding.list_items(top)
+  saving.save_new_folder(to, [take top], items)
+  Console.print("Wrote the game to {to}.")
+}
+
 fn run(command: Command) {
   match command {
     :preview(game, options) => {
@@ -99,6 +115,7 @@ fn run(command: Command) {
       inputs = Inputs { game: game.path(), clean: options.clean.path(), mods: options.mods.path() }
       apply(inputs, options.to.path())
     }
+    :rebuild(from, options) => rebuild(from.path(), options.to.path())
   }
 }
 
@@ -108,6 +125,7 @@ fn main() -> u8 {
     return match failure {
       Refusal(refusal) => io.report(2, "untangle: {system.unquoted_line(refusal.message)}")
       io.Error(e) => io.report(1, "untangle: {e}")
+      rebuilding.DamagedManifest(e) => io.report(1, "untangle: {e.path}: {e.cause}")
       error.Error(e) => io.report(1, "untangle: {e.detail()}")
     }
   }

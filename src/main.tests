@@ -1,10 +1,11 @@
 // These tests run the real main on a simulated machine.
+import file_details
 import io
 import server/scenarios {
   CommandResult, check_all_or_nothing, check_concurrent, main_host, read_file, run_command,
   write_file,
 }
-import ./samples { tree }
+import ./samples { Sketch, tree }
 import ./layers
 
 // Runs a scene on a machine that has these files, each of which is written as PATH=CONTENTS.
@@ -213,5 +214,79 @@ test "two runs can't mix their layers" with scenarios {
       "apply clean --clean clean --mods library --to out",
       busy: ["it's busy"],
     )
+  })
+}
+
+test "rebuilding gives the scanned folder back" with scenarios {
+  with_files(tangled, () => {
+    expect run_command("apply {inputs} --to out").exit_code == 0
+    expect run_command("rebuild out --to again")
+      == CommandResult { stdout: "Wrote the game to again.\n" }
+    expect scan("again") == scan("game")
+  })
+}
+
+fn write_sketch(folder: Path, sketch: Sketch) {
+  main_host().run_function(() => {
+    {
+      top = io.Folder.open_or_create(folder)
+      for path, entry in sketch.tree() {
+        match entry {
+          :folder => top.make_folders(path)
+          :link(target) => file_details.make_symlink_below(top, path, target)
+          :file(_) => for text in ["1", "2", "3"] {
+            if samples.file(text) == entry { top.save(path, text) }
+          }
+        }
+      }
+    } catch e {
+      panic("couldn't write a sketch: {e}")
+    }
+  })
+}
+
+test "any folder is rebuilt from its layers" (clean: Sketch, game: Sketch, mods: [Sketch; 3])
+    with scenarios {
+  with_files("", () => {
+    write_sketch("clean", clean)
+    write_sketch("game", game)
+    for index, mod in mods { write_sketch("library/{index}", mod) }
+    expect run_command("apply {inputs} --to out").exit_code == 0
+    expect run_command("rebuild out --to again").exit_code == 0
+    expect scan("again") == game.tree()
+  })
+}
+
+test "the player can take a mod out of the order" with scenarios {
+  with_files(tangled, () => {
+    expect run_command("apply {inputs} --to out").exit_code == 0
+    write_file("out/layers.json", `{"order": ["Armor"], "deleted": ["Movies"]}`)
+    expect run_command("rebuild out --to again").exit_code == 0
+    expect scan("again")
+      == tree("Data/sword=rusty Data/armor=steel lib=common game.ini=hard run=exe Saves/one=hero")
+  })
+}
+
+test "layers that are damaged aren't rebuilt" with scenarios {
+  with_files(tangled, () => {
+    expect run_command("apply {inputs} --to out").exit_code == 0
+    for (manifest, message) in [
+      (`{"order": ["Gone"], "deleted": []}`, `"out/mods/Gone": no such file or folder`),
+      (`{"order": ["../clean"], "deleted": []}`, `"out/mods/../clean": no such file or folder`),
+      (`{"order": []}`, `out/layers.json: "deleted": is needed`),
+    ] {
+      write_file("out/layers.json", manifest)
+      expect run_command("rebuild out --to again")
+        == CommandResult { exit_code: 1, stderr: "untangle: {message}\n" }
+    }
+
+    expect not scan(".").has("again")
+  })
+}
+
+test "whatever fails, the game is rebuilt whole or not at all" with scenarios {
+  with_files(small, () => {
+    expect run_command("apply {inputs} --to out").exit_code == 0
+    check_all_or_nothing("rebuild out --to again")
   })
 }

@@ -24,8 +24,27 @@ cp -R library/Weapons/. game
 cp -R 'library/Sharp Swords/.' game
 put game/game.ini hard
 rm -r game/Movies
+mkdir game/Screenshots
+ln -s /nowhere/saves game/Saves
+chmod +x game/Data/axe
+
+# Names with a line break, or that aren't UTF-8, are added, deleted and given to a mod.
+odd=$(printf 'caf\351\nx')
+put "clean/old $odd" gone
+put "game/new $odd" mine
+put "library/mod $odd/$odd" theirs
+put "game/$odd" theirs
 
 "$PROGRAM" preview game --clean clean --mods library > preview
 expect_text preview '1  Weapons'
 expect_text preview '2  Sharp Swords'
 expect_text preview 'Sharp Swords overwrote Weapons in 1 file'
+
+"$PROGRAM" apply game --clean clean --mods library --to layers > applied
+diff -r clean layers/clean
+diff -r library/Weapons layers/mods/Weapons
+test ! -e layers/mods/Unused
+
+"$PROGRAM" rebuild layers --to again > rebuilt
+diff -r --no-dereference game again
+test -x again/Data/axe
