@@ -18,23 +18,23 @@ pub Manifest is Json { is_saved = true }
 // The folders that a plan's files are copied from, in the order that they're passed for saving.
 pub type Source = game | clean | library
 
-// Adds `folder`, with a copy of the tree that's at `prefix` in `source`. What the game still has
-// is copied from there instead, so that it keeps the permissions and the time that it had in the
-// game.
+// Adds `folder`, with a copy of `tree`, whose entries are in `source` at the paths that `locate`
+// gives. What the game still has is copied from there instead, so that it keeps the permissions and
+// the time that it had in the game.
 fn add_layer(
   edit items: List<Item>,
   folder: Str,
   tree: Tree,
-  source: Source,
-  prefix: Str,
   game: Tree,
+  source: Source,
+  locate: fn(Str) -> Text,
 ) {
   items.push(Item { path: folder, filling: :new_folder })
   for path, entry in tree {
     original = if game.get(path) == entry {
       Original { source: Int(Source.game), path, entry }
     } else {
-      Original { source: Int(source), path: "{prefix}{path}", entry }
+      Original { source: Int(source), path: locate(path), entry }
     }
 
     items.push(Item { path: "{folder}/{path}", filling: :copy_of(original) })
@@ -53,19 +53,14 @@ pub fn list_items(survey: Survey, plan: Plan, report: Str) -> List<Item> {
     Item { path: mods_folder, filling: :new_folder },
   ]
 
-  add_layer(edit items, clean_folder, survey.clean, :clean, "", survey.game)
+  add_layer(edit items, clean_folder, survey.clean, survey.game, :clean, path => path)
   for index in plan.order {
     mod = survey.library[index]
-    add_layer(
-      edit items,
-      "{mods_folder}/{mod.name}",
-      mod.tree,
-      :library,
-      "{mod.name}/",
-      survey.game,
-    )
+    add_layer(edit items, "{mods_folder}/{mod.name}", mod.tree, survey.game, :library, path => {
+      "{mod.name}/{mod.library_paths.get(path) else path}"
+    })
   }
 
-  add_layer(edit items, personal_folder, plan.personal.entries, :game, "", survey.game)
+  add_layer(edit items, personal_folder, plan.personal.entries, survey.game, :game, path => path)
   items
 }

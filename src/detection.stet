@@ -1,7 +1,9 @@
 // Decides which of the library's mods were installed.
 import ./layers { Entry, Tree }
 
-pub data Mod { name: Text, tree: Tree }
+// `library_paths` says where an entry is in the mod's folder, if `tree` spells its path
+// differently.
+pub data Mod { name: Text, tree: Tree, library_paths: Map<Text, Text> = Map() }
 
 pub type Verdict =
   | installed(own_file: Text)  // The game has this file, and only this mod can have put it there.

@@ -68,7 +68,7 @@ fn Inputs.survey(self) -> (Survey, List<Text>) {
   }
 
   library = scanning.scan_library(mods)
-  survey = Survey { game: scanning.scan(game), clean: scanning.scan(clean), library: library.mods }
+  survey = Survey(scanning.scan(game), scanning.scan(clean), library.mods)
   (survey, library.skipped)
 }
 

@@ -257,6 +257,16 @@ test "any folder is rebuilt from its layers" (clean: Sketch, game: Sketch, mods:
   })
 }
 
+test "a mod's folder is written in the game's case" with scenarios {
+  files = "clean/Data/a=0 game/Data/a=1 game/Data/b=9 library/One/data/A=1 library/One/data/B=1"
+  with_files(files, () => {
+    expect run_command("apply {inputs} --to out").stdout.contains("upper and lower case:\n  One\n")
+    expect scan("out/mods/One") == tree("Data/a=1 Data/b=1")
+    expect run_command("rebuild out --to again").exit_code == 0
+    expect scan("again") == scan("game")
+  })
+}
+
 test "the player can take a mod out of the order" with scenarios {
   with_files(tangled, () => {
     expect run_command("apply {inputs} --to out").exit_code == 0

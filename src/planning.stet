@@ -2,10 +2,34 @@
 import ./detection { Mod, Verdict }
 import ./evidence { Overwrite }
 import ./layers { Layer, Tree }
+import ./letter_case { Spellings }
 import ./ordering { Contradiction }
 
 // What was found in the three folders that the player named.
 pub data Survey { game: Tree, clean: Tree, library: List<Mod> }
+
+// Spells the mods' names as the game does. The clean game keeps its own spelling, so that the
+// layers also fit the player's copy of it.
+pub fn Survey.new(take game: Tree, take clean: Tree, take library: List<Mod>) -> Survey {
+  spellings = Spellings.of(game)
+  for edit mod in library {
+    respelled = spellings.respell(mod.tree)
+    mod.tree = respelled.tree
+    mod.library_paths = respelled.old_paths
+  }
+
+  Survey { game, clean, library }
+}
+
+// Returns the clean game's files, under the game's spelling too. Otherwise a mod that includes one
+// would look installed in a game whose names were all put in lower case.
+fn Survey.originals(self) -> Tree {
+  claim every path, entry in @clean { result.get(path) == entry }
+
+  var originals = Spellings.of(@game).respell(@clean).tree
+  for path, entry in @clean { originals[path] = entry }
+  originals
+}
 
 // Mods are given by their positions in the library.
 pub data Plan {
@@ -37,7 +61,8 @@ pub fn make_plan(survey: Survey) -> Plan {
 
   library = survey.library
   everything = List<Size>.filled_by(library.size, index => index)
-  verdicts = everything.map(index => detection.judge(library, index, survey.clean, survey.game))
+  originals = survey.originals()
+  verdicts = everything.map(index => detection.judge(library, index, originals, survey.game))
   installed = everything.filter(index => verdicts[index] is :installed(_))
   overwrites = evidence.find_overwrites(library, installed, survey.game)
   found = ordering.find_order(library.size, overwrites)

@@ -22,6 +22,16 @@ test "the last layer has files that only uncertain mods explain" {
   expect plan.order.is_empty() and plan.personal == Layer { entries: tree("a=1") }
 }
 
+test "a mod is recognized whatever the case of its names" {
+  plan = make_plan(survey("Data/Sword=0", "Data/Sword=1", ["data/sword=1"]))
+  expect plan.order == [0] and plan.personal == Layer { entries: Map() }
+}
+
+test "a change of case doesn't make a file a mod's own" {
+  expect make_plan(survey("", "Lib=1", ["Lib=1", "lib=1"])).verdicts == [:uncertain, :uncertain]
+  expect make_plan(survey("Run=0", "run=0", ["Run=0"])).verdicts == [:absent]
+}
+
 test "the layers reproduce any game" (clean: Sketch, game: Sketch, sketches: List<Sketch>) {
   library = sketches.map(sketch => Mod { name: "", tree: sketch.tree() })
   plan = make_plan(Survey { game: game.tree(), clean: clean.tree(), library })

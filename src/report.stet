@@ -91,6 +91,12 @@ fn Report.installed_mods(edit self) {
   if @plan.order.size > 1 {
     @line("  Where the files don't decide the order, it goes by name.")
   }
+
+  respelled = @plan.order.filter(index => not @survey.library[index].library_paths.is_empty())
+  @section(
+    "Names in these mods were changed to the game's upper and lower case:",
+    respelled.map(index => @names([index])),
+  )
 }
 
 fn Report.overwrite(edit self, indent: Str, overwrite: Overwrite, remark: Str = "") {

@@ -26,11 +26,7 @@ pub fn tree(listing: Str) -> Tree {
 }
 
 pub fn survey(clean: Str, game: Str, mods: [Str]) -> Survey {
-  Survey {
-    game: tree(game),
-    clean: tree(clean),
-    library: mods.map(listing => Mod { name: listing, tree: tree(listing) }),
-  }
+  Survey(tree(game), tree(clean), mods.map(listing => Mod { name: listing, tree: tree(listing) }))
 }
 
 // There are few paths and contents, so that generated trees overlap and their kinds clash.

@@ -1,0 +1,44 @@
+import ./samples { tree }
+
+fn respell(game: Str, mod: Str) -> Respelled {
+  game_tree = tree(game)
+  Spellings.of(game_tree).respell(tree(mod))
+}
+
+test "names take the game's spelling, as far down as the game has them" {
+  found = respell("Data/Épée=0", "data/éPÉE=1 data/New/File=1")
+  expect found.tree == tree("Data/Épée=1 Data/New/File=1")
+  expect found.old_paths.get("Data/New/File") == "data/New/File"
+}
+
+test "a name that the game has exactly is kept" {
+  expect respell("Data/a=0 data/b=0", "data/A=1")
+    == Respelled { tree: tree("data/A=1"), old_paths: Map() }
+}
+
+test "two names that differ only in case stay apart" {
+  expect respell("ab=0", "AB=1 ab=2").tree == tree("AB=1 ab=2")
+  expect respell("ab=0", "AB=1 Ab=2").tree == tree("ab=1 Ab=2")
+}
+
+table Spelling | text: Str {
+  lower        | "ab"
+  upper        | "AB"
+  mixed        | "Ab"
+}
+
+fn listing(files: [(Spelling, Spelling)]) -> Text {
+  List.filled_by(files.size, at => "{files[at].0.text}/{files[at].1.text}={at}").join(" ")
+}
+
+test "no entry is lost, and only case changes" (
+  game: List<(Spelling, Spelling)>,
+  mod: List<(Spelling, Spelling)>,
+) {
+  found = respell(listing(game), listing(mod))
+  before = found.tree.map((path, entry) => (found.old_paths.get(path) else path, entry))
+  expect before.size == tree(listing(mod)).size
+  expect Map.of(before, ((path, entry)) => ("{path}", entry)) == tree(listing(mod))
+  expect found.old_paths.all((path, old_path) => path.equals_no_case_ascii(old_path))
+  expect layers.is_well_formed(found.tree)
+}
