@@ -2,10 +2,11 @@
 import ./detection { Mod }
 import ./layers { Tree }
 
-// At each of these paths the loser would have left something else than the game has, and the
-// winners would have left just that. So the loser came before at least one winner. There are
-// several winners only if they share those files. Mods are given by their positions in the library.
-pub data Overwrite { loser: Size, winners: List<Size>, paths: List<Text> }
+// At each of these paths the winners would have left just what the game has, and the losers
+// something else. So a winner came after all of the losers. There are several winners only if they
+// share those files. Mods are given by their positions in the library.
+pub data Overwrite { winners: List<Size>, losers: List<Size>, paths: List<Text> }
+  where not paths.is_empty()
 
 // The mods that affect one path, by whether the game has what they'd leave there.
 data Contest { winners: List<Size> = [], losers: List<Size> = [] }
@@ -34,17 +35,17 @@ fn find_contests(library: [Mod], installed: [Size], game: Tree) -> Map<Text, Con
   contests
 }
 
-// A path that no mod wins was changed by the player, and says nothing about the order.
+// Returns the overwrites, those with the most files first. A path that no mod wins was changed by
+// the player, and says nothing about the order.
 pub fn find_overwrites(library: [Mod], installed: [Size], game: Tree) -> List<Overwrite> {
-  var paths_by_pair = Map<(Size, List<Size>), List<Text>>()
+  var paths_by_outcome = Map<(List<Size>, List<Size>), List<Text>>()
   for path, contest in find_contests(library, installed, game) {
-    if contest.winners.is_empty() { continue }
-    for loser in contest.losers {
-      paths_by_pair.get_or_insert((loser, contest.winners.sorted()), []).push(path)
-    }
+    if contest.winners.is_empty() or contest.losers.is_empty() { continue }
+    paths_by_outcome.get_or_insert((contest.winners.sorted(), contest.losers.sorted()), [])
+      .push(path)
   }
 
-  paths_by_pair
-    .map(((loser, winners), paths) => Overwrite { loser, winners, paths: paths.sorted() })
-    .sorted_by(overwrite => (overwrite.winners[..], overwrite.loser))
+  paths_by_outcome
+    .map(((winners, losers), paths) => Overwrite { winners, losers, paths: paths.sorted() })
+    .sorted_by(overwrite => (-overwrite.paths.size, overwrite.paths[0][..]))
 }

@@ -7,14 +7,19 @@ fn overwrites(game: Str, listings: [Str]) -> List<Overwrite> {
 
 test "the mod whose version the game has overwrote the others" {
   expect overwrites("d/a=2 d/b=2 c=3", ["d/b=1 d/a=1 c=1", "d/a=2 d/b=2", "c=3"]) == [
-    Overwrite { loser: 0, winners: [1], paths: ["d/a", "d/b"] },
-    Overwrite { loser: 0, winners: [2], paths: ["c"] },
+    Overwrite { winners: [1], losers: [0], paths: ["d/a", "d/b"] },
+    Overwrite { winners: [2], losers: [0], paths: ["c"] },
   ]
+}
+
+test "one file can show that a mod came after several" {
+  expect overwrites("a=2", ["a=1", "a=2", "a=3"])
+    == [Overwrite { winners: [1], losers: [0, 2], paths: ["a"] }]
 }
 
 test "either of two mods that share a file may have overwritten a third" {
   expect overwrites("a=2", ["a=2", "a=1", "a=2"])
-    == [Overwrite { loser: 1, winners: [0, 2], paths: ["a"] }]
+    == [Overwrite { winners: [0, 2], losers: [1], paths: ["a"] }]
 }
 
 test "a file that's shared, edited or deleted says nothing about the order" {
@@ -24,8 +29,8 @@ test "a file that's shared, edited or deleted says nothing about the order" {
 
 test "a file in place of a folder counts against what was inside" {
   expect overwrites("d/b=2", ["d/a=1", "d=1", "d/b=2"]) == [
-    Overwrite { loser: 1, winners: [0, 2], paths: ["d"] },
-    Overwrite { loser: 0, winners: [1], paths: ["d/a"] },
-    Overwrite { loser: 1, winners: [2], paths: ["d/b"] },
+    Overwrite { winners: [0, 2], losers: [1], paths: ["d"] },
+    Overwrite { winners: [1], losers: [0], paths: ["d/a"] },
+    Overwrite { winners: [2], losers: [1], paths: ["d/b"] },
   ]
 }

@@ -1,21 +1,21 @@
-fn overwrite(loser: Size, winners: List<Size>, files: Size = 1) -> Overwrite {
-  Overwrite { loser, winners, paths: List.filled_by(files, n => "file{n}") }
+fn overwrite(losers: List<Size>, winners: List<Size>, files: Size = 1) -> Overwrite {
+  Overwrite { winners, losers, paths: List.filled_by(files, n => "file{n}") }
 }
 
 test "a winner comes after its loser, and other mods keep their order" {
   expect find_order(0, []) == Ordering { order: [], contradictions: [] }
   expect find_order(3, []).order == [0, 1, 2]
-  expect find_order(4, [overwrite(2, [1]), overwrite(1, [0])])
+  expect find_order(4, [overwrite([2], [1]), overwrite([1], [0])])
     == Ordering { order: [2, 1, 0, 3], contradictions: [] }
 }
 
 test "one winner of a shared file is enough" {
-  expect find_order(3, [overwrite(1, [0, 2]), overwrite(2, [1])])
+  expect find_order(3, [overwrite([1], [0, 2]), overwrite([2], [1])])
     == Ordering { order: [2, 1, 0], contradictions: [] }
 }
 
 test "the overwrite with the fewest files in a circle is overruled" {
-  circle = [overwrite(0, [1], files: 5), overwrite(1, [2]), overwrite(2, [0], files: 2)]
+  circle = [overwrite([0], [1], files: 5), overwrite([1], [2]), overwrite([2], [0], files: 2)]
   expect find_order(3, circle) == Ordering {
     order: [2, 0, 1],
     contradictions: [Contradiction { overruled: 1, against: [2, 0] }],
@@ -23,8 +23,23 @@ test "the overwrite with the fewest files in a circle is overruled" {
 }
 
 test "a contradiction names the shortest circle" {
-  chain = [overwrite(0, [1], 3), overwrite(1, [2], 3), overwrite(0, [2], 2), overwrite(2, [0])]
+  chain = [
+    overwrite([0], [1], 3),
+    overwrite([1], [2], 3),
+    overwrite([0], [2], 2),
+    overwrite([2], [0]),
+  ]
   expect find_order(3, chain).contradictions == [Contradiction { overruled: 3, against: [2] }]
+}
+
+test "a file counts once, however many mods lost it" {
+  found = find_order(4, [
+    overwrite([1, 2, 3], [0]),
+    overwrite([0], [1]),
+    overwrite([0], [2]),
+    overwrite([0], [3]),
+  ])
+  expect found.order == [0, 1, 2, 3] and found.contradictions.map(each => each.overruled) == [0]
 }
 
 // The slow and obvious model: lay out every order, and see what it explains.
@@ -43,17 +58,24 @@ fn every_order(count: Size) -> List<List<Size>> {
 }
 
 fn explains(order: [Size], overwrite: Overwrite) -> Bool {
-  order.last_where(mod => mod == overwrite.loser or overwrite.winners.has(mod)) != overwrite.loser
+  order.last_where(mod => overwrite.losers.has(mod) or overwrite.winners.has(mod)) is some(last)
+    and overwrite.winners.has(last)
 }
 
 type OneOfFive = Int where 0 <= it < 5
 type FewFiles = Int where 1 <= it <= 3
 
-test "agrees with trying every order" (drawn: List<(OneOfFive, OneOfFive, OneOfFive?, FewFiles)>) {
-  overwrites = drawn.filter_map(((loser, winner, other, files)) => {
-    var winners: List<Size> = [winner]
-    if other is some(second) { winners.push_unique(second) }
-    if winners.has(loser) { none } else { some(overwrite(loser, winners, files)) }
+data Drawn { loser: OneOfFive, winner: OneOfFive, others: List<(OneOfFive, Bool)>, files: FewFiles }
+
+test "agrees with trying every order" (drawn: List<Drawn>) {
+  overwrites = drawn.filter(each => each.loser != each.winner).map(each => {
+    var losers: List<Size> = [each.loser], winners: List<Size> = [each.winner]
+    for (mod, wins) in each.others {
+      if losers.has(mod) or winners.has(mod) { continue }
+      if wins { winners.push(mod) } else { losers.push(mod) }
+    }
+
+    overwrite(losers, winners, each.files)
   })
 
   found = find_order(5, overwrites)
@@ -65,7 +87,6 @@ test "agrees with trying every order" (drawn: List<(OneOfFive, OneOfFive, OneOfF
   }
 
   for Contradiction { overruled, against } in found.contradictions {
-    expect against.all(rule => overwrites[rule].paths.size >= overwrites[overruled].paths.size)
     expect against.all(rule => explains(found.order, overwrites[rule]))
     expect not orders.any(order => {
       (against + [overruled]).all(rule => explains(order, overwrites[rule]))

@@ -99,11 +99,16 @@ fn Report.installed_mods(edit self) {
   )
 }
 
-fn Report.overwrite(edit self, indent: Str, overwrite: Overwrite, remark: Str = "") {
-  winners = @names(overwrite.winners)
+fn Report.overwrite(edit self, overwrite: Overwrite, remark: Str = "") {
+  shown = overwrite.losers.first_items(@detail.max_items)
+  var losers = shown.map(index => @names([index])).join(", ")
+  if shown.size < overwrite.losers.size {
+    losers.add(" and {overwrite.losers.size - shown.size} more")
+  }
+
   files = overwrite.paths.size.with_noun("file")
-  @line("{indent}{winners} overwrote {@names([overwrite.loser])} in {files}{remark}")
-  @list("{indent}    ", overwrite.paths, @detail.max_examples)
+  @line("  {@names(overwrite.winners)} overwrote {losers} in {files}{remark}")
+  @list("      ", overwrite.paths, @detail.max_examples)
 }
 
 fn Report.overwrites(edit self) {
@@ -114,20 +119,23 @@ fn Report.overwrites(edit self) {
   if followed.is_empty() { return }
 
   @heading("Evidence for that order:")
-  for at in followed.first_items(@detail.max_items) { @overwrite("  ", plan.overwrites[at]) }
+  for at in followed.first_items(@detail.max_items) { @overwrite(plan.overwrites[at]) }
   @count_rest("  ", followed.size, @detail.max_items)
+}
+
+// Leaves out the losers that have no part in the contradiction.
+fn narrowed(overwrite: Overwrite, involved: [Size]) -> Overwrite {
+  Overwrite { ..overwrite, losers: overwrite.losers.filter(mod => involved.has(mod)) }
 }
 
 fn Report.contradictions(edit self) {
   plan = @plan
   for index, contradiction in plan.contradictions {
+    overruled = plan.overwrites[contradiction.overruled]
+    involved = overruled.winners + contradiction.against.flat_map(at => plan.overwrites[at].winners)
     @heading("Contradiction {index + 1}: no order explains all of these.")
-    for at in contradiction.against { @overwrite("  ", plan.overwrites[at]) }
-    @overwrite(
-      "  ",
-      plan.overwrites[contradiction.overruled],
-      " (overruled: left to the last layer)",
-    )
+    for at in contradiction.against { @overwrite(narrowed(plan.overwrites[at], involved)) }
+    @overwrite(narrowed(overruled, involved), " (overruled: left to the last layer)")
   }
 }
 
