@@ -1,0 +1,73 @@
+#!/usr/bin/env python3
+# Untangles a large, made-up game with the built program, $PROGRAM, and lays the layers again without
+# its help. It runs in an empty folder. An argument multiplies the numbers of files and mods.
+import json, os, random, shutil, subprocess, sys, time
+
+scale = int(sys.argv[1]) if len(sys.argv) > 1 else 1
+rng = random.Random(1)
+
+
+def write(top, files):
+    for path, contents in files.items():
+        os.makedirs(os.path.dirname(f"{top}/{path}"), exist_ok=True)
+        with open(f"{top}/{path}", "w") as file:
+            file.write(contents)
+
+
+def run(*command):
+    start = time.monotonic()
+    output = subprocess.run(command, check=True, stdout=subprocess.PIPE, text=True).stdout
+    print(f"{command[1]}: {time.monotonic() - start:.1f} s")
+    return output
+
+
+clean = {f"Data/set{n % 50}/part{n % 7}/file{n}": f"clean {n}" for n in range(5000 * scale)}
+clean["Data/world.pak"] = "0123456789" * 2_000_000
+popular = list(clean)[: 500 * scale]
+library = {}
+for n in range(100 * scale):
+    files = {path: f"mod {n} {path}" for path in rng.sample(popular, 40)}
+    library[f"mod{n}"] = files | {f"Data/mod{n}/own": f"own {n}", "loader.dll": "shared"}
+
+installed = rng.sample(list(library), 80 * scale)
+game = dict(clean)
+for name in installed:
+    game.update(library[name])
+
+# The player brought back one file from each of some early mods, which contradicts the order.
+for name in installed[: 10 * scale]:
+    path = next(iter(library[name]))
+    game[path] = library[name][path]
+for path in rng.sample(popular, 20):
+    game[path] = "edited"
+for path in rng.sample(popular, 20):
+    del game[path]
+
+write("clean", clean)
+write("game", game)
+for name, files in library.items():
+    write(f"library/{name}", files)
+
+program = os.environ["PROGRAM"]
+inputs = ["game", "--clean", "clean", "--mods", "library"]
+assert "Contradiction 1:" in run(program, "preview", *inputs)
+run(program, "apply", *inputs, "--to", "layers")
+run(program, "rebuild", "layers", "--to", "again")
+subprocess.run(["diff", "-r", "game", "again"], check=True)
+
+with open("layers/layers.json") as file:
+    manifest = json.load(file)
+assert sorted(manifest["order"]) == sorted(installed)
+
+shutil.copytree("clean", "by_hand")
+for name in manifest["order"]:
+    shutil.copytree(f"layers/mods/{name}", "by_hand", dirs_exist_ok=True)
+for path in manifest["deleted"]:
+    os.remove(f"by_hand/{path}")
+shutil.copytree("layers/personal", "by_hand", dirs_exist_ok=True)
+subprocess.run(["diff", "-r", "game", "by_hand"], check=True)
+
+# The last layer is no larger than the one that the true order needs.
+personal = sum(len(names) for _, _, names in os.walk("layers/personal"))
+print(f"{personal} files in the last layer")
+assert personal <= 10 * scale + 20
