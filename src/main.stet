@@ -2,6 +2,7 @@
 import cli
 import error
 import io
+import sockets
 import system
 import ./arrangement
 import ./planning { Survey }
@@ -87,12 +88,20 @@ fn check_destination(to: Path, inputs: [Path]) {
   }
 }
 
+// Ctrl-C cancels the save, which then removes what it has copied. That could be many gigabytes, in
+// a hidden folder.
+fn save(to: Path, sources: [io.Folder], items: [saving.Item]) {
+  (_, received) =
+    sockets.until_signal([:int, :term, :hup], 1m, () => saving.save_new_folder(to, sources, items))
+  if received is some(signal) { Signals.exit_with_signal(signal) }
+}
+
 fn apply(inputs: Inputs, to: Path) {
   check_destination(to, [inputs.game, inputs.clean, inputs.mods])
   (survey, skipped) = inputs.survey()
   plan = planning.make_plan(survey)
   items = arrangement.list_items(survey, plan, report.describe(survey, plan, skipped, :full))
-  saving.save_new_folder(to, arrangement.Source.all.map(source => inputs.open(source)), items)
+  save(to, arrangement.Source.all.map(source => inputs.open(source)), items)
   Console.print(report.describe(survey, plan, skipped, :brief))
   Console.print("Wrote the layers to {to}.")
 }
@@ -101,7 +110,7 @@ fn rebuild(from: Path, to: Path) {
   check_destination(to, [from])
   top = io.Folder.open_to_read(from)
   items = rebuilding.list_items(top)
-  saving.save_new_folder(to, [take top], items)
+  save(to, [take top], items)
   Console.print("Wrote the game to {to}.")
 }
 

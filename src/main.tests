@@ -300,3 +300,18 @@ test "whatever fails, the game is rebuilt whole or not at all" with scenarios {
     check_all_or_nothing("rebuild out --to again")
   })
 }
+
+test "Ctrl-C leaves nothing behind" with scenarios {
+  with_files(tangled, () => {
+    before = scan(".")
+    scenarios.set_disk_fault(:slow(100ms))
+    process = scenarios.start_command("apply {inputs} --to out")
+    scenarios.wait_for(1m, () => main_host()
+      .edit_disk(disk => { disk.files.any((path, _) => path.ends_with("/report.txt")) }))
+
+    process.signal(:int)
+    expect process.wait_for_exit(1m) == 130
+    scenarios.set_disk_fault(:ok)
+    expect scan(".") == before
+  })
+}
