@@ -15,3 +15,25 @@
    shown the files that contradict each other.
 4. My game, my clean copy and my library are never changed, and a preview writes nothing.
 5. What's written goes to a new location, and appears there complete or not at all.
+
+## Other rules
+- Only paths, bytes and link targets are compared. Permissions and times aren't evidence.
+- Copies keep their permissions, and their times to the second. A file that's still in the game gets
+  those that it has there, whichever layer it's in.
+- Empty folders are reproduced. Links are copied as links, wherever they lead, and never followed. A
+  pipe, a device or anything unreadable stops the run.
+- What isn't a folder at the top of the library, even a link to one, is skipped and listed.
+- A mod's name for a file or a folder is changed to the game's if they differ only in case, and the
+  mod is written that way. The clean game is written as it is.
+- A mod is only looked for at the game's top. If it was unpacked a level off, its files go to the
+  last layer, and the report says which mod has the same bytes.
+- A mod that later ones overwrote completely leaves no trace, and isn't in the order.
+- A file that the player edited or deleted says nothing about the order.
+- Where the evidence conflicts, the order tries to leave few files unexplained, but not always the
+  fewest. The overruled files go to the last layer. Where there's no evidence, mods go by name.
+- `apply` scans afresh, so it writes what a preview would show at that moment.
+- `--to` mustn't exist, even as an empty folder, and mustn't be inside a folder that's read. The folder
+  above it has to exist. The game and its clean copy mustn't be inside the library.
+- Ctrl-C removes the unfinished folder. After a kill, it stays beside `--to` as
+  `.partial-tree-of-NAME`, until the next run with the same `--to`. A folder that holds something of
+  that name can be previewed, but not written.
