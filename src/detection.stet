@@ -42,7 +42,6 @@ pub fn judge(library: [Mod], index: Size, clean: Tree, game: Tree) -> Verdict {
   var verdict = Verdict.absent
   mod = library[index]
   for path, entry in mod.tree {
-    invariant verdict is not :installed(_)
     invariant every seen: Text {
       _rest.has(seen) or not owns(library, index, seen, clean, game)
     }
