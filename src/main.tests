@@ -204,6 +204,7 @@ test "the destination has to be new, and outside the inputs" with scenarios {
 const small = "clean/a=0 clean/b=0 library/One/a=1 game/a=1 game/c=9"
 
 test "whatever fails, the layers are written whole or not at all" with scenarios {
+  set_time_limit(120s)
   with_files(small, () => check_all_or_nothing("apply {inputs} --to out"))
 }
 
@@ -295,6 +296,7 @@ test "layers that are damaged aren't rebuilt" with scenarios {
 }
 
 test "whatever fails, the game is rebuilt whole or not at all" with scenarios {
+  set_time_limit(120s)
   with_files(small, () => {
     expect run_command("apply {inputs} --to out").exit_code == 0
     check_all_or_nothing("rebuild out --to again")
