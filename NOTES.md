@@ -28,7 +28,9 @@
 - A mod is only looked for at the game's top. If it was unpacked a level off, its files go to the
   last layer, and the report says which mod has the same bytes.
 - A mod that later ones overwrote completely leaves no trace, and isn't in the order.
-- A file that the player edited or deleted says nothing about the order.
+- A file that the player edited or deleted is no evidence for an order, and never makes a
+  contradiction. But if a mod's file is missing, and another mod has a file in place of its folder,
+  that one is put later wherever the evidence leaves the choice.
 - Where the evidence conflicts, the order tries to leave few files unexplained, but not always the
   fewest. The overruled files go to the last layer. Where there's no evidence, mods go by name.
 - `apply` scans afresh, so it writes what a preview would show at that moment.

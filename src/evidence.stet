@@ -35,12 +35,12 @@ fn find_contests(library: [Mod], installed: [Size], game: Tree) -> Map<Text, Con
   contests
 }
 
-// Returns the overwrites, those with the most files first. A path that no mod wins was changed by
-// the player, and says nothing about the order.
-pub fn find_overwrites(library: [Mod], installed: [Size], game: Tree) -> List<Overwrite> {
+// Returns an overwrite for each outcome, those with the most files first. A path that no mod wins
+// was changed by the player, and says nothing about the order.
+fn group(contests: Map<Text, Contest>, is_included: fn(Str) -> Bool) -> List<Overwrite> {
   var paths_by_outcome = Map<(List<Size>, List<Size>), List<Text>>()
-  for path, contest in find_contests(library, installed, game) {
-    if contest.winners.is_empty() or contest.losers.is_empty() { continue }
+  for path, contest in contests {
+    if contest.winners.is_empty() or contest.losers.is_empty() or not is_included(path) { continue }
     paths_by_outcome.get_or_insert((contest.winners.sorted(), contest.losers.sorted()), [])
       .push(path)
   }
@@ -48,4 +48,16 @@ pub fn find_overwrites(library: [Mod], installed: [Size], game: Tree) -> List<Ov
   paths_by_outcome
     .map(((winners, losers), paths) => Overwrite { winners, losers, paths: paths.sorted() })
     .sorted_by(overwrite => (-overwrite.paths.size, overwrite.paths[0][..]))
+}
+
+// The overwrites are at paths that the game has, and the hints at paths that it lacks. A mod may
+// have replaced their folder with a file, but the player may just as well have deleted them.
+pub data Evidence { overwrites: List<Overwrite>, hints: List<Overwrite> = [] }
+
+pub fn gather(library: [Mod], installed: [Size], game: Tree) -> Evidence {
+  contests = find_contests(library, installed, game)
+  Evidence {
+    overwrites: group(contests, path => game.has(path)),
+    hints: group(contests, path => not game.has(path)),
+  }
 }

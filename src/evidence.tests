@@ -1,8 +1,14 @@
 import ./samples { tree }
 
-fn overwrites(game: Str, listings: [Str]) -> List<Overwrite> {
+fn evidence(game: Str, listings: [Str]) -> Evidence {
   library = listings.map(listing => Mod { name: listing, tree: tree(listing) })
-  find_overwrites(library, List<Size>.filled_by(library.size, index => index), tree(game))
+  gather(library, List<Size>.filled_by(library.size, index => index), tree(game))
+}
+
+fn overwrites(game: Str, listings: [Str]) -> List<Overwrite> {
+  found = evidence(game, listings)
+  expect found.hints.is_empty()
+  found.overwrites
 }
 
 test "the mod whose version the game has overwrote the others" {
@@ -28,9 +34,11 @@ test "a file that's shared, edited or deleted says nothing about the order" {
 }
 
 test "a file in place of a folder counts against what was inside" {
-  expect overwrites("d/b=2", ["d/a=1", "d=1", "d/b=2"]) == [
-    Overwrite { winners: [0, 2], losers: [1], paths: ["d"] },
-    Overwrite { winners: [1], losers: [0], paths: ["d/a"] },
-    Overwrite { winners: [2], losers: [1], paths: ["d/b"] },
-  ]
+  expect evidence("d/b=2", ["d/a=1", "d=1", "d/b=2"]) == Evidence {
+    overwrites: [
+      Overwrite { winners: [0, 2], losers: [1], paths: ["d"] },
+      Overwrite { winners: [2], losers: [1], paths: ["d/b"] },
+    ],
+    hints: [Overwrite { winners: [1], losers: [0], paths: ["d/a"] }],
+  }
 }

@@ -69,13 +69,16 @@ fn Placement.place_ready_mods(edit self) {
 
 fn Placement.is_stuck(self) -> Bool { @latest_first.size < @open_losses.size }
 
-// Returns flags for some rules that an order can keep. Whenever it's stuck, it gives up the rules
-// that hold back the mod with the fewest files against it, or of several, the one that overwrote
-// the most. Finding the very best choice is NP-hard.
-fn Rules.choose(self) -> List<Bool> {
+// Returns flags for some of the first `count` rules, which an order can keep. Whenever it's stuck,
+// it gives up the rules that hold back the mod with the fewest files against it, or of several, the
+// one that overwrote the most. Finding the very best choice is NP-hard.
+fn Rules.choose(self, count: Size) -> List<Bool> {
   mods = List<Size>.filled_by(@won_by.size, mod => mod)
-  wins = @won_by.map(won => won.sum(rule => @overwrites[rule].paths.size))
-  var is_kept = List.filled(@overwrites.size, true)
+  wins = @won_by.map(won => {
+    won.sum(rule => if rule < count { @overwrites[rule].paths.size } else { 0 })
+  })
+
+  var is_kept = List.filled_by(@overwrites.size, rule => rule < count)
   var placement = @attempt(is_kept)
   while placement.is_stuck() {
     waiting = mods.filter(each => placement.open_losses[each] > 0)
@@ -116,9 +119,11 @@ fn Placement.against(self, latest: Size) -> List<Size> {
   chain.keys().filter(rule => rule != latest)
 }
 
-pub fn find_order(mod_count: Size, overwrites: [Overwrite]) -> Ordering {
-  rules = Rules.of(overwrites, mod_count)
-  var is_kept = rules.choose(), contradictions = List<Contradiction>()
+// The hints only settle what the overwrites leave open, and never make a contradiction.
+pub fn find_order(mod_count: Size, overwrites: [Overwrite], hints: [Overwrite] = []) -> Ordering {
+  evidence = overwrites + hints
+  rules = Rules.of(evidence, mod_count)
+  var is_kept = rules.choose(overwrites.size), contradictions = List<Contradiction>()
 
   // Each rule that was given up gets another try, so that only a real contradiction overrules one.
   given_up = List<Size>.filled_by(overwrites.size, rule => rule).filter(rule => not is_kept[rule])
@@ -129,6 +134,11 @@ pub fn find_order(mod_count: Size, overwrites: [Overwrite]) -> Ordering {
       is_kept[rule] = false
       contradictions.push(Contradiction { overruled: rule, against: placement.against(rule) })
     }
+  }
+
+  for hint in overwrites.size..evidence.size {
+    is_kept[hint] = true
+    if rules.attempt(is_kept).is_stuck() { is_kept[hint] = false }
   }
 
   Ordering { order: rules.attempt(is_kept).latest_first.reversed(), contradictions }

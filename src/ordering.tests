@@ -1,3 +1,5 @@
+import ./samples { every_order }
+
 fn overwrite(losers: List<Size>, winners: List<Size>, files: Size = 1) -> Overwrite {
   Overwrite { winners, losers, paths: List.filled_by(files, n => "file{n}") }
 }
@@ -42,21 +44,13 @@ test "a file counts once, however many mods lost it" {
   expect found.order == [0, 1, 2, 3] and found.contradictions.map(each => each.overruled) == [0]
 }
 
-// The slow and obvious model: lay out every order, and see what it explains.
-fn every_order(count: Size) -> List<List<Size>> {
-  if count == 0 { return [[]] }
-  var orders = List<List<Size>>()
-  for shorter in every_order(count - 1) {
-    for at in 0..count {
-      var order = shorter
-      order.insert(at, count - 1)
-      orders.push(order)
-    }
-  }
-
-  orders
+test "a hint is followed only where the overwrites leave a choice" {
+  hints = [overwrite([0], [1], files: 9), overwrite([2], [1])]
+  expect find_order(3, [overwrite([1], [0])], hints)
+    == Ordering { order: [2, 1, 0], contradictions: [] }
 }
 
+// The slow and obvious model: lay out every order, and see what it explains.
 fn explains(order: [Size], overwrite: Overwrite) -> Bool {
   order.last_where(mod => overwrite.losers.has(mod) or overwrite.winners.has(mod)) is some(last)
     and overwrite.winners.has(last)

@@ -1,6 +1,6 @@
 // Splits a game folder into the clean game, mods in an order, and a last layer of everything else.
 import ./detection { Mod, Verdict }
-import ./evidence { Overwrite }
+import ./evidence { Evidence, Overwrite }
 import ./layers { Layer, Tree }
 import ./letter_case { Spellings }
 import ./ordering { Contradiction }
@@ -64,8 +64,8 @@ pub fn make_plan(survey: Survey) -> Plan {
   originals = survey.originals()
   verdicts = everything.map(index => detection.judge(library, index, originals, survey.game))
   installed = everything.filter(index => verdicts[index] is :installed(_))
-  overwrites = evidence.find_overwrites(library, installed, survey.game)
-  found = ordering.find_order(library.size, overwrites)
+  Evidence { overwrites, hints } = evidence.gather(library, installed, survey.game)
+  found = ordering.find_order(library.size, overwrites, hints)
   order = found.order.filter(index => verdicts[index] is :installed(_))
   personal = layers.difference(survey.modded(order), survey.game)
   Plan { verdicts, order, overwrites, contradictions: found.contradictions, personal }

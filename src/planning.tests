@@ -17,6 +17,17 @@ test "the last layer has the files of an overruled overwrite" {
   expect plan.personal == Layer { entries: tree("c=2") }
 }
 
+test "deleting a folder doesn't overrule a file that's there" {
+  plan = make_plan(survey("", "f=2 x=1 y=2", ["d/a=2 d/b=2 f=2 y=2", "d=1 f=1 x=1"]))
+  expect plan.order == [1, 0] and plan.contradictions.is_empty()
+  expect plan.personal == Layer { entries: Map(), deleted: Set.of(["d", "d/a", "d/b"]) }
+}
+
+test "a missing file settles the order if a mod's file can have replaced its folder" {
+  plan = make_plan(survey("", "d/b=0 x=1 y=2", ["d/b=0", "d=1 x=1", "d/a=2 y=2"]))
+  expect plan.order == [2, 1, 0] and plan.personal == Layer { entries: Map() }
+}
+
 test "the last layer has files that only uncertain mods explain" {
   plan = make_plan(survey("", "a=1", ["a=1", "a=1 b=1"]))
   expect plan.order.is_empty() and plan.personal == Layer { entries: tree("a=1") }

@@ -58,3 +58,18 @@ pub fn Sketch.tree(self) -> Tree {
 
   tree(words.map(((path, suffix)) => "{path}{suffix}").join(" "))
 }
+
+// Returns every order of the numbers below `count`.
+pub fn every_order(count: Size) -> List<List<Size>> {
+  if count == 0 { return [[]] }
+  var orders = List<List<Size>>()
+  for shorter in every_order(count - 1) {
+    for at in 0..count {
+      var order = shorter
+      order.insert(at, count - 1)
+      orders.push(order)
+    }
+  }
+
+  orders
+}
