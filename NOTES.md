@@ -1,8 +1,9 @@
 # Notes
 
 ## Open questions
-- **When do two mods share a file?** Here, when they have the same bytes at the same path. The same
-  bytes at another path aren't shared, since copying the other mod couldn't have put them there.
+- **When do two mods share a file?** Here, when they have the same bytes at the same path, whatever
+  its case. The same bytes at another path aren't shared, since copying the other mod couldn't have
+  put them there.
 - **How much of a mod makes it installed?** Here, one file of its own. So a mod that the player took
   a single file from counts, and the rest of its files become deletions in the last layer.
 
@@ -24,7 +25,8 @@
   pipe, a device or anything unreadable stops the run.
 - What isn't a folder at the top of the library, even a link to one, is skipped and listed.
 - A mod's name for a file or a folder is changed to the game's if they differ only in case, and the
-  mod is written that way. The clean game is written as it is.
+  mod is written that way. Of two such names in one folder of a mod, at most one gets the game's
+  spelling. The clean game is written as it is.
 - A mod is only looked for at the game's top. If it was unpacked a level off, its files go to the
   last layer, and the report says which mod has the same bytes.
 - A mod that later ones overwrote completely leaves no trace, and isn't in the order.

@@ -2,7 +2,7 @@ import ./samples { Sketch, tree }
 
 fn verdicts(clean: Str, game: Str, mods: [Str]) -> List<Verdict> {
   library = mods.map(listing => Mod { name: listing, tree: tree(listing) })
-  List.filled_by(library.size, index => judge(library, index, tree(clean), tree(game)))
+  judge(library, tree(clean), tree(game))
 }
 
 test "one file of its own shows that a mod was installed" {
@@ -37,7 +37,6 @@ test "a mod that was never copied isn't called installed" (
     }
   }
 
-  for index, (_, is_copied) in sketches {
-    expect is_copied or judge(library, index, clean.tree(), game) is not :installed(_)
-  }
+  found = judge(library, clean.tree(), game)
+  for index, (_, is_copied) in sketches { expect is_copied or found[index] is not :installed(_) }
 }

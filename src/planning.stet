@@ -21,16 +21,6 @@ pub fn Survey.new(take game: Tree, take clean: Tree, take library: List<Mod>) ->
   Survey { game, clean, library }
 }
 
-// Returns the clean game's files, under the game's spelling too. Otherwise a mod that includes one
-// would look installed in a game whose names were all put in lower case.
-fn Survey.originals(self) -> Tree {
-  claim every path, entry in @clean { result.get(path) == entry }
-
-  var originals = Spellings.of(@game).respell(@clean).tree
-  for path, entry in @clean { originals[path] = entry }
-  originals
-}
-
 // Mods are given by their positions in the library.
 pub data Plan {
   verdicts: List<Verdict>,  // one for each mod in the library
@@ -61,8 +51,7 @@ pub fn make_plan(survey: Survey) -> Plan {
 
   library = survey.library
   everything = List<Size>.filled_by(library.size, index => index)
-  originals = survey.originals()
-  verdicts = everything.map(index => detection.judge(library, index, originals, survey.game))
+  verdicts = detection.judge(library, survey.clean, survey.game)
   installed = everything.filter(index => verdicts[index] is :installed(_))
   Evidence { overwrites, hints } = evidence.gather(library, installed, survey.game)
   found = ordering.find_order(library.size, overwrites, hints)

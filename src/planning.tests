@@ -43,6 +43,14 @@ test "a change of case doesn't make a file a mod's own" {
   expect make_plan(survey("Run=0", "run=0", ["Run=0"])).verdicts == [:absent]
 }
 
+test "nor does a second spelling of its folder, in another mod or the clean game" {
+  both = "Textures/a=1 textures/b=2"
+  game = "Textures/a=1 Textures/b=2"
+  mod = each("textures/b=2", "Textures/b=2", "TEXTURES/B=2")
+  expect make_plan(survey("", game, [both, mod])).verdicts == [:installed("Textures/a"), :uncertain]
+  expect make_plan(survey(both, game, [mod])).verdicts == [:absent]
+}
+
 test "the layers reproduce any game" (clean: Sketch, game: Sketch, sketches: List<Sketch>) {
   library = sketches.map(sketch => Mod { name: "", tree: sketch.tree() })
   plan = make_plan(Survey { game: game.tree(), clean: clean.tree(), library })
