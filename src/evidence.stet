@@ -6,7 +6,15 @@ import ./layers { Tree }
 // something else. So a winner came after all of the losers. There are several winners only if they
 // share those files. Mods are given by their positions in the library.
 pub data Overwrite { winners: List<Size>, losers: List<Size>, paths: List<Text> }
-  where not paths.is_empty()
+  where not winners.is_empty() and not losers.is_empty() and not paths.is_empty()
+
+// The order has all of the losers, and then one of the winners.
+pub spec fn explains(order: [Size], overwrite: Overwrite) -> Bool {
+  (every loser in overwrite.losers { order.has(loser) }) and any at in 0..order.size {
+    overwrite.winners.has(order[at])
+      and every later in at..order.size { not overwrite.losers.has(order[later]) }
+  }
+}
 
 // The mods that affect one path, by whether the game has what they'd leave there.
 data Contest { winners: List<Size> = [], losers: List<Size> = [] }

@@ -1,5 +1,7 @@
 // Puts mods in an order that explains the overwrites, and says which ones no order can explain.
-import ./evidence { Overwrite }
+part proofs/ordering
+
+import ./evidence { Overwrite, explains }
 
 // No order explains `overruled` along with all of `against`, which the chosen order does explain.
 // Both are positions in the list of overwrites.
@@ -8,14 +10,54 @@ pub data Contradiction { overruled: Size, against: List<Size> }
 // `order` has each mod once, the earliest first, and explains every overwrite that isn't overruled.
 pub data Ordering { order: List<Size>, contradictions: List<Contradiction> }
 
+// Each mod is in the order once.
+pub spec fn is_order_of(order: [Size], mod_count: Int) -> Bool {
+  (every mod in order { mod < mod_count })
+    and every mod in 0..mod_count { order.count_of(mod) == 1 }
+}
+
+pub spec fn is_overruled(rule: Int, contradictions: [Contradiction]) -> Bool {
+  any contradiction in contradictions { contradiction.overruled == rule }
+}
+
 // Each overwrite is a rule for the order. This lists the rules that each mod won and lost.
 type Rules { overwrites: [Overwrite], won_by: List<List<Size>>, lost_by: List<List<Size>> }
+  claim @won_by.size == @lost_by.size
+  claim lists_wins(@won_by, @overwrites, @overwrites.size)
+  claim lists_losses(@lost_by, @overwrites, @overwrites.size)
+
+fn add_to_each(edit lists: List<List<Size>>, mods: [Size], rule: Size) {
+  claim lists.size == old lists.size and every mod in mods { mod < lists.size }
+  claim every mod in 0..lists.size {
+    every each: Size {
+      lists[mod].count_of(each)
+        == (old lists)[mod].count_of(each) + if each == rule { mods.count_of(mod) } else { 0 }
+    }
+  }
+
+  for at, listed in mods {
+    invariant every mod in 0..lists.size {
+      every each: Size {
+        lists[mod].count_of(each)
+          == (old lists)[mod].count_of(each)
+            + if each == rule { mods[..at].count_of(mod) } else { 0 }
+      }
+    }
+
+    lists[listed].push(rule)
+  }
+}
 
 fn Rules.of(overwrites: [Overwrite], mod_count: Size) -> Rules {
+  claim identical(result.overwrites, overwrites) and result.lost_by.size == mod_count
+
   var won_by = List.filled(mod_count, List<Size>()), lost_by = List.filled(mod_count, List<Size>())
   for rule, overwrite in overwrites {
-    for winner in overwrite.winners { won_by[winner].push(rule) }
-    for loser in overwrite.losers { lost_by[loser].push(rule) }
+    invariant won_by.size == mod_count and lists_wins(won_by, overwrites, rule)
+    invariant lost_by.size == mod_count and lists_losses(lost_by, overwrites, rule)
+
+    add_to_each(edit won_by, overwrite.winners, rule)
+    add_to_each(edit lost_by, overwrite.losers, rule)
   }
 
   Rules { overwrites, won_by, lost_by }
@@ -28,42 +70,94 @@ type Placement {
   rules: read Rules,
   is_open: List<Bool>,
   open_losses: List<Int>,  // for each mod, the number of files in the open rules that it lost
-  ready: Heap<Size> = Heap(),
+  ready: Heap<Size>,
   latest_first: List<Size> = [],
 }
+  claim @is_open.size == @rules.overwrites.size and @open_losses.size == @rules.lost_by.size
+  claim every mod in 0..@open_losses.size { @open_losses[mod] == @rules.losses(mod, @is_open) }
+  claim has_the_free(@ready.items(), @latest_first, @open_losses)
 
 // Mods keep their given order where there's a choice.
 fn is_later(a: Size, b: Size) -> Bool { a > b }
 
 // Places as many mods as the kept rules allow.
 fn Rules.attempt(self, is_kept: [Bool]) -> Placement {
+  proved require is_kept.size == @overwrites.size
+  claim identical(result.rules, self) and result.is_at_rest() and result.follows(is_kept)
+  claim result.is_stuck() != @can_keep(is_kept)
+
   open_losses = @lost_by.map(lost => {
     lost.sum(rule => if is_kept[rule] { @overwrites[rule].paths.size } else { 0 })
   })
 
-  var placement = Placement { rules: self, is_open: copy is_kept, open_losses }
-  for mod in 0..@lost_by.size {
-    if placement.open_losses[mod] == 0 { placement.ready.push(mod, is_later) }
+  prove every mod in 0..open_losses.size { open_losses[mod] == @losses(mod, is_kept) }
+
+  var ready = Heap<Size>()
+  for mod in 0..open_losses.size {
+    invariant has_the_free(ready.items(), [], open_losses[..mod])
+
+    if open_losses[mod] == 0 { ready.push(mod, is_later) }
   }
 
+  var placement = Placement { rules: self, is_open: copy is_kept, open_losses, ready }
   placement.place_ready_mods()
+  proof stuck_or_kept(placement, is_kept)
   placement
 }
 
 fn Placement.close(edit self, rule: Size) {
+  claim @is_open == (old @is_open).with_item_at(rule, false)
+
   if not replace(edit @is_open[rule], false) { return }
   rules = @rules
-  for loser in rules.overwrites[rule].losers {
+  prove every mod in 0..@open_losses.size {
+    @open_losses[mod] == rules.losses(mod, @is_open) + rules.share(rule, mod, 0)
+      and rules.losses(mod, @is_open) >= 0
+  } by {
+    closing_takes_share(rules, mod, old @is_open, rule)
+    losses_are_open(rules, mod, @is_open)
+  }
+
+  for at, loser in rules.overwrites[rule].losers {
+    invariant @open_losses.size == rules.lost_by.size
+    invariant every mod in 0..@open_losses.size {
+      @open_losses[mod] == rules.losses(mod, @is_open) + rules.share(rule, mod, at)
+    }
+
+    invariant has_the_free(@ready.items(), @latest_first, @open_losses)
+
     @open_losses[loser] -= rules.overwrites[rule].paths.size
     if @open_losses[loser] == 0 { @ready.push(loser, is_later) }
   }
 }
 
 fn Placement.place_ready_mods(edit self) {
+  proved require @has_closed_wins()
+  claim @is_at_rest() and (old @latest_first).is_prefix_of(@latest_first)
+  claim @follows(old @is_open)
+
   rules = @rules
   while @ready.pop(is_later) is some(mod) {
+    invariant @has_closed_wins() and (old @latest_first).is_prefix_of(@latest_first)
+    invariant @follows(old @is_open)
+
+    spec before = @is_open
     @latest_first.push(mod)
-    for rule in rules.won_by[mod] { @close(rule) }
+    prove every rule in 0..@is_open.size {
+      if @is_open[rule] and rules.overwrites[rule].winners.has(mod) {
+        settles(@latest_first, rules.overwrites[rule])
+      }
+    } by {
+      open_rule_holds_back(self, rule)
+    }
+
+    for at, rule in rules.won_by[mod] {
+      invariant every each in 0..before.size {
+        @is_open[each] == (before[each] and not rules.won_by[mod][..at].has(each))
+      }
+
+      @close(rule)
+    }
   }
 }
 
@@ -73,6 +167,9 @@ fn Placement.is_stuck(self) -> Bool { @latest_first.size < @open_losses.size }
 // it gives up the rules that hold back the mod with the fewest files against it, or of several, the
 // one that overwrote the most. Finding the very best choice is NP-hard.
 fn Rules.choose(self, count: Size) -> List<Bool> {
+  claim result.size == @overwrites.size and @can_keep(result)
+  claim every rule in count..result.size { not result[rule] }
+
   mods = List<Size>.filled_by(@won_by.size, mod => mod)
   wins = @won_by.map(won => {
     won.sum(rule => if rule < count { @overwrites[rule].paths.size } else { 0 })
@@ -81,10 +178,18 @@ fn Rules.choose(self, count: Size) -> List<Bool> {
   var is_kept = List.filled_by(@overwrites.size, rule => rule < count)
   var placement = @attempt(is_kept)
   while placement.is_stuck() {
+    invariant identical(placement.rules, self) and placement.is_at_rest()
+    invariant placement.follows(is_kept)
+    invariant every rule in count..is_kept.size { not is_kept[rule] }
+
     waiting = mods.filter(each => placement.open_losses[each] > 0)
     mod = waiting.min_by(each => (placement.open_losses[each], -wins[each]))
       else panic("only a mod can be stuck")
     for rule in @lost_by[mod] {
+      invariant identical(placement.rules, self) and placement.has_closed_wins()
+      invariant placement.follows(is_kept)
+      invariant every each in count..is_kept.size { not is_kept[each] }
+
       if placement.is_open[rule] { is_kept[rule] = false }
       placement.close(rule)
     }
@@ -92,6 +197,7 @@ fn Rules.choose(self, count: Size) -> List<Bool> {
     placement.place_ready_mods()
   }
 
+  proof stuck_or_kept(placement, is_kept)
   is_kept
 }
 
@@ -121,13 +227,24 @@ fn Placement.against(self, latest: Size) -> List<Size> {
 
 // The hints only settle what the overwrites leave open, and never make a contradiction.
 pub fn find_order(mod_count: Size, overwrites: [Overwrite], hints: [Overwrite] = []) -> Ordering {
+  claim is_order_of(result.order, mod_count)
+  claim every rule, overwrite in overwrites {
+    explains(result.order, overwrite) or is_overruled(rule, result.contradictions)
+  }
+
   evidence = overwrites + hints
   rules = Rules.of(evidence, mod_count)
   var is_kept = rules.choose(overwrites.size), contradictions = List<Contradiction>()
 
   // Each rule that was given up gets another try, so that only a real contradiction overrules one.
   given_up = List<Size>.filled_by(overwrites.size, rule => rule).filter(rule => not is_kept[rule])
-  for rule in given_up.sorted_by(rule => -overwrites[rule].paths.size) {
+  retries = given_up.sorted_by(rule => -overwrites[rule].paths.size)
+  for at, rule in retries {
+    invariant is_kept.size == evidence.size and rules.can_keep(is_kept)
+    invariant every each in 0..overwrites.size {
+      is_kept[each] or retries[at..].has(each) or is_overruled(each, contradictions)
+    }
+
     is_kept[rule] = true
     placement = rules.attempt(is_kept)
     if placement.is_stuck() {
@@ -137,9 +254,16 @@ pub fn find_order(mod_count: Size, overwrites: [Overwrite], hints: [Overwrite] =
   }
 
   for hint in overwrites.size..evidence.size {
+    invariant is_kept.size == evidence.size and rules.can_keep(is_kept)
+    invariant every each in 0..overwrites.size {
+      is_kept[each] or is_overruled(each, contradictions)
+    }
+
     is_kept[hint] = true
     if rules.attempt(is_kept).is_stuck() { is_kept[hint] = false }
   }
 
-  Ordering { order: rules.attempt(is_kept).latest_first.reversed(), contradictions }
+  last = rules.attempt(is_kept)
+  proof complete_is_order(last, is_kept)
+  Ordering { order: last.latest_first.reversed(), contradictions }
 }

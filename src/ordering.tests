@@ -51,7 +51,7 @@ test "a hint is followed only where the overwrites leave a choice" {
 }
 
 // The slow and obvious model: lay out every order, and see what it explains.
-fn explains(order: [Size], overwrite: Overwrite) -> Bool {
+fn is_explained(order: [Size], overwrite: Overwrite) -> Bool {
   order.last_where(mod => overwrite.losers.has(mod) or overwrite.winners.has(mod)) is some(last)
     and overwrite.winners.has(last)
 }
@@ -76,14 +76,14 @@ test "agrees with trying every order" (drawn: List<Drawn>) {
   orders = every_order(5)
   expect orders.has(found.order)
   for rule, each_overwrite in overwrites {
-    expect explains(found.order, each_overwrite)
+    expect is_explained(found.order, each_overwrite)
       != found.contradictions.any(contradiction => contradiction.overruled == rule)
   }
 
   for Contradiction { overruled, against } in found.contradictions {
-    expect against.all(rule => explains(found.order, overwrites[rule]))
+    expect against.all(rule => is_explained(found.order, overwrites[rule]))
     expect not orders.any(order => {
-      (against + [overruled]).all(rule => explains(order, overwrites[rule]))
+      (against + [overruled]).all(rule => is_explained(order, overwrites[rule]))
     })
   }
 }
