@@ -20,6 +20,16 @@ pub spec fn is_overruled(rule: Int, contradictions: [Contradiction]) -> Bool {
   any contradiction in contradictions { contradiction.overruled == rule }
 }
 
+// No order explains both sides, even one that installs a mod twice.
+pub spec fn is_real(contradiction: Contradiction, overwrites: [Overwrite]) -> Bool {
+  contradiction.overruled < overwrites.size
+    and (every rule in contradiction.against { rule < overwrites.size })
+    and every order: List<Size> {
+      not explains(order, overwrites[contradiction.overruled])
+        or any rule in contradiction.against { not explains(order, overwrites[rule]) }
+    }
+}
+
 // Each overwrite is a rule for the order. This lists the rules that each mod won and lost.
 type Rules { overwrites: [Overwrite], won_by: List<List<Size>>, lost_by: List<List<Size>> }
   claim @won_by.size == @lost_by.size
@@ -205,10 +215,17 @@ fn Rules.choose(self, count: Size) -> List<Bool> {
 // So each stuck mod waits for a loser of `latest`, through some chain of open rules. This follows
 // the shortest such chains from its winners.
 fn Placement.against(self, latest: Size) -> List<Size> {
+  claim is_real(Contradiction { overruled: latest, against: result }, @rules.overwrites)
+  claim every rule in result { rule != latest and @is_open[rule] }
+
   overwrites = @rules.overwrites
   var waits_by = Map<Size, Size>.of(overwrites[latest].losers, loser => (loser, latest)), next = 0
   while next < waits_by.size {
+    invariant @are_losses(waits_by, latest)
+
     for rule in @rules.won_by[waits_by.key_at(next)] {
+      invariant @are_losses(waits_by, latest)
+
       if not @is_open[rule] { continue }
       for loser in overwrites[rule].losers { _ = waits_by.get_or_insert(loser, rule) }
     }
@@ -218,11 +235,45 @@ fn Placement.against(self, latest: Size) -> List<Size> {
 
   var chain = Set<Size>.of([latest]), done = 0
   while done < chain.size {
-    for winner in overwrites[chain.key_at(done)].winners { chain.add(waits_by[winner]) }
+    invariant chain.has(latest) and done <= chain.size
+    invariant every rule in chain {
+      rule < overwrites.size and (rule == latest or @is_open[rule])
+    }
+
+    invariant every at in 0..done {
+      every winner in overwrites[chain.key_at(at)].winners {
+        waits_by.get(winner) is some(lost) and chain.has(lost)
+      }
+    }
+
+    spec before = chain
+    winners = overwrites[chain.key_at(done)].winners
+    for at, winner in winners {
+      invariant before.size <= chain.size
+      invariant every each in 0..before.size { chain.key_at(each) == before.key_at(each) }
+      invariant every rule in before { chain.has(rule) }
+      invariant every rule in chain {
+        rule < overwrites.size and (rule == latest or @is_open[rule])
+      }
+
+      invariant every each in winners[..at] { waits_by.get(each) is some(lost) and chain.has(lost) }
+
+      chain.add(waits_by[winner])
+    }
+
     done += 1
   }
 
-  chain.keys().filter(rule => rule != latest)
+  against = chain.keys().filter(rule => rule != latest)
+  prove every rule: Size { chain.has(rule) == (rule == latest or against.has(rule)) }
+  prove every rule in chain {
+    every winner in overwrites[rule].winners {
+      waits_by.get(winner) is some(lost) and chain.has(lost) and overwrites[lost].losers.has(winner)
+    }
+  }
+
+  proof circle_is_real(Contradiction { overruled: latest, against }, overwrites, chain)
+  against
 }
 
 // The hints only settle what the overwrites leave open, and never make a contradiction.
@@ -230,6 +281,12 @@ pub fn find_order(mod_count: Size, overwrites: [Overwrite], hints: [Overwrite] =
   claim is_order_of(result.order, mod_count)
   claim every rule, overwrite in overwrites {
     explains(result.order, overwrite) or is_overruled(rule, result.contradictions)
+  }
+
+  // So there's a contradiction just when no order explains everything.
+  claim every contradiction in result.contradictions {
+    is_real(contradiction, overwrites)
+      and every rule in contradiction.against { explains(result.order, overwrites[rule]) }
   }
 
   evidence = overwrites + hints
@@ -245,6 +302,11 @@ pub fn find_order(mod_count: Size, overwrites: [Overwrite], hints: [Overwrite] =
       is_kept[each] or retries[at..].has(each) or is_overruled(each, contradictions)
     }
 
+    invariant every hint in overwrites.size..evidence.size { not is_kept[hint] }
+    invariant retries.all_distinct(each => each)
+      and every each in retries[at..] { not is_kept[each] }
+    invariant are_real_against_kept(contradictions, overwrites, is_kept)
+
     is_kept[rule] = true
     placement = rules.attempt(is_kept)
     if placement.is_stuck() {
@@ -258,6 +320,8 @@ pub fn find_order(mod_count: Size, overwrites: [Overwrite], hints: [Overwrite] =
     invariant every each in 0..overwrites.size {
       is_kept[each] or is_overruled(each, contradictions)
     }
+
+    invariant are_real_against_kept(contradictions, overwrites, is_kept)
 
     is_kept[hint] = true
     if rules.attempt(is_kept).is_stuck() { is_kept[hint] = false }

@@ -125,31 +125,31 @@ proof fn open_rule_holds_back(placement: Placement, rule: Int) {
 }
 
 // Each winner of these rules also lost one of them.
-spec fn is_circle(overwrites: [Overwrite], is_in: fn(Int) -> Bool) -> Bool {
-  every rule, overwrite in overwrites {
-    not is_in(rule) or every winner in overwrite.winners {
-      any other in 0..overwrites.size { is_in(other) and overwrites[other].losers.has(winner) }
+spec fn is_circle(overwrites: [Overwrite], is_in: [Bool]) -> Bool {
+  is_in.size == overwrites.size and every rule, overwrite in overwrites {
+    not is_in[rule] or every winner in overwrite.winners {
+      any other in 0..overwrites.size { is_in[other] and overwrites[other].losers.has(winner) }
     }
   }
 }
 
 // Whichever of a circle's losers comes last would need a winner after it, which is a loser too.
-proof fn circle_has_no_order(overwrites: [Overwrite], is_in: fn(Int) -> Bool, order: [Size]) {
-  require is_circle(overwrites, is_in), any rule in 0..overwrites.size { is_in(rule) }
-  claim any rule, overwrite in overwrites { is_in(rule) and not explains(order, overwrite) }
+proof fn circle_has_no_order(overwrites: [Overwrite], is_in: [Bool], order: [Size]) {
+  require is_circle(overwrites, is_in) and any rule in 0..overwrites.size { is_in[rule] }
+  claim any rule, overwrite in overwrites { is_in[rule] and not explains(order, overwrite) }
 
-  if every rule, overwrite in overwrites { not is_in(rule) or explains(order, overwrite) } {
+  if every rule, overwrite in overwrites { not is_in[rule] or explains(order, overwrite) } {
     no_loser_from(overwrites, is_in, order, 0)
-    prove every rule, overwrite in overwrites { not is_in(rule) or order.has(overwrite.losers[0]) }
+    prove every rule, overwrite in overwrites { not is_in[rule] or order.has(overwrite.losers[0]) }
   }
 }
 
-proof fn no_loser_from(overwrites: [Overwrite], is_in: fn(Int) -> Bool, order: [Size], from: Int) {
+proof fn no_loser_from(overwrites: [Overwrite], is_in: [Bool], order: [Size], from: Int) {
   require is_circle(overwrites, is_in), 0 <= from <= order.size
-  require every rule, overwrite in overwrites { not is_in(rule) or explains(order, overwrite) }
+  require every rule, overwrite in overwrites { not is_in[rule] or explains(order, overwrite) }
   decreases order.size - from
   claim every at in from..order.size {
-    every rule, overwrite in overwrites { not is_in(rule) or not overwrite.losers.has(order[at]) }
+    every rule, overwrite in overwrites { not is_in[rule] or not overwrite.losers.has(order[at]) }
   }
 
   if from < order.size { no_loser_from(overwrites, is_in, order, from + 1) }
@@ -195,7 +195,7 @@ proof fn stuck_has_no_order(placement: Placement, is_kept: [Bool], order: [Size]
     losses_are_open(placement.rules, mod, is_open)
   }
 
-  circle_has_no_order(overwrites, rule => is_open.get(rule) == true, order)
+  circle_has_no_order(overwrites, is_open, order)
 }
 
 proof fn complete_is_order(placement: Placement, is_kept: [Bool]) {
@@ -220,4 +220,50 @@ proof fn settled_is_explained(latest_first: [Size], overwrite: Overwrite) {
   require settles(latest_first, overwrite),
     every loser in overwrite.losers { latest_first.has(loser) }
   claim explains(latest_first.reversed(), overwrite)
+}
+
+// Each mod lost the rule that it waits by, which is open or is `latest`.
+spec fn Placement.are_losses(self, waits_by: Map<Size, Size>, latest: Size) -> Bool {
+  every mod, rule in waits_by {
+    rule < @is_open.size
+      and (rule == latest or @is_open[rule])
+      and @rules.overwrites[rule].losers.has(mod)
+  }
+}
+
+proof fn circle_is_real(contradiction: Contradiction, overwrites: [Overwrite], circle: Set<Size>) {
+  require every rule: Size {
+    circle.has(rule) == (rule == contradiction.overruled or contradiction.against.has(rule))
+  }
+
+  require every rule in circle {
+    rule < overwrites.size and every winner in overwrites[rule].winners {
+      any other in circle {
+        other < overwrites.size and overwrites[other].losers.has(winner)
+      }
+    }
+  }
+
+  claim is_real(contradiction, overwrites)
+
+  is_in = range_list(0, overwrites.size).map(rule => any each in circle { each == rule })
+  prove every rule in 0..overwrites.size { is_in[rule] == circle.has(rule) }
+  prove circle.has(contradiction.overruled) and is_in[contradiction.overruled]
+  prove is_circle(overwrites, is_in)
+  prove every order: List<Size> {
+    any rule, overwrite in overwrites { is_in[rule] and not explains(order, overwrite) }
+  } by {
+    circle_has_no_order(overwrites, is_in, order)
+  }
+}
+
+spec fn are_real_against_kept(
+  contradictions: [Contradiction],
+  overwrites: [Overwrite],
+  is_kept: [Bool],
+) -> Bool {
+  every contradiction in contradictions {
+    is_real(contradiction, overwrites)
+      and every rule in contradiction.against { is_kept.get(rule) == true }
+  }
 }
