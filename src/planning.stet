@@ -49,6 +49,17 @@ pub fn make_plan(survey: Survey) -> Plan {
       and detection.owns(survey.library, index, path, survey.clean, survey.game)
   }
 
+  // Each mod that has such a file is in the order, and no mod is there twice.
+  claim every index in 0..survey.library.size {
+    every path: Text {
+      if detection.owns(survey.library, index, path, survey.clean, survey.game) {
+        result.order.has(index)
+      }
+    }
+  }
+
+  claim every index in result.order { result.order.count_of(index) == 1 }
+
   library = survey.library
   everything = List<Size>.filled_by(library.size, index => index)
   verdicts = detection.judge(library, survey.clean, survey.game)
