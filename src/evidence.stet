@@ -1,6 +1,8 @@
 // Finds what the game's files say about which mod overwrote which.
+part proofs/evidence
+
 import ./detection { Mod }
-import ./layers { Tree }
+import ./layers { Entry, Tree }
 
 // At each of these paths the winners would have left just what the game has, and the losers
 // something else. So a winner came after all of the losers. There are several winners only if they
@@ -16,39 +18,206 @@ pub spec fn explains(order: [Size], overwrite: Overwrite) -> Bool {
   }
 }
 
+// Copying this mod last would leave at this path what the game has there.
+pub spec fn wins(mod: Tree, path: Text, game: Tree) -> Bool {
+  game.has(path) and mod.get(path) == game.get(path)
+}
+
+// The mod has a file or a link in place of a folder that this path is in.
+pub spec fn blocks(mod: Tree, path: Text) -> Bool {
+  any above, entry in mod { entry is not :folder and layers.is_inside(path, above) }
+}
+
+// Copying this mod last would replace or remove what the game has at this path.
+pub spec fn loses(mod: Tree, path: Text, game: Tree) -> Bool {
+  game.has(path) and ((mod.has(path) and mod.get(path) != game.get(path)) or blocks(mod, path))
+}
+
+// These are just the installed mods that win and lose at this path.
+pub spec fn are_sides(
+  winners: [Size],
+  losers: [Size],
+  path: Text,
+  library: [Mod],
+  installed: [Size],
+  game: Tree,
+) -> Bool {
+  every mod: Size {
+    if installed.has(mod) and mod < library.size {
+      winners.has(mod) == wins(library[mod].tree, path, game)
+        and losers.has(mod) == loses(library[mod].tree, path, game)
+    } else {
+      not winners.has(mod) and not losers.has(mod)
+    }
+  }
+}
+
+// Each overwrite is true of each of its paths, and no path with a winner and a loser is left out.
+pub spec fn are_the_overwrites(
+  overwrites: [Overwrite],
+  library: [Mod],
+  installed: [Size],
+  game: Tree,
+) -> Bool {
+  (every overwrite in overwrites {
+    every path in overwrite.paths {
+      are_sides(overwrite.winners, overwrite.losers, path, library, installed, game)
+    }
+  })
+    and every path: Text {
+      if (any mod in installed { mod < library.size and wins(library[mod].tree, path, game) })
+          and any mod in installed { mod < library.size and loses(library[mod].tree, path, game) } {
+        any overwrite in overwrites { overwrite.paths.has(path) }
+      }
+    }
+}
+
 // The mods that affect one path, by whether the game has what they'd leave there.
 data Contest { winners: List<Size> = [], losers: List<Size> = [] }
 
-fn Contest.enter(edit self, mod: Size, wins: Bool) {
-  if wins { @winners.push(mod) } else { @losers.push(mod) }
+fn Contest.enter(edit self, mod: Size, is_winner: Bool) {
+  if is_winner { @winners.push(mod) } else { @losers.push(mod) }
 }
 
 fn find_contests(library: [Mod], installed: [Size], game: Tree) -> Map<Text, Contest> {
+  claim every path, contest in result {
+    not game.has(path) or are_sides(contest.winners, contest.losers, path, library, installed, game)
+  }
+
+  claim every index in installed {
+    index < library.size and every path, _ in library[index].tree { result.has(path) }
+  }
+
   var contests = Map<Text, Contest>(), blockers = Map<Text, List<Size>>()
-  for index in installed {
-    for path, entry in library[index].tree {
-      contests.get_or_insert(path, Contest {}).enter(index, game.get(path) == entry)
-      if entry is not :folder { blockers.get_or_insert(path, []).push(index) }
+  for at, index in installed {
+    invariant every mod in installed[..at] { mod < library.size }
+    invariant every path: Text {
+      every mod: Size {
+        is_entered_as(
+          contests,
+          blockers,
+          path,
+          mod,
+          game,
+          if installed[..at].has(mod) { library[mod].tree.get(path) } else { none },
+        )
+      }
+    }
+
+    tree = library[index].tree
+    for own_path, entry in tree {
+      invariant every path: Text {
+        every mod: Size {
+          is_entered_as(
+            contests,
+            blockers,
+            path,
+            mod,
+            game,
+            if installed[..at].has(mod) or (mod == index and not _rest.has(path)) {
+              library[mod].tree.get(path)
+            } else {
+              none
+            },
+          )
+        }
+      }
+
+      contests.get_or_insert(own_path, Contest {}).enter(index, game.get(own_path) == entry)
+      if entry is not :folder { blockers.get_or_insert(own_path, []).push(index) }
+    }
+  }
+
+  prove every path: Text {
+    every mod: Size {
+      is_blocked_by(blockers, path, mod) == (installed.has(mod) and blocks(library[mod].tree, path))
     }
   }
 
   // A mod with a file in place of another's folder leaves nothing at the paths inside that folder.
-  for path in contests.keys() {
-    for above in layers.folders_above(path) {
-      blocking = blockers.get(above) else continue
-      for index in blocking { contests[path].enter(index, not game.has(path)) }
+  spec before = contests
+  for path, edit contest in contests {
+    invariant every each: Text { contests.has(each) == before.has(each) }
+    invariant every each, found in contests {
+      if _rest.has(each) {
+        before.get(each) == found
+      } else {
+        not game.has(each) or are_sides(found.winners, found.losers, each, library, installed, game)
+      }
     }
+
+    contest.enter_blockers(path, blockers, not game.has(path))
+    prove not game.has(path)
+      or are_sides(contest.winners, contest.losers, path, library, installed, game)
   }
 
   contests
 }
 
-// Returns an overwrite for each outcome, those with the most files first. A path that no mod wins
-// was changed by the player, and says nothing about the order.
-fn group(contests: Map<Text, Contest>, is_included: fn(Str) -> Bool) -> List<Overwrite> {
+fn Contest.enter_blockers(
+  edit self,
+  path: Str,
+  blockers: Map<Text, List<Size>>,
+  are_winners: Bool,
+) {
+  claim if not are_winners {
+    @winners == old @winners and every mod: Size {
+      @losers.has(mod) == ((old @losers).has(mod) or is_blocked_by(blockers, path, mod))
+    }
+  }
+
+  folders = layers.folders_above(path)
+  for at, above in folders {
+    invariant if not are_winners {
+      @winners == old @winners and every mod: Size {
+        @losers.has(mod)
+          == ((old @losers).has(mod)
+            or any folder in folders[..at] { is_listed(blockers, folder, mod) })
+      }
+    }
+
+    blocking = blockers.get(above) else continue
+    if are_winners { @winners.extend(blocking) } else { @losers.extend(blocking) }
+  }
+}
+
+// A path that no mod wins was changed by the player, and says nothing about the order.
+fn Contest.is_decided(self) -> Bool { not @winners.is_empty() and not @losers.is_empty() }
+
+// Returns an overwrite for each outcome, those with the most files first. It looks either at the
+// paths that the game has, or at the others.
+fn group(contests: Map<Text, Contest>, game: Tree, is_in_game: Bool) -> List<Overwrite> {
+  claim every overwrite in result {
+    every path in overwrite.paths {
+      game.has(path) == is_in_game
+        and contests.get(path) is some(contest)
+        and contest.has_sides(overwrite.winners, overwrite.losers)
+    }
+  }
+
+  claim every path, contest in contests {
+    if contest.is_decided() and game.has(path) == is_in_game {
+      any overwrite in result { overwrite.paths.has(path) }
+    }
+  }
+
   var paths_by_outcome = Map<(List<Size>, List<Size>), List<Text>>()
   for path, contest in contests {
-    if contest.winners.is_empty() or contest.losers.is_empty() or not is_included(path) { continue }
+    invariant every outcome, paths in paths_by_outcome {
+      every each in paths {
+        game.has(each) == is_in_game
+          and contests.get(each) is some(found)
+          and found.has_sides(outcome.0, outcome.1)
+      }
+    }
+
+    invariant every each, found in contests {
+      if not _rest.has(each) and found.is_decided() and game.has(each) == is_in_game {
+        any _, paths in paths_by_outcome { paths.has(each) }
+      }
+    }
+
+    if not contest.is_decided() or game.has(path) != is_in_game { continue }
     paths_by_outcome.get_or_insert((contest.winners.sorted(), contest.losers.sorted()), [])
       .push(path)
   }
@@ -63,9 +232,11 @@ fn group(contests: Map<Text, Contest>, is_included: fn(Str) -> Bool) -> List<Ove
 pub data Evidence { overwrites: List<Overwrite>, hints: List<Overwrite> = [] }
 
 pub fn gather(library: [Mod], installed: [Size], game: Tree) -> Evidence {
+  claim are_the_overwrites(result.overwrites, library, installed, game)
+
   contests = find_contests(library, installed, game)
   Evidence {
-    overwrites: group(contests, path => game.has(path)),
-    hints: group(contests, path => not game.has(path)),
+    overwrites: group(contests, game, is_in_game: true),
+    hints: group(contests, game, is_in_game: false),
   }
 }

@@ -13,10 +13,20 @@ pub type Entry = folder | file(Contents) | link(target: Text)
 // Everything below a folder, by its path from there, such as Data/sword.dds.
 pub type Tree = Map<Text, Entry>
 
+pub spec fn is_inside(path: [u8], folder: [u8]) -> Bool {
+  folder.size < path.size and path[folder.size] == '/' and path[..folder.size] == folder
+}
+
 // Returns the folders that a path is in, such as a and a/b for a/b/c.
 pub fn folders_above(path: Str) -> List<Text> {
+  claim every folder: Text { result.has(folder) == is_inside(path, folder) }
+
   var folders = List<Text>()
   for at in 0..path.size {
+    invariant every folder: Text {
+      folders.has(folder) == (folder.size < at and is_inside(path, folder))
+    }
+
     if path[at] == '/' { folders.push(path[..at]) }
   }
 
