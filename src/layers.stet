@@ -34,7 +34,17 @@ pub fn folders_above(path: Str) -> List<Text> {
 }
 
 // Whether a disk could hold this tree: everything that has something inside it is a folder.
+pub spec fn fits_a_disk(tree: Tree) -> Bool {
+  every path, _ in tree {
+    every folder: Text {
+      not is_inside(path, folder) or tree.get(folder) is some(:folder)
+    }
+  }
+}
+
 pub fn is_well_formed(tree: Tree) -> Bool {
+  claim result == fits_a_disk(tree)
+
   every path, _ in tree {
     every at in 0..path.size { path[at] != '/' or tree.get(path[..at]) is some(:folder) }
   }
@@ -44,12 +54,38 @@ pub fn is_well_formed(tree: Tree) -> Bool {
 // deleted, or replaced by a file or a link, takes all that's inside it along.
 pub data Layer { entries: Tree, deleted: Set<Text> = Set() }
 
+// Returns what's at a path once the layer is laid, if `below` was there before.
+pub spec fn Layer.leaves(self, path: Text, below: Entry?) -> Entry? {
+  if @entries.has(path) {
+    @entries.get(path)
+  } else if @deleted.has(path) or @takes_along(path) {
+    none
+  } else {
+    below
+  }
+}
+
+pub spec fn Layer.takes_along(self, path: Str) -> Bool {
+  any folder: Text {
+    is_inside(path, folder)
+      and (@deleted.has(folder) or @entries.get(folder) is some(:file(_) | :link(_)))
+  }
+}
+
+// Returns what's at a path once these layers are laid in turn, starting with nothing.
+pub spec fn laid(stack: [Layer], path: Text) -> Entry? {
+  top = stack.last() else return none
+  top.leaves(path, laid(stack[..stack.size - 1], path))
+}
+
 fn Layer.removes_folder(self, path: Str) -> Bool {
   @deleted.has(path) or @entries.get(path) is some(:file(_) | :link(_))
 }
 
 // Whether the layer removes a folder that this path is in.
 fn Layer.buries(self, path: Str) -> Bool {
+  claim result == @takes_along(path)
+
   any at in 0..path.size { path[at] == '/' and @removes_folder(path[..at]) }
 }
 
@@ -64,13 +100,65 @@ pub fn Layer.lay_over(self, edit tree: Tree) {
     }
   }
 
+  claim if fits_a_disk(old tree) {
+    every path: Text { tree.get(path) == @leaves(path, (old tree).get(path)) }
+  }
+
+  claim if fits_a_disk(old tree) and fits_a_disk(@entries) { fits_a_disk(tree) }
+
   // Few layers remove a folder, and the others needn't visit the whole tree.
   removes_a_folder = @deleted.any(path => tree.get(path) is some(:folder))
     or @entries.any((path, entry) => entry is not :folder and tree.get(path) is some(:folder))
   if removes_a_folder { tree.retain((path, _) => not @buries(path)) }
 
-  for path in @deleted { tree.swap_remove(path) }
-  for path, entry in @entries { tree[path] = entry }
+  prove every path: Text {
+    tree.get(path)
+      == if removes_a_folder and @takes_along(path) { none } else { (old tree).get(path) }
+  }
+
+  prove if fits_a_disk(old tree) {
+    every path, _ in tree { not @takes_along(path) }
+  }
+
+  spec kept = tree
+  for path in @deleted {
+    invariant every each: Text {
+      tree.get(each)
+        == if @deleted.has(each) and not _rest.has(each) { none } else { kept.get(each) }
+    }
+
+    tree.swap_remove(path)
+  }
+
+  spec left = tree
+  for path, entry in @entries {
+    invariant every each: Text {
+      tree.get(each)
+        == if @entries.has(each) and not _rest.has(each) {
+          @entries.get(each)
+        } else {
+          left.get(each)
+        }
+    }
+
+    tree[path] = entry
+  }
+
+  proof laying_fits_a_disk(self, old tree, tree)
+}
+
+proof fn laying_fits_a_disk(layer: Layer, below: Tree, tree: Tree) {
+  claim if fits_a_disk(below)
+      and fits_a_disk(layer.entries)
+      and every path: Text { tree.get(path) == layer.leaves(path, below.get(path)) } {
+    fits_a_disk(tree)
+  }
+
+  prove every path: Text {
+    every folder: Text {
+      if is_inside(path, folder) and layer.takes_along(folder) { layer.takes_along(path) }
+    }
+  }
 }
 
 pub fn Layer.laid_over(self, below: Tree) -> Tree {
@@ -81,8 +169,19 @@ pub fn Layer.laid_over(self, below: Tree) -> Tree {
 
 // Returns the tree that results from laying these layers in turn, starting with nothing.
 pub fn flatten(stack: [Layer]) -> Tree {
+  claim if every layer in stack { fits_a_disk(layer.entries) } {
+    every path: Text { result.get(path) == laid(stack, path) }
+  }
+
   var tree = Map<Text, Entry>()
-  for layer in stack { layer.lay_over(edit tree) }
+  for at, layer in stack {
+    invariant if every each in stack { fits_a_disk(each.entries) } {
+      fits_a_disk(tree) and every path: Text { tree.get(path) == laid(stack[..at], path) }
+    }
+
+    layer.lay_over(edit tree)
+  }
+
   tree
 }
 
@@ -91,9 +190,22 @@ pub fn flatten(stack: [Layer]) -> Tree {
 pub fn difference(below: Tree, wanted: Tree) -> Layer {
   require is_well_formed(wanted)
   claim result.laid_over(below) == wanted
+  claim every path: Text { result.leaves(path, below.get(path)) == wanted.get(path) }
+  claim every path, entry in result.entries {
+    wanted.get(path) == entry and (entry is :folder or below.get(path) != entry)
+  }
+
+  claim every path in result.deleted { below.has(path) and not wanted.has(path) }
+  claim fits_a_disk(result.entries)
 
   var parents = Set<Text>()
   for path, entry in wanted {
+    invariant every folder: Text {
+      parents.has(folder) == any each, found in wanted {
+        not _rest.has(each) and below.get(each) != found and is_inside(each, folder)
+      }
+    }
+
     if below.get(path) != entry { parents.extend(folders_above(path)) }
   }
 
@@ -111,6 +223,6 @@ pub fn difference(below: Tree, wanted: Tree) -> Layer {
   }
 
   prove every path, entry in wanted { layer.entries.has(path) or below.get(path) == entry }
-  prove every path, _ in wanted { not layer.buries(path) }
+  prove every path, _ in wanted { not layer.takes_along(path) }
   layer
 }
