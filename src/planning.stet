@@ -1,24 +1,73 @@
 // Splits a game folder into the clean game, mods in an order, and a last layer of everything else.
 import ./detection { Mod, Verdict }
 import ./evidence { Evidence, Overwrite }
-import ./layers { Layer, Tree }
-import ./letter_case { Spellings }
+import ./layers { Entry, Layer, Tree, fits_a_disk }
+import ./letter_case { Respelled, Spellings }
 import ./ordering { Contradiction }
 
 // What was found in the three folders that the player named.
-pub data Survey { game: Tree, clean: Tree, library: List<Mod> }
+pub type Survey {
+  pub readonly game: Tree,
+  pub readonly clean: Tree,
+  pub readonly library: List<Mod>,
+}
+  claim fits_a_disk(@game)
+    and fits_a_disk(@clean)
+    and every mod in @library { fits_a_disk(mod.tree) }
+
+// It's the scanned mod, but for the case of its paths, and knows where each entry was scanned.
+pub spec fn is_respelling(mod: Mod, scanned: Mod, game: Tree) -> Bool {
+  mod.name == scanned.name
+    and Respelled { tree: mod.tree, old_paths: mod.library_paths }.is_from(scanned.tree, game)
+}
 
 // Spells the mods' names as the game does. The clean game keeps its own spelling, so that the
 // layers also fit the player's copy of it.
 pub fn Survey.new(take game: Tree, take clean: Tree, take library: List<Mod>) -> Survey {
+  require layers.is_well_formed(game) and layers.is_well_formed(clean)
+  require library.all(mod => layers.is_well_formed(mod.tree))
+  claim result.game == old game and result.clean == old clean
+  claim result.library.size == old library.size
+    and every index, mod in result.library { is_respelling(mod, (old library)[index], result.game) }
+
   spellings = Spellings.of(game)
-  for edit mod in library {
+  for at, edit mod in library {
+    invariant library.size == old library.size
+    invariant every index, each in library {
+      if index < at {
+        is_respelling(each, (old library)[index], game) and fits_a_disk(each.tree)
+      } else {
+        identical(each, (old library)[index])
+      }
+    }
+
     respelled = spellings.respell(mod.tree)
     mod.tree = respelled.tree
     mod.library_paths = respelled.old_paths
   }
 
   Survey { game, clean, library }
+}
+
+// Respelling hides no file that's shared, and a mod keeps each file of its own.
+pub proof fn respelling_keeps_owners(survey: Survey, scanned: [Mod]) {
+  require survey.library.size == scanned.size
+    and every index, mod in survey.library { is_respelling(mod, scanned[index], survey.game) }
+  claim every index, mod in survey.library {
+    every path: Text {
+      every entry: Entry {
+        detection.holds(mod.tree, path, entry) == detection.holds(scanned[index].tree, path, entry)
+      }
+    }
+  }
+
+  claim every index in 0..scanned.size {
+    every path: Text {
+      if detection.owns(scanned, index, path, survey.clean, survey.game) {
+        detection.owns(survey.library, index, path, survey.clean, survey.game)
+      }
+    }
+  }
 }
 
 // Mods are given by their positions in the library.
@@ -38,8 +87,6 @@ pub fn Survey.modded(self, order: [Size]) -> Tree {
 }
 
 pub fn make_plan(survey: Survey) -> Plan {
-  require layers.is_well_formed(survey.game)
-
   // The layers reproduce the game, whatever was detected and however it was ordered.
   claim result.personal.laid_over(survey.modded(result.order)) == survey.game
 
