@@ -30,6 +30,22 @@ pub spec fn is_real(contradiction: Contradiction, overwrites: [Overwrite]) -> Bo
     }
 }
 
+// The order explains all that isn't overruled, and only a real contradiction overrules anything. So
+// there's one just when no order explains everything.
+pub spec fn accounts_for(
+  order: [Size],
+  contradictions: [Contradiction],
+  overwrites: [Overwrite],
+) -> Bool {
+  (every rule, overwrite in overwrites {
+    explains(order, overwrite) or is_overruled(rule, contradictions)
+  })
+    and every contradiction in contradictions {
+      is_real(contradiction, overwrites)
+        and every rule in contradiction.against { explains(order, overwrites[rule]) }
+    }
+}
+
 // Each overwrite is a rule for the order. This lists the rules that each mod won and lost.
 type Rules { overwrites: [Overwrite], won_by: List<List<Size>>, lost_by: List<List<Size>> }
   claim @won_by.size == @lost_by.size
@@ -279,15 +295,7 @@ fn Placement.against(self, latest: Size) -> List<Size> {
 // The hints only settle what the overwrites leave open, and never make a contradiction.
 pub fn find_order(mod_count: Size, overwrites: [Overwrite], hints: [Overwrite] = []) -> Ordering {
   claim is_order_of(result.order, mod_count)
-  claim every rule, overwrite in overwrites {
-    explains(result.order, overwrite) or is_overruled(rule, result.contradictions)
-  }
-
-  // So there's a contradiction just when no order explains everything.
-  claim every contradiction in result.contradictions {
-    is_real(contradiction, overwrites)
-      and every rule in contradiction.against { explains(result.order, overwrites[rule]) }
-  }
+  claim accounts_for(result.order, result.contradictions, overwrites)
 
   evidence = overwrites + hints
   rules = Rules.of(evidence, mod_count)

@@ -1,4 +1,6 @@
 // Splits a game folder into the clean game, mods in an order, and a last layer of everything else.
+part proofs/planning
+
 import ./detection { Mod, Verdict }
 import ./evidence { Evidence, Overwrite }
 import ./layers { Entry, Layer, Tree, fits_a_disk }
@@ -79,16 +81,36 @@ pub data Plan {
   personal: Layer,
 }
 
+// The clean game and then these mods, as layers.
+pub spec fn Survey.stack(self, order: [Size]) -> [Layer] {
+  [Layer { entries: @clean }] + order.map(index => Layer { entries: @tree_of(index) })
+}
+
+spec fn Survey.tree_of(self, index: Int) -> Tree {
+  if 0 <= index < @library.size { @library[index].tree } else { @clean }
+}
+
 // Returns the clean game with these mods laid over it in turn.
 pub fn Survey.modded(self, order: [Size]) -> Tree {
+  claim every path: Text { result.get(path) == layers.laid(@stack(order), path) }
+
   var tree = @clean
-  for index in order { Layer { entries: @library[index].tree }.lay_over(edit tree) }
+  for at, index in order {
+    invariant fits_a_disk(tree)
+    invariant every path: Text { tree.get(path) == layers.laid(@stack(order[..at]), path) }
+
+    Layer { entries: @library[index].tree }.lay_over(edit tree)
+  }
+
   tree
 }
 
 pub fn make_plan(survey: Survey) -> Plan {
   // The layers reproduce the game, whatever was detected and however it was ordered.
   claim result.personal.laid_over(survey.modded(result.order)) == survey.game
+  claim every path: Text {
+    layers.laid(survey.stack(result.order) + [result.personal], path) == survey.game.get(path)
+  }
 
   // Each mod in the order is there on a file that it shares with no other.
   claim every index in result.order {
@@ -107,6 +129,20 @@ pub fn make_plan(survey: Survey) -> Plan {
 
   claim every index in result.order { result.order.count_of(index) == 1 }
 
+  // The order explains each overwrite among its mods, unless that's part of a real contradiction.
+  claim evidence.are_the_overwrites(result.overwrites, survey.library, result.order, survey.game)
+  claim ordering.accounts_for(result.order, result.contradictions, result.overwrites)
+
+  // So a file that's in the game just as one of those mods has it isn't put down to the player,
+  // unless it's shown as overruled.
+  claim every path, entry in result.personal.entries {
+    every index in result.order {
+      entry is :folder
+        or survey.library[index].tree.get(path) != entry
+        or any each in result.contradictions { result.overwrites[each.overruled].paths.has(path) }
+    }
+  }
+
   library = survey.library
   everything = List<Size>.filled_by(library.size, index => index)
   verdicts = detection.judge(library, survey.clean, survey.game)
@@ -114,6 +150,38 @@ pub fn make_plan(survey: Survey) -> Plan {
   Evidence { overwrites, hints } = evidence.gather(library, installed, survey.game)
   found = ordering.find_order(library.size, overwrites, hints)
   order = found.order.filter(index => verdicts[index] is :installed(_))
+  prove every index: Size { order.has(index) == installed.has(index) }
+  prove evidence.are_the_overwrites(overwrites, library, order, survey.game)
+  prove every overwrite in overwrites {
+    if evidence.explains(found.order, overwrite) { evidence.explains(order, overwrite) }
+  } by {
+    prove evidence.are_sides(
+      overwrite.winners,
+      overwrite.losers,
+      overwrite.paths[0],
+      library,
+      installed,
+      survey.game,
+    )
+    filter_still_explains(
+      found.order,
+      overwrite,
+      index => verdicts.get(index) is some(:installed(_)),
+    )
+  }
+
+  prove ordering.accounts_for(order, found.contradictions, overwrites)
+  prove every path, entry in survey.game {
+    every index in order {
+      if library[index].tree.get(path) == entry {
+        layers.laid(survey.stack(order), path) == entry
+          or any each in found.contradictions { overwrites[each.overruled].paths.has(path) }
+      }
+    }
+  } by {
+    winner_is_laid(survey, order, overwrites, found.contradictions, path)
+  }
+
   personal = layers.difference(survey.modded(order), survey.game)
   Plan { verdicts, order, overwrites, contradictions: found.contradictions, personal }
 }

@@ -1,0 +1,80 @@
+// Why the mods' layers supply each file whose overwrite the order explains.
+part of planning
+
+proof fn filter_still_explains(order: [Size], overwrite: Overwrite, is_kept: fn(Size) -> Bool) {
+  require every mod in overwrite.winners { is_kept(mod) },
+    every mod in overwrite.losers { is_kept(mod) }
+  claim if evidence.explains(order, overwrite) {
+    evidence.explains(order.filter(is_kept), overwrite)
+  }
+
+  prove every at in 0..order.size {
+    if overwrite.winners.has(order[at])
+        and every later in at..order.size { not overwrite.losers.has(order[later]) } {
+      kept = order.filter(is_kept)
+      start = order[..at].filter(is_kept).size
+      start < kept.size
+        and kept[start] == order[at]
+        and every later in start..kept.size { not overwrite.losers.has(kept[later]) }
+    }
+  } by {
+    filter_join(order[..at], order[at..], is_kept)
+    filter_join([order[at]], order[at + 1..], is_kept)
+    prove order[..at] + order[at..] == order and [order[at]] + order[at + 1..] == order[at..]
+    prove every mod in order[at..].filter(is_kept) { not overwrite.losers.has(mod) }
+  }
+}
+
+proof fn last_winner_stays(survey: Survey, order: [Size], at: Int, path: Text) {
+  require every index in order { index < survey.library.size }
+  require 0 <= at < order.size and evidence.wins(survey.library[order[at]].tree, path, survey.game)
+  require every later in at + 1..order.size {
+    not evidence.loses(survey.library[order[later]].tree, path, survey.game)
+  }
+
+  decreases order.size
+  claim layers.laid(survey.stack(order), path) == survey.game.get(path)
+
+  earlier = order[..order.size - 1]
+  top = Layer { entries: survey.library[order[order.size - 1]].tree }
+  prove layers.laid(survey.stack(order), path)
+    == top.leaves(path, layers.laid(survey.stack(earlier), path))
+  if at < earlier.size { last_winner_stays(survey, earlier, at, path) }
+}
+
+proof fn winner_is_laid(
+  survey: Survey,
+  order: [Size],
+  overwrites: [Overwrite],
+  contradictions: [Contradiction],
+  path: Text,
+) {
+  require every index in order { index < survey.library.size }
+  require evidence.are_the_overwrites(overwrites, survey.library, order, survey.game)
+  require ordering.accounts_for(order, contradictions, overwrites)
+  claim if any index in order { evidence.wins(survey.library[index].tree, path, survey.game) } {
+    layers.laid(survey.stack(order), path) == survey.game.get(path)
+      or any each in contradictions { overwrites[each.overruled].paths.has(path) }
+  }
+
+  prove every at, index in order {
+    if evidence.wins(survey.library[index].tree, path, survey.game)
+        and every later in at + 1..order.size {
+          not evidence.loses(survey.library[order[later]].tree, path, survey.game)
+        } {
+      layers.laid(survey.stack(order), path) == survey.game.get(path)
+    }
+  } by {
+    last_winner_stays(survey, order, at, path)
+  }
+
+  prove every overwrite in overwrites {
+    if overwrite.paths.has(path) and evidence.explains(order, overwrite) {
+      layers.laid(survey.stack(order), path) == survey.game.get(path)
+    }
+  } by {
+    prove evidence.are_sides(
+      overwrite.winners, overwrite.losers, path, survey.library, order, survey.game,
+    )
+  }
+}
