@@ -1,6 +1,7 @@
 // The layout of the folder that applying a plan writes.
 import json { Json }
-import ./layers { Tree }
+import ./detection { Mod }
+import ./layers { Entry, Tree }
 import ./planning { Plan, Survey }
 import ./saving { Item, Original }
 
@@ -18,6 +19,73 @@ pub Manifest is Json { is_saved = true }
 // The folders that a plan's files are copied from, in the order that they're passed for saving.
 pub type Source = game | clean | library
 
+spec fn is_new_folder(item: Item, folder: [u8]) -> Bool {
+  item.path == folder and item.filling is :new_folder
+}
+
+spec fn is_copy(item: Item, folder: [u8], path: Text, entry: Entry) -> Bool {
+  item.path == folder + ['/'] + path
+    and item.filling is :copy_of(original)
+    and original.entry == entry
+}
+
+// The items make `folder`, and put all of the tree in it.
+spec fn has_layer(items: [Item], folder: [u8], tree: Tree) -> Bool {
+  (any item in items { is_new_folder(item, folder) }) and every path, entry in tree {
+    any item in items { is_copy(item, folder, path, entry) }
+  }
+}
+
+spec fn is_in_layer(item: Item, folder: [u8], tree: Tree) -> Bool {
+  is_new_folder(item, folder) or any path, entry in tree { is_copy(item, folder, path, entry) }
+}
+
+spec fn folder_of(mod: Mod) -> [u8] { mods_folder.bytes + ['/'] + mod.name }
+
+// The text is JSON for the names of the plan's mods, in its order, and for just its deletions.
+spec fn is_manifest_of(text: [u8], survey: Survey, plan: Plan) -> Bool {
+  any manifest: Manifest {
+    json.means(text, manifest)
+      and manifest.order.size == plan.order.size
+      and (every at, index in plan.order {
+        index < survey.library.size and manifest.order[at] == survey.library[index].name
+      })
+      and every path: Text {
+        manifest.deleted.has(path) == plan.personal.deleted.has(path)
+      }
+  }
+}
+
+// The items are the manifest, the report and each of the plan's layers whole, and nothing else.
+pub spec fn arranges(items: [Item], survey: Survey, plan: Plan) -> Bool {
+  items.size >= 3
+    and items[0].path == manifest_file
+    and items[0].filling is :new_file(text)
+    and is_manifest_of(text, survey, plan)
+    and items[1].path == report_file
+    and is_new_folder(items[2], mods_folder)
+    and has_layer(items, clean_folder, survey.clean)
+    and has_mods(items, survey.library, plan.order)
+    and has_layer(items, personal_folder, plan.personal.entries)
+    and every at in 3..items.size {
+      is_in_layer(items[at], clean_folder, survey.clean)
+        or is_in_mods(items[at], survey.library, plan.order)
+        or is_in_layer(items[at], personal_folder, plan.personal.entries)
+    }
+}
+
+spec fn has_mods(items: [Item], library: [Mod], order: [Size]) -> Bool {
+  every index in order {
+    index < library.size and has_layer(items, folder_of(library[index]), library[index].tree)
+  }
+}
+
+spec fn is_in_mods(item: Item, library: [Mod], order: [Size]) -> Bool {
+  any index in order {
+    index < library.size and is_in_layer(item, folder_of(library[index]), library[index].tree)
+  }
+}
+
 // Adds `folder`, with a copy of `tree`, whose entries are in `source` at the paths that `locate`
 // gives. What the game still has is copied from there instead, so that it keeps the permissions and
 // the time that it had in the game.
@@ -29,8 +97,20 @@ fn add_layer(
   source: Source,
   locate: fn(Str) -> Text,
 ) {
+  claim items.size > old items.size and every at, item in old items { items[at] == item }
+  claim has_layer(items, folder, tree)
+  claim every at in old items.size..items.size { is_in_layer(items[at], folder, tree) }
+
   items.push(Item { path: folder, filling: :new_folder })
   for path, entry in tree {
+    invariant items.size > old items.size and every at, item in old items { items[at] == item }
+    invariant is_new_folder(items[old items.size], folder)
+    invariant every done, found in tree {
+      _rest.has(done) or any item in items { is_copy(item, folder, done, found) }
+    }
+
+    invariant every at in old items.size..items.size { is_in_layer(items[at], folder, tree) }
+
     original = if game.get(path) == entry {
       Original { source: Int(Source.game), path, entry }
     } else {
@@ -41,20 +121,39 @@ fn add_layer(
   }
 }
 
-pub fn list_items(survey: Survey, plan: Plan, report: Str) -> List<Item> {
+fn write_manifest(survey: Survey, plan: Plan) -> Text {
+  claim is_manifest_of(result, survey, plan)
+
   manifest = Manifest {
     order: plan.order.map(index => copy survey.library[index].name),
     deleted: plan.personal.deleted.keys().sorted(),
   }
 
+  text = "{json.pretty(json.encode(manifest))}\n"
+  prove json.means(text, manifest)
+  text
+}
+
+pub fn list_items(survey: Survey, plan: Plan, report: Str) -> List<Item> {
+  claim arranges(result, survey, plan)
+
   var items: List<Item> = [
-    Item { path: manifest_file, filling: :new_file("{json.pretty(json.encode(manifest))}\n") },
+    Item { path: manifest_file, filling: :new_file(write_manifest(survey, plan)) },
     Item { path: report_file, filling: :new_file(report) },
     Item { path: mods_folder, filling: :new_folder },
   ]
 
+  spec first = items
   add_layer(edit items, clean_folder, survey.clean, survey.game, :clean, path => path)
-  for index in plan.order {
+  for done, index in plan.order {
+    invariant items.size >= 3 and every at in 0..3 { items[at] == first[at] }
+    invariant has_layer(items, clean_folder, survey.clean)
+    invariant has_mods(items, survey.library, plan.order[..done])
+    invariant every at in 3..items.size {
+      is_in_layer(items[at], clean_folder, survey.clean)
+        or is_in_mods(items[at], survey.library, plan.order)
+    }
+
     mod = survey.library[index]
     add_layer(edit items, "{mods_folder}/{mod.name}", mod.tree, survey.game, :library, path => {
       "{mod.name}/{mod.library_paths.get(path) else path}"

@@ -97,6 +97,17 @@ fn save(to: Path, sources: [io.Folder], items: [saving.Item]) {
 }
 
 fn apply(inputs: Inputs, to: Path) {
+  claim if succeeds { saving.save_new_folder returned _ }
+
+  // What's saved is the plan for what was scanned.
+  claim before saving.save_new_folder(destination, _, items) {
+    destination == to
+      and last Inputs.survey returned scanned
+      and last planning.make_plan(planned) returned plan
+      and identical(planned, scanned.0)
+      and arrangement.arranges(items, planned, plan)
+  }
+
   check_destination(to, [inputs.game, inputs.clean, inputs.mods])
   (survey, skipped) = inputs.survey()
   plan = planning.make_plan(survey)
