@@ -11,6 +11,13 @@ import ./report
 import ./saving
 import ./scanning
 
+// Nothing is written but a new folder, at a place that has been checked.
+claim never uses files except [files.read, saving.save_new_folder]
+
+claim before saving.save_new_folder(to, _, _) {
+  any check_destination(checked, _) returned _ { checked == to }
+}
+
 // Separates a hand-modified game folder into the clean game, mods and personal edits.
 data Options { command: Command }
 
@@ -82,6 +89,10 @@ fn preview(inputs: Inputs, detail: report.Detail) {
 
 // Saving would refuse a name that's taken too, but only after a scan that can take minutes.
 fn check_destination(to: Path, inputs: [Path]) {
+  claim if succeeds {
+    every input in inputs { io.is_within(path: to, folder: input) returned false }
+  }
+
   if io.stat_no_follow(to) is not none { fail io.error(to, :exists) }
   if inputs.any(input => io.is_within(to, input)) {
     fail Refusal { message: "--to has to be outside the folders that are read" }
@@ -98,6 +109,11 @@ fn save(to: Path, sources: [io.Folder], items: [saving.Item]) {
 
 fn apply(inputs: Inputs, to: Path) {
   claim if succeeds { saving.save_new_folder returned _ }
+  claim before saving.save_new_folder(_, _, _) {
+    any check_destination(_, kept_clear) returned _ {
+      kept_clear.has(inputs.game) and kept_clear.has(inputs.clean) and kept_clear.has(inputs.mods)
+    }
+  }
 
   // What's saved is the plan for what was scanned.
   claim before saving.save_new_folder(destination, _, items) {
@@ -118,6 +134,10 @@ fn apply(inputs: Inputs, to: Path) {
 }
 
 fn rebuild(from: Path, to: Path) {
+  claim before saving.save_new_folder(_, _, _) {
+    any check_destination(_, kept_clear) returned _ { kept_clear.has(from) }
+  }
+
   check_destination(to, [from])
   top = io.Folder.open_to_read(from)
   items = rebuilding.list_items(top)

@@ -33,11 +33,53 @@ pub fn list_items(top: io.Folder) -> List<Item> {
   folders = layer_folders(top, manifest)
   var stack = folders.map(folder => Layer { entries: scanning.scan(top.subfolder(folder)) })
   stack[stack.size - 1].deleted = Set.of(manifest.deleted)
+  list_copies(stack, folders)
+}
+
+spec fn is_copy_from(item: Item, layer: Layer, folder: Text) -> Bool {
+  item.filling is :copy_of(original)
+    and original.path == folder.bytes + ['/'] + item.path
+    and layer.entries.get(item.path) == original.entry
+}
+
+// Anything that's left at this path is what the layer at this level has there.
+spec fn is_highest(level: Size?, stack: [Layer], path: Text) -> Bool {
+  layers.laid(stack, path) is none
+    or (level is some(at)
+      and at < stack.size
+      and stack[at].entries.get(path) == layers.laid(stack, path))
+}
+
+// Returns a copy of each entry that's left once the layers, which are in these folders, are laid.
+fn list_copies(stack: [Layer], folders: [Text]) -> List<Item> {
+  require folders.size == stack.size and stack.all(layer => layers.is_well_formed(layer.entries))
+  claim every path: Text {
+    layers.laid(stack, path) is none or any item in result { item.path == path }
+  }
+
+  claim every item in result {
+    item.filling is :copy_of(original)
+      and layers.laid(stack, item.path) == original.entry
+      and any level, layer in stack { is_copy_from(item, layer, folders[level]) }
+  }
 
   // Whatever is left at a path came from the highest layer that has that path.
   var highest = Map<Text, Size>()
   for level, layer in stack {
-    for path, _ in layer.entries { highest[path] = level }
+    invariant every path: Text { is_highest(highest.get(path), stack[..level], path) }
+
+    spec before = highest
+    for path, _ in layer.entries {
+      invariant every each: Text {
+        if layer.entries.has(each) and not _rest.has(each) {
+          highest.get(each) == level
+        } else {
+          highest.get(each) == before.get(each)
+        }
+      }
+
+      highest[path] = level
+    }
   }
 
   items = layers.flatten(stack).map((path, entry) => {
