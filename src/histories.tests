@@ -4,6 +4,7 @@
 import ./detection { Mod }
 import ./layers { Entry, Tree }
 import ./planning { Plan, Survey }
+import ./report
 import ./samples { Sketch, Spot, every_order, file, survey }
 
 fn delete(edit folder: Tree, path: Str) {
@@ -81,9 +82,16 @@ fn expect_best_order(found: Survey, plan: Plan) {
   expect overruled.all(path => plan.personal.entries.has(path))
   expect plan.overwrites.all(overwrite => overwrite.paths.all(path => explainable.has(path)))
 
-  for contradiction in plan.contradictions {
+  printed = report.describe(found, plan, [], :full)
+    .split_text("\n\n")
+    .filter(section => section.starts_with("Contradiction"))
+  expect printed.size == plan.contradictions.size
+  for at, contradiction in plan.contradictions {
     against = paths_of(plan, contradiction.against)
     shown = against.union(paths_of(plan, [contradiction.overruled]))
+    expect Set<Text>.of(
+      printed[at].lines().filter_map(line => line.strip_prefix("      ").map(path => "{path}"))
+    ) == shown
     expect explained.has_all(against)
     expect not outcomes.any(outcome => outcome.has_all(shown))
   }

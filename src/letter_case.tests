@@ -42,3 +42,10 @@ test "no entry is lost, and only case changes" (
   expect found.old_paths.all((path, old_path) => path.equals_no_case_ascii(old_path))
   expect layers.is_well_formed(found.tree)
 }
+
+test "a mod with one spelling of each name gets the game's" (
+  in_game: (Spelling, Spelling),
+  in_mod: (Spelling, Spelling),
+) {
+  expect respell(listing([in_game]), listing([in_mod])).tree == tree(listing([in_game]))
+}

@@ -1,6 +1,7 @@
 // These tests run the real main on a simulated machine.
 import file_details
 import io
+import system
 import server/scenarios {
   CommandResult, check_all_or_nothing, check_concurrent, main_host, read_file, run_command,
   write_file,
@@ -90,6 +91,43 @@ test "a preview shows contradictory evidence" with scenarios {
   })
 }
 
+test "a circle of three is shown whole, without the mods that have no part in it" with scenarios {
+  files = """
+    clean/x game/x game/a=1 game/b=2 game/c=3 game/own=4 game/b2=2 game/c2=3
+    library/One/a=1 library/One/c=1 library/Two/a=2 library/Two/b=2
+    library/Three/b=3 library/Three/c=3 library/Aside/a=4 library/Aside/own=4
+    library/One/c2=1 library/Two/b2=2 library/Three/b2=3 library/Three/c2=3
+    """
+
+  with_files(files, () => {
+    expect run_command("preview {inputs}").stdout.contains("""
+      Contradiction 1: no order explains all of these.
+        Three overwrote One in 2 files
+            c
+            c2
+        Two overwrote Three in 2 files
+            b
+            b2
+        One overwrote Two in 1 file (overruled: left to the last layer)
+            a
+      """)
+  })
+}
+
+test "a short preview leaves out no mod and no contradiction" with scenarios {
+  pairs = List.filled_by(21, n => """
+    game/a{n}=1 library/A{n}/a{n}=1 library/A{n}/b{n}=1 library/A{n}/Common={n}
+    game/b{n}=2 library/B{n}/a{n}=2 library/B{n}/b{n}=2
+    """)
+
+  with_files("clean/x game/x game/Common=z library/Z/Common=z {pairs.join(" ")}", () => {
+    preview = run_command("preview {inputs}").stdout
+    expect preview.count(": no order explains all of these.") == 21
+    expect preview.contains("  43  Z ")
+    expect preview.contains(", A8 and 1 more in 1 file\n")
+  })
+}
+
 test "a preview says where unexplained files may be from" with scenarios {
   files = """
     clean/a=0 game/a=0 game/own=1 game/b=9 game/Data/oak=green game/lib=common
@@ -142,9 +180,15 @@ test "folders that can't be used are reported" with scenarios {
   with_files(tangled, () => {
     expect run_command("preview nowhere --clean clean --mods library")
       == CommandResult { exit_code: 1, stderr: "untangle: \"nowhere\": no such file or folder\n" }
-    expect run_command("preview game --clean clean --mods .") == CommandResult {
-      exit_code: 2,
-      stderr: "untangle: the game and its clean copy have to be outside the library\n",
+    for overlapping in [
+      "game --clean clean --mods .",
+      "library/Armor --clean clean --mods library",
+      "game --clean library/Armor --mods library",
+    ] {
+      expect run_command("preview {overlapping}") == CommandResult {
+        exit_code: 2,
+        stderr: "untangle: the game and its clean copy have to be outside the library\n",
+      }
     }
 
     expect run_command("preview game").exit_code == 2
@@ -198,6 +242,73 @@ test "the destination has to be new, and outside the inputs" with scenarios {
     }
 
     expect scan(".") == before
+  })
+}
+
+// Works on the simulated machine's disk.
+fn prepare<E>(work: fn() fails E) {
+  main_host().run_function(() => work() catch _ { panic("couldn't prepare the disk") })
+}
+
+test "a link, an empty folder or a missing parent doesn't get past those checks" with scenarios {
+  with_files(small, () => {
+    expect run_command("apply {inputs} --to out").exit_code == 0
+    prepare(() => {
+      io.make_folders("empty")
+      file_details.make_symlink("game", "alias")
+      file_details.make_symlink("game/new", "dangling")
+    })
+
+    before = scan(".")
+    exists = ": it already exists\n"
+    outside = "--to has to be outside the folders that are read\n"
+    for (command, exit_code, ending) in [
+      ("apply {inputs} --to empty", 1, exists),
+      ("apply {inputs} --to dangling", 1, exists),
+      ("apply {inputs} --to no/out", 1, "no such file or folder\n"),
+      ("apply {inputs} --to alias/out", 2, outside),
+      ("apply alias --clean clean --mods library --to game/out", 2, outside),
+      ("rebuild out --to game", 1, exists),
+      ("rebuild out --to out/personal/again", 2, outside),
+    ] {
+      found = run_command(command)
+      expect found.exit_code == exit_code and found.stderr.ends_with(ending)
+      expect scan(".") == before
+    }
+  })
+}
+
+fn mode_and_time(path: Path) -> (Int, Int) {
+  main_host().run_function(() => {
+    found = file_details.metadata(path, follow: false) catch e { panic("couldn't look: {e}") }
+    details = found else panic("it's missing")
+    (Int(details.mode), details.modified.seconds)
+  })
+}
+
+test "a file that's still in the game keeps the permissions and time it has there" with scenarios {
+  with_files("{small} clean/d=0 game/d=0 library/One/e=1", () => {
+    prepare(
+      () => for top in ["game", "clean", "library/One"] {
+        time = system.FileTime.from_seconds(if top == "game" { 2000 } else { 1000 })
+        folder = io.Folder.open_to_read(".").subfolder(top)
+        for name in folder.list_names("") {
+          path = Path.inside(".", "{top}/{name}") else panic("it's inside")
+          file_details.chmod(path, if top == "game" { 0o750 } else { 0o640 })
+          file_details.set_times(path, time, time)
+        }
+      }
+    )
+
+    expect run_command("apply {inputs} --to out").exit_code == 0
+    expect run_command("rebuild out --to again").exit_code == 0
+    from_game: List<Path> = [
+      "out/mods/One/a", "out/personal/c", "out/clean/d", "again/a", "again/c", "again/d",
+    ]
+    for path in from_game { expect mode_and_time(path) == (0o750, 2000) }
+
+    replaced: List<Path> = ["out/clean/a", "out/clean/b", "out/mods/One/e"]
+    for path in replaced { expect mode_and_time(path) == (0o640, 1000) }
   })
 }
 
@@ -255,6 +366,9 @@ test "any folder is rebuilt from its layers" (clean: Sketch, game: Sketch, mods:
     expect run_command("apply {inputs} --to out").exit_code == 0
     expect run_command("rebuild out --to again").exit_code == 0
     expect scan("again") == game.tree()
+    expect scan("out/clean") == clean.tree()
+    written = scan("out/mods")
+    expect written == scan("library").filter((path, _) => written.has(path.cut('/').0))
   })
 }
 

@@ -51,6 +51,16 @@ test "nothing is saved if a file has changed since the scan" {
   expect io.list_names(".") == ["in"]
 }
 
+test "nothing is saved if a file has gone since the scan" {
+  Fs.write_file("in/a", "1")
+  expect save([copy_item("a", file("1")), copy_item("b", file("1"))]) fails io.Error {
+    reason: :missing,
+    ..,
+  }
+
+  expect io.list_names(".") == ["in"]
+}
+
 test "a folder that's already there is left alone" {
   Fs.write_file("in/a", "1")
   Fs.write_file("out/mine", "9")

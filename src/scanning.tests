@@ -30,8 +30,9 @@ test "a scan fails at a pipe" {
 
 test "each folder in the library is a mod" {
   for path in ["mods/B/b", "mods/A/Data/a", "mods/C.zip"] { Fs.write_file(path, "1") }
+  file_details.make_symlink("A", "mods/D")
   expect scan_library(io.Folder.open_to_read("mods")) == Library {
     mods: [Mod { name: "A", tree: tree("Data/a=1") }, Mod { name: "B", tree: tree("b=1") }],
-    skipped: ["C.zip"],
+    skipped: ["C.zip", "D"],
   }
 }
