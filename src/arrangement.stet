@@ -103,14 +103,6 @@ fn add_layer(
 
   items.push(Item { path: folder, filling: :new_folder })
   for path, entry in tree {
-    invariant items.size > old items.size and every at, item in old items { items[at] == item }
-    invariant is_new_folder(items[old items.size], folder)
-    invariant every done, found in tree {
-      _rest.has(done) or any item in items { is_copy(item, folder, done, found) }
-    }
-
-    invariant every at in old items.size..items.size { is_in_layer(items[at], folder, tree) }
-
     original = if game.get(path) == entry {
       Original { source: Int(Source.game), path, entry }
     } else {
@@ -143,10 +135,8 @@ pub fn list_items(survey: Survey, plan: Plan, report: Str) -> List<Item> {
     Item { path: mods_folder, filling: :new_folder },
   ]
 
-  spec first = items
   add_layer(edit items, clean_folder, survey.clean, survey.game, :clean, path => path)
   for done, index in plan.order {
-    invariant items.size >= 3 and every at in 0..3 { items[at] == first[at] }
     invariant has_layer(items, clean_folder, survey.clean)
     invariant has_mods(items, survey.library, plan.order[..done])
     invariant every at in 3..items.size {

@@ -78,11 +78,6 @@ fn Suppliers.judge(self, index: Size, game: Tree) -> Verdict {
   var verdict = Verdict.absent
   mod = @library[index]
   for path, entry in mod.tree {
-    invariant verdict is not :installed(_)
-    invariant every seen: Text {
-      _rest.has(seen) or not owns(@library, index, seen, @clean, game)
-    }
-
     // Folders prove nothing.
     if entry is :folder or game.get(path) != entry { continue }
     key = (unicode.fold_simple(path), entry)

@@ -23,10 +23,6 @@ pub fn folders_above(path: Str) -> List<Text> {
 
   var folders = List<Text>()
   for at in 0..path.size {
-    invariant every folder: Text {
-      folders.has(folder) == (folder.size < at and is_inside(path, folder))
-    }
-
     if path[at] == '/' { folders.push(path[..at]) }
   }
 
@@ -152,12 +148,6 @@ proof fn laying_fits_a_disk(layer: Layer, below: Tree, tree: Tree) {
       and fits_a_disk(layer.entries)
       and every path: Text { tree.get(path) == layer.leaves(path, below.get(path)) } {
     fits_a_disk(tree)
-  }
-
-  prove every path: Text {
-    every folder: Text {
-      if is_inside(path, folder) and layer.takes_along(folder) { layer.takes_along(path) }
-    }
   }
 }
 

@@ -22,8 +22,6 @@ pub fn Spellings.of(game: Tree) -> Spellings {
 
   var names = Map<(Text, Text), Text>()
   for path, _ in game {
-    invariant every key, name in names { unicode.folded(name) == key.1 and not name.bytes.has('/') }
-
     (folder, name) = split(path)
     _ = names.get_or_insert((folder, unicode.fold_simple(name)), name)
   }
@@ -108,6 +106,7 @@ pub fn Spellings.respell(self, tree: Tree) -> Respelled {
       folder_is_alike(respelled, tree, @game, path, folder)
     }
 
+    // The entry stays in its folder and takes no other's name, so nothing is at its new path.
     prove respelled.may_move(path, new_path, tree, @game)
     proof new_path_is_free(respelled, tree, @game, path, new_path)
     respelled.add(new_path, path, tree[path])

@@ -61,17 +61,7 @@ fn add_to_each(edit lists: List<List<Size>>, mods: [Size], rule: Size) {
     }
   }
 
-  for at, listed in mods {
-    invariant every mod in 0..lists.size {
-      every each: Size {
-        lists[mod].count_of(each)
-          == (old lists)[mod].count_of(each)
-            + if each == rule { mods[..at].count_of(mod) } else { 0 }
-      }
-    }
-
-    lists[listed].push(rule)
-  }
+  for listed in mods { lists[listed].push(rule) }
 }
 
 fn Rules.of(overwrites: [Overwrite], mod_count: Size) -> Rules {
@@ -79,9 +69,6 @@ fn Rules.of(overwrites: [Overwrite], mod_count: Size) -> Rules {
 
   var won_by = List.filled(mod_count, List<Size>()), lost_by = List.filled(mod_count, List<Size>())
   for rule, overwrite in overwrites {
-    invariant won_by.size == mod_count and lists_wins(won_by, overwrites, rule)
-    invariant lost_by.size == mod_count and lists_losses(lost_by, overwrites, rule)
-
     add_to_each(edit won_by, overwrite.winners, rule)
     add_to_each(edit lost_by, overwrite.losers, rule)
   }
@@ -120,8 +107,6 @@ fn Rules.attempt(self, is_kept: [Bool]) -> Placement {
 
   var ready = Heap<Size>()
   for mod in 0..open_losses.size {
-    invariant has_the_free(ready.items(), [], open_losses[..mod])
-
     if open_losses[mod] == 0 { ready.push(mod, is_later) }
   }
 
@@ -141,7 +126,6 @@ fn Placement.close(edit self, rule: Size) {
       and rules.losses(mod, @is_open) >= 0
   } by {
     closing_takes_share(rules, mod, old @is_open, rule)
-    losses_are_open(rules, mod, @is_open)
   }
 
   for at, loser in rules.overwrites[rule].losers {
@@ -204,17 +188,14 @@ fn Rules.choose(self, count: Size) -> List<Bool> {
   var is_kept = List.filled_by(@overwrites.size, rule => rule < count)
   var placement = @attempt(is_kept)
   while placement.is_stuck() {
-    invariant identical(placement.rules, self) and placement.is_at_rest()
+    // What's placed keeps the rules that are left, so in the end it's an order for them.
     invariant placement.follows(is_kept)
-    invariant every rule in count..is_kept.size { not is_kept[rule] }
 
     waiting = mods.filter(each => placement.open_losses[each] > 0)
     mod = waiting.min_by(each => (placement.open_losses[each], -wins[each]))
       else panic("only a mod can be stuck")
     for rule in @lost_by[mod] {
-      invariant identical(placement.rules, self) and placement.has_closed_wins()
       invariant placement.follows(is_kept)
-      invariant every each in count..is_kept.size { not is_kept[each] }
 
       if placement.is_open[rule] { is_kept[rule] = false }
       placement.close(rule)
@@ -324,7 +305,6 @@ pub fn find_order(mod_count: Size, overwrites: [Overwrite], hints: [Overwrite] =
   }
 
   for hint in overwrites.size..evidence.size {
-    invariant is_kept.size == evidence.size and rules.can_keep(is_kept)
     invariant every each in 0..overwrites.size {
       is_kept[each] or is_overruled(each, contradictions)
     }

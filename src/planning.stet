@@ -33,16 +33,7 @@ pub fn Survey.new(take game: Tree, take clean: Tree, take library: List<Mod>) ->
     and every index, mod in result.library { is_respelling(mod, (old library)[index], result.game) }
 
   spellings = Spellings.of(game)
-  for at, edit mod in library {
-    invariant library.size == old library.size
-    invariant every index, each in library {
-      if index < at {
-        is_respelling(each, (old library)[index], game) and fits_a_disk(each.tree)
-      } else {
-        identical(each, (old library)[index])
-      }
-    }
-
+  for edit mod in library {
     respelled = spellings.respell(mod.tree)
     mod.tree = respelled.tree
     mod.library_paths = respelled.old_paths

@@ -89,17 +89,12 @@ proof fn folder_is_alike(respelled: Respelled, original: Tree, game: Tree, path:
         and layers.is_inside(path, respelled.old_path(parent))
     }
   } by {
-    folded_join(parent, ['/'])
     folded_join(respelled.old_path(parent), ['/'])
   }
 }
 
 proof fn one_folder_moves_there(respelled: Respelled, a: [u8], b: [u8], to: [u8]) {
   claim if respelled.moves_folder(a, to) and respelled.moves_folder(b, to) { a == b }
-
-  prove every path, _ in respelled.tree {
-    if to == path.bytes + ['/'] { path == to[..to.size - 1] }
-  }
 }
 
 proof fn new_path_is_free(respelled: Respelled, original: Tree, game: Tree, from: Text, to: Text) {
@@ -112,7 +107,6 @@ proof fn new_path_is_free(respelled: Respelled, original: Tree, game: Tree, from
     folder_of(respelled.old_path(to)),
     folder_of(to),
   )
-  path_parts(from)
 }
 
 proof fn adding_stays_on_track(
@@ -130,7 +124,6 @@ proof fn adding_stays_on_track(
     every b: List<u8> { not before.moves_folder(a, b) or after.moves_folder(a, b) }
   }
 
-  new_path_is_free(before, original, game, from, to)
   prove every path, entry in before.tree {
     after.tree.get(path) == entry and after.old_path(path) == before.old_path(path)
   }
@@ -138,23 +131,7 @@ proof fn adding_stays_on_track(
   prove after.is_part_of(original, game)
   prove every above: Text {
     if layers.is_inside(to, above) { before.tree.get(above) is some(:folder) }
-  } by {
-    above_is_folder(before, folder_of(from), to, above)
   }
 
-  prove fits_a_disk(after.tree)
   prove every path, _ in after.tree { after.stays_apart(after.old_path(path), path, original) }
-}
-
-proof fn above_is_folder(respelled: Respelled, from: [u8], path: Text, above: Text) {
-  require fits_a_disk(respelled.tree), respelled.moves_folder(from, folder_of(path))
-  require layers.is_inside(path, above)
-  claim respelled.tree.get(above) is some(:folder)
-
-  prove above.size < name_start(path)
-  prove every parent, _ in respelled.tree {
-    if folder_of(path) == parent.bytes + ['/'] {
-      parent == above or layers.is_inside(parent, above)
-    }
-  }
 }

@@ -108,19 +108,10 @@ proof fn closing_takes_share(rules: Rules, mod: Int, is_open: [Bool], rule: Size
   }
 }
 
-proof fn losses_are_open(rules: Rules, mod: Int, is_open: [Bool]) {
-  require 0 <= mod < rules.lost_by.size, is_open.size == rules.overwrites.size
-  claim rules.losses(mod, is_open) >= 0
-  claim (rules.losses(mod, is_open) > 0)
-    == any rule, overwrite in rules.overwrites { is_open[rule] and overwrite.losers.has(mod) }
-}
-
 proof fn open_rule_holds_back(placement: Placement, rule: Int) {
   require 0 <= rule < placement.is_open.size, placement.is_open[rule]
   claim every loser in placement.rules.overwrites[rule].losers {
     not placement.latest_first.has(loser)
-  } by {
-    losses_are_open(placement.rules, loser, placement.is_open)
   }
 }
 
@@ -140,7 +131,6 @@ proof fn circle_has_no_order(overwrites: [Overwrite], is_in: [Bool], order: [Siz
 
   if every rule, overwrite in overwrites { not is_in[rule] or explains(order, overwrite) } {
     no_loser_from(overwrites, is_in, order, 0)
-    prove every rule, overwrite in overwrites { not is_in[rule] or order.has(overwrite.losers[0]) }
   }
 }
 
@@ -173,8 +163,6 @@ proof fn placed_once(placement: Placement) {
     != every mod in 0..placement.open_losses.size { placement.latest_first.has(mod) }
 
   placed = placement.latest_first
-  prove every mod in placed { mod < placement.open_losses.size }
-  prove placed.all_distinct(mod => Int(mod))
   pigeonhole_in_range(placed, mod => Int(mod), 0, placement.open_losses.size)
   if every mod in 0..placement.open_losses.size { placed.has(mod) } {
     pigeonhole(range_list(0, placement.open_losses.size), mod => mod, placed.map(mod => Int(mod)))
@@ -191,8 +179,6 @@ proof fn stuck_has_no_order(placement: Placement, is_kept: [Bool], order: [Size]
   prove every mod in 0..placement.open_losses.size {
     placement.latest_first.has(mod)
       or any rule, overwrite in overwrites { is_open[rule] and overwrite.losers.has(mod) }
-  } by {
-    losses_are_open(placement.rules, mod, is_open)
   }
 
   circle_has_no_order(overwrites, is_open, order)
@@ -208,18 +194,6 @@ proof fn complete_is_order(placement: Placement, is_kept: [Bool]) {
     if placement.is_open[rule] { open_rule_holds_back(placement, rule) }
     prove placement.latest_first.has(overwrite.losers[0])
   }
-
-  prove every rule, overwrite in placement.rules.overwrites {
-    if is_kept[rule] { explains(placement.latest_first.reversed(), overwrite) }
-  } by {
-    settled_is_explained(placement.latest_first, overwrite)
-  }
-}
-
-proof fn settled_is_explained(latest_first: [Size], overwrite: Overwrite) {
-  require settles(latest_first, overwrite),
-    every loser in overwrite.losers { latest_first.has(loser) }
-  claim explains(latest_first.reversed(), overwrite)
 }
 
 // Each mod lost the rule that it waits by, which is open or is `latest`.

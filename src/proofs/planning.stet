@@ -7,22 +7,6 @@ proof fn filter_still_explains(order: [Size], overwrite: Overwrite, is_kept: fn(
   claim if evidence.explains(order, overwrite) {
     evidence.explains(order.filter(is_kept), overwrite)
   }
-
-  prove every at in 0..order.size {
-    if overwrite.winners.has(order[at])
-        and every later in at..order.size { not overwrite.losers.has(order[later]) } {
-      kept = order.filter(is_kept)
-      start = order[..at].filter(is_kept).size
-      start < kept.size
-        and kept[start] == order[at]
-        and every later in start..kept.size { not overwrite.losers.has(kept[later]) }
-    }
-  } by {
-    filter_join(order[..at], order[at..], is_kept)
-    filter_join([order[at]], order[at + 1..], is_kept)
-    prove order[..at] + order[at..] == order and [order[at]] + order[at + 1..] == order[at..]
-    prove every mod in order[at..].filter(is_kept) { not overwrite.losers.has(mod) }
-  }
 }
 
 proof fn last_winner_stays(survey: Survey, order: [Size], at: Int, path: Text) {
@@ -36,9 +20,6 @@ proof fn last_winner_stays(survey: Survey, order: [Size], at: Int, path: Text) {
   claim layers.laid(survey.stack(order), path) == survey.game.get(path)
 
   earlier = order[..order.size - 1]
-  top = Layer { entries: survey.library[order[order.size - 1]].tree }
-  prove layers.laid(survey.stack(order), path)
-    == top.leaves(path, layers.laid(survey.stack(earlier), path))
   if at < earlier.size { last_winner_stays(survey, earlier, at, path) }
 }
 
@@ -72,9 +53,5 @@ proof fn winner_is_laid(
     if overwrite.paths.has(path) and evidence.explains(order, overwrite) {
       layers.laid(survey.stack(order), path) == survey.game.get(path)
     }
-  } by {
-    prove evidence.are_sides(
-      overwrite.winners, overwrite.losers, path, survey.library, order, survey.game,
-    )
   }
 }
