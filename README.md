@@ -63,23 +63,43 @@ written, and with 2 for a wrong command line.
 
 Files count as the same when their sizes and SHA-256 digests are.
 
-**Proved,** about the folders as they were scanned:
-- The plan's last layer, laid over the clean game and the mods in the plan's order, gives exactly the
-  scanned folder, deletions included.
-- Every mod in the order has a file in the game that neither the clean game nor any other mod in the
-  library has at that path.
+**Proved,** from the folders as they were scanned to the list of what's to be saved:
+- Laying the clean game, the mods in the plan's order and the last layer gives exactly the scanned
+  folder, deletions included.
+- A mod is in the order just when it has a file in the game that neither the clean game nor any other
+  mod in the library has at that path, in any upper or lower case. No mod is there twice.
+- Matching a mod's names to the game's changes only their case, and loses or adds nothing. It leaves
+  alone a path that the game has exactly, and can't make a shared file look like the mod's own.
+- The plan has an overwrite for each path in the game where one mod in the order has what's there
+  and another would replace or remove it, and each names just the mods that would.
+- If some order explains all of those overwrites, the plan's does, and has no contradiction. If none
+  does, each that's left unexplained has a contradiction, whose overwrites no order explains together.
+- A file that's in the game just as a mod in the order has it goes to the last layer only if it's
+  overruled in a contradiction.
+- `apply` hands over for saving each of the plan's layers whole, a `layers.json` that has the plan's
+  order and deletions, the report, and nothing else.
+- Given the layers that it has read, `rebuild` lists just what's left once they're laid.
+- Both commands save only after finding that `--to` is outside each folder that they read.
 
-The compiler also checks that a preview writes no file.
+The compiler also checks that a preview writes no file, and that nothing writes but that one save.
+The proofs don't say that a run finishes, or that it never stops at an internal check.
 
-**Checked on every run:** each file that's copied still has the contents that were scanned, or else
-nothing is saved. Nothing can be written but the `--to` folder and its unfinished copy.
+**Checked on every run:** whatever has something inside it was scanned as a folder. Each file that's
+copied still has the contents that were scanned, or else nothing is saved. Nothing can be written but
+the `--to` folder and its unfinished copy.
 
 **Only tested:**
-- Scanning, matching names whatever their case, writing the layers and rebuilding from them, and that
-  laying a layer acts as copying it does. Generated folders go through `apply` and `rebuild`, and a
-  large game's layers are also laid by an ordinary copy.
-- That the order has every recognized mod and explains the overwrites whenever some order can, and
-  that each contradiction is real. This is compared with trying every order of five mods.
+- All that touches the disk: scanning, finding each file to copy, saving it with its permissions and
+  time, refusing a `--to` that exists, and reading the layers back. Generated folders go through
+  `apply` and `rebuild`, and a large game's layers are also laid by an ordinary copy.
+- That laying a layer acts as copying it does, and that the overwrites mean what a player would
+  expect. Generated games, in which the player also edited, deleted and brought back files, are
+  compared with copying up to four mods in every order.
+- That a mod's names do take the game's case.
+- Which order is chosen where there's a choice, and which side of a contradiction is overruled. On two
+  large games the last layer mustn't grow, but it needn't be the smallest: for 2,000 mods it has 225
+  files, where the true order needs at most 220. `slow/largest.sh` runs that one, outside the gate.
 - That the new folder appears whole or not at all, through kills, power cuts, disk failures and two
   runs at once.
-- The report's words and counts.
+- The report: its words and counts, that it prints each contradiction, and whether a mod that isn't
+  installed is listed as sharing its files or as leaving no trace.
