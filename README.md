@@ -71,13 +71,13 @@ Files count as the same when their sizes and SHA-256 digests are.
 - Matching a mod's names to the game's changes only their case, and loses or adds nothing. It leaves
   alone a path that the game has exactly, and can't make a shared file look like the mod's own.
 - The plan has an overwrite for each path in the game where one mod in the order has what's there
-  and another would replace or remove it, and each names just the mods that would.
+  and another would replace or remove it, and each names just the mods on its two sides.
 - If some order explains all of those overwrites, the plan's does, and has no contradiction. If none
   does, each that's left unexplained has a contradiction, whose overwrites no order explains together.
 - A file that's in the game just as a mod in the order has it goes to the last layer only if it's
   overruled in a contradiction.
 - `apply` hands over for saving each of the plan's layers whole, a `layers.json` that has the plan's
-  order and deletions, the report, and nothing else.
+  order and deletions, a `report.txt`, and nothing else.
 - Given the layers that it has read, `rebuild` lists just what's left once they're laid.
 - Both commands save only after finding that `--to` is outside each folder that they read.
 
