@@ -40,3 +40,9 @@ test "a mod that was never copied isn't called installed" (
   found = judge(library, clean.tree(), game)
   for index, (_, is_copied) in sketches { expect is_copied or found[index] is not :installed(_) }
 }
+
+test "a file is still shared if the other mod was unpacked a level off" {
+  trees = "Trees-1.0/loader.dll=1 Trees-1.0/Data/oak=2"
+  expect verdicts("", "loader.dll=1 Data/oak=2", ["loader.dll=1 Data/cheat=3", trees])
+    == [:uncertain, :absent]
+}
