@@ -25,24 +25,40 @@ test "the clean game's files and folders show nothing" {
     == [:absent, :absent, :absent, :absent]
 }
 
-test "a mod that was never copied isn't called installed" (
-  clean: Sketch,
-  sketches: List<(Sketch, Bool)>,
-) {
-  library = sketches.map(((sketch, _)) => Mod { name: "", tree: sketch.tree() })
-  var game = clean.tree()
-  for index, (_, is_copied) in sketches {
-    if is_copied {
-      layers.Layer { entries: library[index].tree }.lay_over(edit game)
-    }
-  }
-
-  found = judge(library, clean.tree(), game)
-  for index, (_, is_copied) in sketches { expect is_copied or found[index] is not :installed(_) }
-}
-
 test "a file is still shared if the other mod was unpacked a level off" {
   trees = "Trees-1.0/loader.dll=1 Trees-1.0/Data/oak=2"
   expect verdicts("", "loader.dll=1 Data/oak=2", ["loader.dll=1 Data/cheat=3", trees])
     == [:uncertain, :absent]
+}
+
+table Folder | prefix: Str {
+  top        | ""
+  c          | "c/"
+  wrapper    | "v1/"
+  nested     | "v1/c/"
+}
+
+fn below(folder: Folder, files: Tree) -> Tree {
+  var moved = tree(folder.prefix.trim_suffix("/"))
+  for path, entry in files { moved["{folder.prefix}{path}"] = entry }
+  moved
+}
+
+// The library has the files in one folder of the mod, and the player may have copied them from
+// there to any folder of the game.
+data Download { files: Sketch, unpacked_in: Folder, copied_to: Folder? }
+
+test "a mod that was never copied isn't called installed" (clean: Sketch, mods: List<Download>) {
+  library = mods.map(mod => Mod { name: "", tree: below(mod.unpacked_in, mod.files.tree()) })
+  var game = clean.tree()
+  for mod in mods {
+    if mod.copied_to is some(folder) {
+      layers.Layer { entries: below(folder, mod.files.tree()) }.lay_over(edit game)
+    }
+  }
+
+  found = judge(library, clean.tree(), game)
+  for index, mod in mods {
+    expect mod.copied_to is not none or found[index] is not :installed(_)
+  }
 }
