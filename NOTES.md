@@ -1,9 +1,11 @@
 # Notes
 
 ## Open questions
-- **When do two mods share a file?** Here, when they have the same bytes at the same path, whatever
-  its case. The same bytes at another path aren't shared, since copying the other mod couldn't have
-  put them there.
+- **When do two mods share a file?** Here, when they have the same bytes under the same name,
+  whatever its case, in any of their folders. The other mod may be unpacked a level off, and a player
+  can copy any of its folders. So of two mods that only put the same files in different folders,
+  neither is called installed. Comparing whole paths would tell those apart, but could call a mod
+  installed that never was.
 - **How much of a mod makes it installed?** Here, one file of its own. So a mod that the player took
   a single file from counts, and the rest of its files become deletions in the last layer.
 

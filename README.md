@@ -66,8 +66,9 @@ Files count as the same when their sizes and SHA-256 digests are.
 **Proved,** from the folders as they were scanned to the list of what's to be saved:
 - Laying the clean game, the mods in the plan's order and the last layer gives exactly the scanned
   folder, deletions included.
-- A mod is in the order just when it has a file in the game that neither the clean game nor any other
-  mod in the library has at that path, in any upper or lower case. No mod is there twice.
+- A mod is in the order just when it has a file in the game that the clean game doesn't have at that
+  path, and that no other mod has under that name in any folder, whatever the case. No mod is there
+  twice.
 - Matching a mod's names to the game's changes only their case, and loses or adds nothing. It leaves
   alone a path that the game has exactly, and can't make a shared file look like the mod's own.
 - The plan has an overwrite for each path in the game where one mod in the order has what's there

@@ -11,11 +11,34 @@ pub type Verdict =
   | uncertain                  // The game has some of its files, but other mods have those too.
   | absent                     // The game has none of its files, or only those of the clean game.
 
-// The tree has this entry at this path, whatever its case. It isn't enough to compare respelled
-// paths, since of two names in a mod that differ only in case, just one gets the game's spelling.
-pub spec fn holds(tree: Tree, path: Str, entry: Entry) -> Bool {
+// Where a tree has to have a file, to have been able to put it in the game. The clean game is laid
+// as it is. But a mod may be unpacked a level off, and the player can have copied any of its
+// folders to any of the game's.
+pub type Scope = same_folder | any_folder
+
+// Case is ignored. It isn't enough to compare respelled paths, since of two names in a mod that
+// differ only in case, just one may get the game's spelling.
+pub spec fn Scope.compared(self, path: Str) -> [u8] {
+  match self {
+    :same_folder => unicode.folded(path)
+    :any_folder => layers.name_of(unicode.folded(path))
+  }
+}
+
+fn Scope.key(self, path: Str) -> Text {
+  claim result == @compared(path)
+
+  folded = unicode.fold_simple(path)
+  match self {
+    :same_folder => folded
+    :any_folder => layers.split(folded).1
+  }
+}
+
+// The tree has this entry, under the name that this path ends with.
+pub spec fn holds(tree: Tree, path: Str, entry: Entry, scope: Scope) -> Bool {
   any spelling, found in tree {
-    found == entry and unicode.folded(spelling) == unicode.folded(path)
+    found == entry and scope.compared(spelling) == scope.compared(path)
   }
 }
 
@@ -25,9 +48,9 @@ pub spec fn owns(library: [Mod], index: Int, path: Text, clean: Tree, game: Tree
     and game.get(path) is some(entry)
     and entry is :file(_) | :link(_)
     and library[index].tree.get(path) == entry
-    and not holds(clean, path, entry)
+    and not holds(clean, path, entry, :same_folder)
     and every other in 0..library.size {
-      other == index or not holds(library[other].tree, path, entry)
+      other == index or not holds(library[other].tree, path, entry, :any_folder)
     }
 }
 
@@ -45,31 +68,32 @@ pub spec fn is_right(
   }
 }
 
-// A tree's entries, with their paths case-folded.
+// A tree's entries, with the part of each path that's compared.
 type Lookup = Set<(Text, Entry)>
 
-spec fn is_lookup_of(lookup: Lookup, tree: Tree) -> Bool {
+spec fn is_lookup_of(lookup: Lookup, tree: Tree, scope: Scope) -> Bool {
   (every path, entry in tree {
-    any key in lookup { key.0 == unicode.folded(path) and key.1 == entry }
+    any key in lookup { key.0 == scope.compared(path) and key.1 == entry }
   })
     and every key in lookup {
-      any path, entry in tree { key.0 == unicode.folded(path) and key.1 == entry }
+      any path, entry in tree { key.0 == scope.compared(path) and key.1 == entry }
     }
 }
 
-fn lookup_of(tree: Tree) -> Lookup {
-  claim is_lookup_of(result, tree)
+fn lookup_of(tree: Tree, scope: Scope) -> Lookup {
+  claim is_lookup_of(result, tree, scope)
 
   var lookup = Lookup()
-  for path, entry in tree { lookup.add((unicode.fold_simple(path), entry)) }
+  for path, entry in tree { lookup.add((scope.key(path), entry)) }
   lookup
 }
 
 // What can have put a file in the game.
 type Suppliers { library: [Mod], clean: read Tree, in_mods: List<Lookup>, in_clean: Lookup }
-  claim is_lookup_of(@in_clean, @clean)
-  claim @in_mods.size == @library.size
-    and every index in 0..@library.size { is_lookup_of(@in_mods[index], @library[index].tree) }
+  claim is_lookup_of(@in_clean, @clean, :same_folder)
+  claim @in_mods.size == @library.size and every index in 0..@library.size {
+    is_lookup_of(@in_mods[index], @library[index].tree, :any_folder)
+  }
 
 fn Suppliers.judge(self, index: Size, game: Tree) -> Verdict {
   require index < @library.size
@@ -80,14 +104,15 @@ fn Suppliers.judge(self, index: Size, game: Tree) -> Verdict {
   for path, entry in mod.tree {
     // Folders prove nothing.
     if entry is :folder or game.get(path) != entry { continue }
-    key = (unicode.fold_simple(path), entry)
-    prove @in_clean.has(key) == holds(@clean, path, entry)
+    by_path = (Scope.same_folder.key(path), entry)
+    by_name = (Scope.any_folder.key(path), entry)
+    prove @in_clean.has(by_path) == holds(@clean, path, entry, :same_folder)
     prove every other in 0..@library.size {
-      @in_mods[other].has(key) == holds(@library[other].tree, path, entry)
+      @in_mods[other].has(by_name) == holds(@library[other].tree, path, entry, :any_folder)
     }
 
-    if @in_clean.has(key) { continue }
-    is_shared = any other in 0..@library.size { other != index and @in_mods[other].has(key) }
+    if @in_clean.has(by_path) { continue }
+    is_shared = any other in 0..@library.size { other != index and @in_mods[other].has(by_name) }
     if not is_shared { return :installed(path) }
     verdict = :uncertain
   }
@@ -100,7 +125,7 @@ pub fn judge(library: [Mod], clean: Tree, game: Tree) -> List<Verdict> {
   claim result.size == library.size
   claim every index, verdict in result { is_right(verdict, library, index, clean, game) }
 
-  in_mods = library.map(mod => lookup_of(mod.tree))
-  suppliers = Suppliers { library, clean, in_mods, in_clean: lookup_of(clean) }
+  in_mods = library.map(mod => lookup_of(mod.tree, :any_folder))
+  suppliers = Suppliers { library, clean, in_mods, in_clean: lookup_of(clean, :same_folder) }
   List.filled_by(library.size, index => suppliers.judge(index, game))
 }

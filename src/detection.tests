@@ -16,8 +16,9 @@ test "a shared file shows nothing" {
   expect verdicts("", "a=1", ["a=1", "a=1"]) == [:uncertain, :uncertain]
 }
 
-test "the same bytes at another path aren't shared" {
+test "the same bytes under another name aren't shared, nor the clean game's in another folder" {
   expect verdicts("", "a=1", ["a=1", "b=1"]) == [:installed("a"), :absent]
+  expect verdicts("d/a=1", "d/a=1 a=1", ["a=1"]) == [:installed("a")]
 }
 
 test "the clean game's files and folders show nothing" {

@@ -29,6 +29,30 @@ pub fn folders_above(path: Str) -> List<Text> {
   folders
 }
 
+spec fn name_start(path: [u8]) -> Int {
+  claim 0 <= result <= path.size and is_folder(path[..result]) and not path[result..].has('/')
+
+  if path.size == 0 or path[path.size - 1] == '/' {
+    path.size
+  } else {
+    name_start(path[..path.size - 1])
+  }
+}
+
+pub spec fn folder_of(path: [u8]) -> [u8] { path[..name_start(path)] }
+pub spec fn name_of(path: [u8]) -> [u8] { path[name_start(path)..] }
+
+// A folder is written with its slash, and the top is empty.
+pub spec fn is_folder(folder: [u8]) -> Bool { folder.size == 0 or folder[folder.size - 1] == '/' }
+
+// Returns the folder, with its slash, and the last name: a/b/ and c for a/b/c.
+pub fn split(path: Str) -> (Str, Str) {
+  claim result.0 == folder_of(path) and result.1 == name_of(path)
+
+  at = if path.find_last('/') is some(slash) { slash + 1 } else { 0 }
+  (path[..at], path[at..])
+}
+
 // Whether a disk could hold this tree: everything that has something inside it is a folder.
 pub spec fn fits_a_disk(tree: Tree) -> Bool {
   every path, _ in tree {

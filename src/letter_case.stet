@@ -3,15 +3,7 @@
 part proofs/letter_case
 
 import unicode
-import ./layers { Entry, Tree, fits_a_disk }
-
-// Returns the folder, with its slash, and the last name: a/b/ and c for a/b/c.
-fn split(path: Str) -> (Str, Str) {
-  claim result.0 == folder_of(path) and result.1 == name_of(path)
-
-  at = if path.find_last('/') is some(slash) { slash + 1 } else { 0 }
-  (path[..at], path[at..])
-}
+import ./layers { Entry, Tree, fits_a_disk, folder_of, is_folder, name_of, split }
 
 // The game's names, by their folder and their case-folded form.
 pub type Spellings { pub readonly game: read Tree, names: Map<(Text, Text), Text> }

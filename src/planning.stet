@@ -49,7 +49,8 @@ pub proof fn respelling_keeps_owners(survey: Survey, scanned: [Mod]) {
   claim every index, mod in survey.library {
     every path: Text {
       every entry: Entry {
-        detection.holds(mod.tree, path, entry) == detection.holds(scanned[index].tree, path, entry)
+        detection.holds(mod.tree, path, entry, :any_folder)
+          == detection.holds(scanned[index].tree, path, entry, :any_folder)
       }
     }
   }

@@ -1,22 +1,6 @@
 // Why respelling never puts two entries at one path.
 part of letter_case
 
-spec fn name_start(path: [u8]) -> Int {
-  claim 0 <= result <= path.size and is_folder(path[..result]) and not path[result..].has('/')
-
-  if path.size == 0 or path[path.size - 1] == '/' {
-    path.size
-  } else {
-    name_start(path[..path.size - 1])
-  }
-}
-
-spec fn folder_of(path: [u8]) -> [u8] { path[..name_start(path)] }
-spec fn name_of(path: [u8]) -> [u8] { path[name_start(path)..] }
-
-// A folder is written with its slash, and the top is empty.
-spec fn is_folder(folder: [u8]) -> Bool { folder.size == 0 or folder[folder.size - 1] == '/' }
-
 proof fn path_parts(path: [u8]) {
   claim path == folder_of(path) + name_of(path)
   claim is_folder(folder_of(path)) and not name_of(path).has('/')
