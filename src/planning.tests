@@ -51,6 +51,15 @@ test "nor does a second spelling of its folder, in another mod or the clean game
   expect make_plan(survey(both, game, [mod])).verdicts == [:absent]
 }
 
+test "a mod that spells a folder in two ways is found in both" {
+  mod = "Textures/a=1 textures/b=1"
+  expect make_plan(survey("Textures/a=0", "Textures/a=9 Textures/b=1", [mod])).order == [0]
+
+  game = "Textures/a=1 Textures/b=1 own=2"
+  plan = make_plan(survey("", game, [mod, "Textures/b=2 own=2"]))
+  expect plan.order == [1, 0] and plan.personal == Layer { entries: Map() }
+}
+
 test "the layers reproduce any game" (clean: Sketch, game: Sketch, sketches: List<Sketch>) {
   library = sketches.map(sketch => Mod { name: "", tree: sketch.tree() })
   plan = make_plan(Survey { game: game.tree(), clean: clean.tree(), library })
