@@ -49,3 +49,41 @@ test "a mod with one spelling of each name gets the game's" (
 ) {
   expect respell(listing([in_game]), listing([in_mod])).tree == tree(listing([in_game]))
 }
+
+// Copies a file in as Windows does, where a name that's already there keeps its spelling.
+fn copy_in(edit game: Tree, path: Str, entry: Entry) {
+  var place = ""
+  for name in path.split('/') {
+    if not place.is_empty() { game[place] = :folder }
+    asked = if place.is_empty() { "{name}" } else { "{place}/{name}" }
+    place = game.keys().first_where(each => each.equals_no_case_ascii(asked)) else asked
+  }
+
+  game[place] = entry
+}
+
+// Each file has a name of its own, so that none replaces another.
+fn numbered(folders: [(Spelling, Spelling)]) -> Tree {
+  tree(
+    List
+      .filled_by(folders.size, at => "{folders[at].0.text}/{folders[at].1.text}/f{at}=1")
+      .join(" ")
+  )
+}
+
+test "a mod that Windows copied in is found whole, however it spells its folders" (
+  before: List<(Spelling, Spelling)>,
+  folders: List<(Spelling, Spelling)>,
+) {
+  mod = numbered(folders)
+  var game = Map<Text, Entry>()
+  for files in [numbered(before), mod] {
+    for path, entry in files {
+      if entry is not :folder { copy_in(edit game, path, entry) }
+    }
+  }
+
+  found = Spellings.of(game).respell(mod).tree
+  expect found.all((path, entry) => game.get(path) == entry)
+  expect found.count((_, entry) => entry is not :folder) == folders.size
+}
