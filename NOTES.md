@@ -27,8 +27,8 @@
   pipe, a device or anything unreadable stops the run.
 - What isn't a folder at the top of the library, even a link to one, is skipped and listed.
 - A mod's name for a file or a folder is changed to the game's if they differ only in case, and the
-  mod is written that way. Of two such names in one folder of a mod, at most one gets the game's
-  spelling. The clean game is written as it is.
+  mod is written that way. Its folders that then have the same path become one. Of two files that
+  would, only one gets the game's spelling. The clean game is written as it is.
 - A mod is only looked for at the game's top. If it was unpacked a level off, its files go to the
   last layer, and the report says which mod has the same bytes.
 - A mod that later ones overwrote completely leaves no trace, and isn't in the order.

@@ -69,8 +69,9 @@ Files count as the same when their sizes and SHA-256 digests are.
 - A mod is in the order just when it has a file in the game that the clean game doesn't have at that
   path, and that no other mod has under that name in any folder, whatever the case. No mod is there
   twice.
-- Matching a mod's names to the game's changes only their case, and loses or adds nothing. It leaves
-  alone a path that the game has exactly, and can't make a shared file look like the mod's own.
+- Matching a mod's names to the game's changes only their case, which can make two folders one, and
+  loses or adds nothing. It leaves alone a path that the game has exactly, and can't make a shared
+  file look like the mod's own.
 - The plan has an overwrite for each path in the game where one mod in the order has what's there
   and another would replace or remove it, and each names just the mods on its two sides.
 - If some order explains all of those overwrites, the plan's does, and has no contradiction. If none

@@ -24,7 +24,6 @@ pub fn Spellings.of(game: Tree) -> Spellings {
 fn Spellings.name_in_game(self, folder: Str, name: Str) -> Text {
   claim unicode.folded(result) == unicode.folded(name)
   claim name.bytes.has('/') or not result.bytes.has('/')
-  claim every path, _ in @game { path != folder.bytes + name or result == name }
 
   if @game.has("{folder}{name}") { return name }
   @names.get((folder, unicode.fold_simple(name))) else name
@@ -35,76 +34,134 @@ pub data Respelled { tree: Tree, old_paths: Map<Text, Text> }
 
 pub spec fn Respelled.old_path(self, path: Text) -> Text { @old_paths.get(path) else path }
 
-// It has each of the original's entries once and nothing else, at paths that differ only in case.
-// A path that the game has is as it was.
+// It has each of the original's files and links once, each of its folders, and nothing else, at
+// paths that differ only in case. A path that the game has is as it was.
 pub spec fn Respelled.is_from(self, original: Tree, game: Tree) -> Bool {
-  @is_part_of(original, game) and every before, _ in original {
-    any path, _ in @tree { @old_path(path) == before }
+  (every path, entry in @tree {
+    @is_respelled(path, entry, original) and every other, _ in @tree {
+      entry is :folder or other == path or @old_path(other) != @old_path(path)
+    }
+  })
+    and every before, entry in original {
+      any path, _ in @tree { @stands_for(path, before, entry, game) }
+    }
+}
+
+pub spec fn Respelled.is_respelled(self, path: Text, entry: Entry, original: Tree) -> Bool {
+  original.get(@old_path(path)) == entry and unicode.folded(@old_path(path)) == unicode.folded(path)
+}
+
+// One folder can stand for several.
+pub spec fn Respelled.stands_for(self, path: Text, before: Text, entry: Entry, game: Tree) -> Bool {
+  @tree.get(path) == entry
+    and unicode.folded(path) == unicode.folded(before)
+    and (entry is :folder or @old_path(path) == before)
+    and (path == before or not game.has(before))
+}
+
+// Only folders can share a path.
+fn has_room(tree: Tree, path: Str, entry: Entry) -> Bool {
+  not tree.has(path) or (entry is :folder and tree.get(path) is some(:folder))
+}
+
+// Returns the path that's nearest to the game's spelling and still has room for this entry of
+// `mod`. Its folder has moved to `folder`.
+fn Spellings.place_for(
+  self,
+  path: Text,
+  entry: Entry,
+  folder: Text,
+  mod: Tree,
+  taken: Tree,
+) -> Text {
+  proved require is_folder(folder) and unicode.folded(folder) == unicode.folded(folder_of(path))
+  claim unicode.folded(result) == unicode.folded(path)
+  claim result == path
+    or (folder_of(result) == folder and has_room(taken, result, entry) and not @game.has(path))
+
+  if @game.has(path) { return path }
+  (old_folder, old_name) = split(path)
+  name = @name_in_game(folder, old_name)
+  proof {
+    path_parts(path)
+    parts_of_joined(folder, old_name)
+    parts_of_joined(folder, name)
+    folded_join(old_folder, old_name)
+    folded_join(folder, old_name)
+    folded_join(folder, name)
+  }
+
+  if has_room(mod, "{old_folder}{name}", entry) and has_room(taken, "{folder}{name}", entry) {
+    "{folder}{name}"
+  } else if has_room(taken, "{folder}{old_name}", entry) {
+    "{folder}{old_name}"
+  } else {
+    path
   }
 }
 
-pub spec fn Respelled.is_part_of(self, original: Tree, game: Tree) -> Bool {
-  every path, entry in @tree {
-    original.get(@old_path(path)) == entry
-      and unicode.folded(@old_path(path)) == unicode.folded(path)
-      and (@old_path(path) == path or not game.has(@old_path(path)))
-      and every other, _ in @tree { other == path or @old_path(other) != @old_path(path) }
-  }
-}
-
+// Puts the entry at this path too, unless it's there already.
 fn Respelled.add(edit self, path: Text, old_path: Text, entry: Entry) {
-  proved require not @tree.has(path) and not @old_paths.has(path)
-  claim @extends(old self, path, old_path, entry)
+  claim if (old @tree).has(path) {
+    identical(self, old self)
+  } else {
+    @extends(old self, path, old_path, entry)
+  }
 
+  if @tree.has(path) { return }
   @tree[path] = entry
-  if path != old_path { @old_paths[path] = old_path }
+  @old_paths[path] = old_path
 }
 
-// Returns the tree with its names spelled as the game spells them. If it has two names that differ
-// only in case, at most one gets the game's spelling, so no entry is lost.
+// Returns the tree with its names spelled as the game spells them. Folders that then have the same
+// path become one. Of two files that would, only one does, so that neither is lost.
 pub fn Spellings.respell(self, tree: Tree) -> Respelled {
-  proved require fits_a_disk(@game)
+  proved require fits_a_disk(tree)
   claim result.is_from(tree, @game) and fits_a_disk(result.tree)
 
-  var respelled = Respelled { tree: Map(), old_paths: Map() }
+  // Each entry's old path is held for it until the end, in case there's no room at a better one.
+  var respelled = Respelled { tree, old_paths: Map() }, used = Set<Text>()
   var new_folders = Map<Text, Text>.of_pairs([("", "")])
   paths = tree.keys().sorted()
   prove paths.all_distinct(path => path)
   prove every path: Text { paths.has(path) == tree.has(path) }
   for at, path in paths {
-    invariant respelled.is_on_track(tree, @game)
-    invariant every each, _ in respelled.tree { paths[..at].has(respelled.old_path(each)) }
-    invariant every done in paths[..at] {
-      any each, _ in respelled.tree { respelled.old_path(each) == done }
+    invariant respelled.is_on_track(tree, @game, used, paths[..at])
+    invariant every from, to in new_folders {
+      unicode.folded(from) == unicode.folded(to) and has_folder(respelled.tree, to)
     }
 
-    invariant every from, to in new_folders { respelled.moves_folder(from, to) }
-
-    (old_folder, old_name) = split(path)
-    folder = new_folders[old_folder]
-    name = @name_in_game(folder, old_name)
-    is_taken = tree.has("{old_folder}{name}") or respelled.tree.has("{folder}{name}")
-    new_path = if is_taken { "{folder}{old_name}" } else { "{folder}{name}" }
+    entry = tree[path]
+    folder = new_folders[split(path).0]
+    place = @place_for(path, entry, folder, tree, respelled.tree)
 
     spec before = respelled
+    spec used_before = used
+    respelled.add(place, path, entry)
+    used.add(place)
+    used.extend(layers.folders_above(place))
+    if entry is :folder { new_folders["{path}/"] = "{place}/" }
+
     prove not paths[..at].has(path)
     proof {
-      path_parts(path)
-      parts_of_joined(folder, old_name)
-      parts_of_joined(folder, name)
-      folded_join(old_folder, old_name)
-      folded_join(folder, old_name)
-      folded_join(folder, name)
-      folder_is_alike(respelled, tree, @game, path, folder)
+      folded_join(path, "/")
+      folded_join(place, "/")
+      adding_stays_on_track(
+        before,
+        respelled,
+        used_before,
+        used,
+        paths[..at],
+        tree,
+        @game,
+        path,
+        place,
+      )
     }
-
-    // The entry stays in its folder and takes no other's name, so nothing is at its new path.
-    prove respelled.may_move(path, new_path, tree, @game)
-    proof new_path_is_free(respelled, tree, @game, path, new_path)
-    respelled.add(new_path, path, tree[path])
-    proof adding_stays_on_track(before, respelled, tree, @game, path, new_path)
-    if tree[path] is :folder { new_folders["{path}/"] = "{new_path}/" }
   }
 
+  spec whole = respelled
+  respelled.tree.retain((path, _) => used.has(path))
+  proof used_paths_suffice(whole, respelled, used, paths, tree, @game)
   respelled
 }

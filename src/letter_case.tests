@@ -21,6 +21,17 @@ test "two names that differ only in case stay apart" {
   expect respell("ab=0", "AB=1 Ab=2").tree == tree("ab=1 Ab=2")
 }
 
+test "folders become one, but for the files that would then clash" {
+  expect respell("Ab/c=0", "AB/c=1 ab/d=2 aB/").tree == tree("Ab/c=1 Ab/d=2")
+  expect respell("Ab/c=0", "Ab/c=1 ab/c=2 ab/d=3").tree == tree("Ab/c=1 ab/c=2 Ab/d=3")
+  expect respell("Ab/c=0", "Ab=1 ab/c=2").tree == tree("Ab=1 ab/c=2")
+  expect respell("Ab/c=0", "ab/C=1 ab/c=2").tree == tree("Ab/C=1 Ab/c=2")
+}
+
+test "folders stay apart if the game has both, or neither" {
+  expect respell(each("Ab/ ab/", ""), "Ab/c=1 ab/d=2").tree == tree("Ab/c=1 ab/d=2")
+}
+
 table Spelling | text: Str {
   lower        | "ab"
   upper        | "AB"
@@ -37,8 +48,14 @@ test "no entry is lost, and only case changes" (
 ) {
   found = respell(listing(game), listing(mod))
   before = found.tree.map((path, entry) => (found.old_paths.get(path) else path, entry))
-  expect before.size == tree(listing(mod)).size
-  expect Map.of(before, ((path, entry)) => ("{path}", entry)) == tree(listing(mod))
+  original = tree(listing(mod))
+  kept = Map.of(before, ((path, entry)) => ("{path}", entry))
+  expect kept.size == before.size and kept.all((path, entry) => original.get(path) == entry)
+  for path, entry in original {
+    is_merged = entry is :folder and kept.any((each, _) => each.equals_no_case_ascii(path))
+    expect kept.has(path) or is_merged
+  }
+
   expect found.old_paths.all((path, old_path) => path.equals_no_case_ascii(old_path))
   expect layers.is_well_formed(found.tree)
 }

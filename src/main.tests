@@ -373,7 +373,8 @@ test "any folder is rebuilt from its layers" (clean: Sketch, game: Sketch, mods:
 }
 
 test "a mod's folder is written in the game's case" with scenarios {
-  files = "clean/Data/a=0 game/Data/a=1 game/Data/b=9 library/One/data/A=1 library/One/data/B=1"
+  second = each("data", "DATA")
+  files = "clean/Data/a=0 game/Data/a=1 game/Data/b=9 library/One/data/A=1 library/One/{second}/B=1"
   with_files(files, () => {
     expect run_command("apply {inputs} --to out").stdout.contains("upper and lower case:\n  One\n")
     expect scan("out/mods/One") == tree("Data/a=1 Data/b=1")

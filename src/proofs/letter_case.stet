@@ -1,4 +1,4 @@
-// Why respelling never puts two entries at one path.
+// Why respelling loses no entry, and repeats no file.
 part of letter_case
 
 proof fn path_parts(path: [u8]) {
@@ -33,89 +33,98 @@ spec fn Respelled.extends(
   }
 }
 
-spec fn Respelled.moves_folder(self, from: [u8], to: [u8]) -> Bool {
-  (from.size == 0 and to.size == 0) or any path, entry in @tree {
-    entry is :folder and to == path.bytes + ['/'] and from == @old_path(path).bytes + ['/']
-  }
+// The folder is written with its slash.
+spec fn has_folder(tree: Tree, folder: [u8]) -> Bool {
+  folder.size == 0 or any path, entry in tree { entry is :folder and folder == path.bytes + ['/'] }
 }
 
-// The entry stays in its folder, and doesn't take the name of another one there.
-spec fn Respelled.stays_apart(self, from: Text, to: Text, original: Tree) -> Bool {
-  @moves_folder(folder_of(from), folder_of(to))
-    and every other, _ in original { other == from or other != folder_of(from) + name_of(to) }
-}
-
-spec fn Respelled.may_move(self, from: Text, to: Text, original: Tree, game: Tree) -> Bool {
-  original.has(from)
-    and (every path, _ in @tree { @old_path(path) != from })
-    and @stays_apart(from, to, original)
-    and unicode.folded(from) == unicode.folded(to)
-    and (from == to or not game.has(from))
-    and (name_of(to) == name_of(from) or not @tree.has(to))
-}
-
-spec fn Respelled.is_on_track(self, original: Tree, game: Tree) -> Bool {
-  @is_part_of(original, game)
-    and fits_a_disk(@tree)
-    and (every path, _ in @old_paths { @tree.has(path) })
-    and every path, _ in @tree { @stays_apart(@old_path(path), path, original) }
-}
-
-proof fn folder_is_alike(respelled: Respelled, original: Tree, game: Tree, path: Text, to: Text) {
-  require respelled.is_part_of(original, game), fits_a_disk(game)
-  require respelled.moves_folder(folder_of(path), to)
-  claim is_folder(to) and unicode.folded(folder_of(path)) == unicode.folded(to)
-  claim folder_of(path) == to or not game.has(path)
-
-  prove every parent, _ in respelled.tree {
-    if folder_of(path) == respelled.old_path(parent).bytes + ['/'] {
-      unicode.folded(folder_of(path)) == unicode.folded(parent.bytes + ['/'])
-        and layers.is_inside(path, respelled.old_path(parent))
+// It has all of the original, and a new path for some of what's done. `used` has the paths to keep.
+spec fn Respelled.is_on_track(
+  self,
+  original: Tree,
+  game: Tree,
+  used: Set<Text>,
+  done: [Text],
+) -> Bool {
+  fits_a_disk(@tree)
+    and (every path, entry in original { @tree.get(path) == entry and @old_path(path) == path })
+    and (every path, entry in @tree { @is_respelled(path, entry, original) })
+    and (every path in used {
+      @tree.has(path) and every above: Text { not layers.is_inside(path, above) or used.has(above) }
+    })
+    and (every path in used {
+      @tree.get(path) is some(:folder)
+        or (done.has(@old_path(path))
+          and every other in used { other == path or @old_path(other) != @old_path(path) })
+    })
+    and every before, entry in original {
+      not done.has(before) or any path in used { @stands_for(path, before, entry, game) }
     }
-  } by {
-    folded_join(respelled.old_path(parent), ['/'])
-  }
-}
-
-proof fn one_folder_moves_there(respelled: Respelled, a: [u8], b: [u8], to: [u8]) {
-  claim if respelled.moves_folder(a, to) and respelled.moves_folder(b, to) { a == b }
-}
-
-proof fn new_path_is_free(respelled: Respelled, original: Tree, game: Tree, from: Text, to: Text) {
-  require respelled.is_on_track(original, game), respelled.may_move(from, to, original, game)
-  claim not respelled.tree.has(to) and not respelled.old_paths.has(to)
-
-  one_folder_moves_there(
-    respelled,
-    folder_of(from),
-    folder_of(respelled.old_path(to)),
-    folder_of(to),
-  )
 }
 
 proof fn adding_stays_on_track(
   before: Respelled,
   after: Respelled,
+  used_before: Set<Text>,
+  used: Set<Text>,
+  done: [Text],
   original: Tree,
   game: Tree,
   from: Text,
   to: Text,
 ) {
-  require before.is_on_track(original, game), before.may_move(from, to, original, game)
-  require original.get(from) is some(entry) and after.extends(before, to, from, entry)
-  claim after.is_on_track(original, game)
-  claim every a: List<u8> {
-    every b: List<u8> { not before.moves_folder(a, b) or after.moves_folder(a, b) }
+  require before.is_on_track(original, game, used_before, done), not done.has(from)
+  require unicode.folded(to) == unicode.folded(from)
+  require original.get(from) is some(entry)
+    and (to == from
+      or (has_folder(before.tree, folder_of(to))
+        and has_room(before.tree, to, entry)
+        and not game.has(from)))
+    and if before.tree.has(to) {
+      identical(after, before)
+    } else {
+      after.extends(before, to, from, entry)
+    }
+
+  require every path: Text {
+    used.has(path) == (used_before.has(path) or path == to or layers.is_inside(to, path))
   }
+
+  claim after.is_on_track(original, game, used, done + [from])
 
   prove every path, entry in before.tree {
     after.tree.get(path) == entry and after.old_path(path) == before.old_path(path)
   }
 
-  prove after.is_part_of(original, game)
   prove every above: Text {
     if layers.is_inside(to, above) { before.tree.get(above) is some(:folder) }
   }
 
-  prove every path, _ in after.tree { after.stays_apart(after.old_path(path), path, original) }
+  prove original.get(from) is some(entry) and after.stands_for(to, from, entry, game)
+}
+
+proof fn used_paths_suffice(
+  whole: Respelled,
+  kept: Respelled,
+  used: Set<Text>,
+  done: [Text],
+  original: Tree,
+  game: Tree,
+) {
+  require whole.is_on_track(original, game, used, done),
+    every path, _ in original { done.has(path) }
+  require identical(kept.old_paths, whole.old_paths)
+  require every path: Text {
+    kept.tree.get(path) == if used.has(path) { whole.tree.get(path) } else { none }
+  }
+
+  claim kept.is_from(original, game) and fits_a_disk(kept.tree)
+
+  prove every path, entry in kept.tree { used.has(path) and whole.tree.get(path) == entry }
+  prove every path, entry in kept.tree { kept.is_respelled(path, entry, original) }
+  prove every before, entry in original {
+    every path in used {
+      if whole.stands_for(path, before, entry, game) { kept.stands_for(path, before, entry, game) }
+    }
+  }
 }
