@@ -170,6 +170,14 @@ test "a long list is shortened unless all of it is asked for" with scenarios {
   })
 }
 
+test "apply shows whole lists if they're asked for" with scenarios {
+  mods = List.filled_by(22, n => "library/mod{n.zero_pad(2)}/a").join(" ")
+  with_files("clean/x game/x {mods}", () => {
+    expect run_command("apply {inputs} --to out").stdout.contains("(--all lists them)")
+    expect run_command("apply {inputs} --to whole --all").stdout.contains("  mod20\n  mod21\n\n")
+  })
+}
+
 test "a name can't send control characters to the terminal" with scenarios {
   with_files("clean/x game/x library/evil\u{1b}[2J/a", () => {
     expect run_command("preview {inputs}").stdout.contains("  evil\u{fffd}[2J\n")
