@@ -178,6 +178,16 @@ test "apply shows whole lists if they're asked for" with scenarios {
   })
 }
 
+// The two print one report, so what it advises has to work for both.
+test "apply takes every option that preview takes" with scenarios {
+  with_files("", () => {
+    of_apply = run_command("apply --help").stdout.words().list().map(word => "{word}")
+    for word in run_command("preview --help").stdout.words() {
+      if word.starts_with("--") { expect of_apply.has(word) }
+    }
+  })
+}
+
 test "a name can't send control characters to the terminal" with scenarios {
   with_files("clean/x game/x library/evil\u{1b}[2J/a", () => {
     expect run_command("preview {inputs}").stdout.contains("  evil\u{fffd}[2J\n")
