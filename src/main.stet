@@ -36,6 +36,7 @@ data Apply {
   clean: cli.File,  // an unmodified copy of the game
   mods: cli.File,   // the library, with a folder for each unpacked mod
   to: cli.File,     // where to write the layers. It mustn't exist yet
+  all: Bool,        // don't shorten long lists
 }
 
 data Rebuild {
@@ -107,7 +108,7 @@ fn save(to: Path, sources: [io.Folder], items: [saving.Item]) {
   if received is some(signal) { Signals.exit_with_signal(signal) }
 }
 
-fn apply(inputs: Inputs, to: Path) {
+fn apply(inputs: Inputs, to: Path, detail: report.Detail) {
   claim if succeeds { saving.save_new_folder returned _ }
   claim before saving.save_new_folder(_, _, _) {
     any check_destination(_, kept_clear) returned _ {
@@ -129,7 +130,7 @@ fn apply(inputs: Inputs, to: Path) {
   plan = planning.make_plan(survey)
   items = arrangement.list_items(survey, plan, report.describe(survey, plan, skipped, :full))
   save(to, arrangement.Source.all.map(source => inputs.open(source)), items)
-  Console.print(report.describe(survey, plan, skipped, :brief))
+  Console.print(report.describe(survey, plan, skipped, detail))
   Console.print("Wrote the layers to {to}.")
 }
 
@@ -153,7 +154,7 @@ fn run(command: Command) {
     }
     :apply(game, options) => {
       inputs = Inputs { game: game.path(), clean: options.clean.path(), mods: options.mods.path() }
-      apply(inputs, options.to.path())
+      apply(inputs, options.to.path(), if options.all { :full } else { :brief })
     }
     :rebuild(from, options) => rebuild(from.path(), options.to.path())
   }
