@@ -330,6 +330,15 @@ test "a file that's still in the game keeps the permissions and time it has ther
   })
 }
 
+test "a private game stays private" with scenarios {
+  with_files(small, () => {
+    prepare(() => file_details.chmod("game", 0o700))
+    expect run_command("apply {inputs} --to out").exit_code == 0
+    expect run_command("rebuild out --to again").exit_code == 0
+    expect mode_and_time("out").0 == 0o700 and mode_and_time("again").0 == 0o700
+  })
+}
+
 const small = "clean/a=0 clean/b=0 library/One/a=1 game/a=1 game/c=9"
 
 test "whatever fails, the layers are written whole or not at all" with scenarios {
