@@ -339,6 +339,38 @@ test "a private game stays private" with scenarios {
   })
 }
 
+fn files_and_folders() -> List<Path> {
+  names = scan(".").filter((_, entry) => entry is not :link(_)).keys()
+  names.map(name => Path.inside(".", name) else panic("it's inside"))
+}
+
+test "all that's written but the manifest and the report keeps its permissions and time" (
+  clean: Sketch,
+  game: Sketch,
+  mod: Sketch,
+) with scenarios {
+  with_files("game/own=1 library/One/own=1", () => {
+    write_sketch("clean", clean)
+    write_sketch("game", game)
+    write_sketch("library/One", mod)
+    time = system.FileTime.from_seconds(1000)
+    before = files_and_folders()
+    prepare(
+      () => for path in before {
+        file_details.chmod(path, 0o710)
+        file_details.set_times(path, time, time)
+      }
+    )
+
+    expect run_command("apply {inputs} --to out").exit_code == 0
+    expect run_command("rebuild out --to again").exit_code == 0
+    for path in files_and_folders() {
+      is_new = "{path}".ends_with("/layers.json") or "{path}".ends_with("/report.txt")
+      expect is_new or mode_and_time(path) == (0o710, 1000)
+    }
+  })
+}
+
 const small = "clean/a=0 clean/b=0 library/One/a=1 game/a=1 game/c=9"
 
 test "whatever fails, the layers are written whole or not at all" with scenarios {
