@@ -21,8 +21,10 @@
 
 ## Other rules
 - Only paths, bytes and link targets are compared. Permissions and times aren't evidence.
-- Copies keep their permissions, and their times to the second. A file that's still in the game gets
-  those that it has there, whichever layer it's in.
+- Copies keep their permissions, and their times to the second unless those are centuries ahead. A
+  file that's still in the game gets those that it has there, whichever layer it's in. A folder's
+  owner can always write to it, and set-ID and sticky bits are dropped. `--to` itself is no more open
+  to other users than the game, or the layers, that it's made from.
 - Empty folders are reproduced. Links are copied as links, wherever they lead, and never followed. A
   pipe, a device or anything unreadable stops the run.
 - What isn't a folder at the top of the library, even a link to one, is skipped and listed.

@@ -16,11 +16,12 @@ pub data Manifest { order: List<Text>, deleted: List<Text> }
 
 pub Manifest is Json { is_saved = true }
 
-// The folders that a plan's files are copied from, in the order that they're passed for saving.
+// The folders that a plan's files are copied from, in the order that they're passed for saving. The
+// game is first, so that the layers are as private as it is.
 pub type Source = game | clean | library
 
-spec fn is_new_folder(item: Item, folder: [u8]) -> Bool {
-  item.path == folder and item.filling is :new_folder
+spec fn is_folder(item: Item, folder: [u8]) -> Bool {
+  item.path == folder and item.filling is :copy_of(original) and original.entry is :folder
 }
 
 spec fn is_copy(item: Item, folder: [u8], path: Text, entry: Entry) -> Bool {
@@ -31,13 +32,13 @@ spec fn is_copy(item: Item, folder: [u8], path: Text, entry: Entry) -> Bool {
 
 // The items make `folder`, and put all of the tree in it.
 spec fn has_layer(items: [Item], folder: [u8], tree: Tree) -> Bool {
-  (any item in items { is_new_folder(item, folder) }) and every path, entry in tree {
+  (any item in items { is_folder(item, folder) }) and every path, entry in tree {
     any item in items { is_copy(item, folder, path, entry) }
   }
 }
 
 spec fn is_in_layer(item: Item, folder: [u8], tree: Tree) -> Bool {
-  is_new_folder(item, folder) or any path, entry in tree { is_copy(item, folder, path, entry) }
+  is_folder(item, folder) or any path, entry in tree { is_copy(item, folder, path, entry) }
 }
 
 spec fn folder_of(mod: Mod) -> [u8] { mods_folder.bytes + ['/'] + mod.name }
@@ -63,7 +64,7 @@ pub spec fn arranges(items: [Item], survey: Survey, plan: Plan) -> Bool {
     and items[0].filling is :new_file(text)
     and is_manifest_of(text, survey, plan)
     and items[1].path == report_file
-    and is_new_folder(items[2], mods_folder)
+    and is_folder(items[2], mods_folder)
     and has_layer(items, clean_folder, survey.clean)
     and has_mods(items, survey.library, plan.order)
     and has_layer(items, personal_folder, plan.personal.entries)
@@ -86,22 +87,28 @@ spec fn is_in_mods(item: Item, library: [Mod], order: [Size]) -> Bool {
   }
 }
 
-// Adds `folder`, with a copy of `tree`, whose entries are in `source` at the paths that `locate`
-// gives. What the game still has is copied from there instead, so that it keeps the permissions and
-// the time that it had in the game.
+// A folder, without what's in it, that gets the permissions and the time of `from` in `source`.
+fn folder_like(path: Str, source: Source, from: Str) -> Item {
+  Item { path, filling: :copy_of(Original { source: Int(source), path: from, entry: :folder }) }
+}
+
+// Adds `folder`, with a copy of `tree`. In `source`, that's the folder `top`, and its entries are
+// at the paths that `locate` gives. What the game still has is copied from there instead, so that
+// it keeps the permissions and the time that it had in the game.
 fn add_layer(
   edit items: List<Item>,
   folder: Str,
   tree: Tree,
   game: Tree,
   source: Source,
+  top: Str,
   locate: fn(Str) -> Text,
 ) {
   claim items.size > old items.size and every at, item in old items { items[at] == item }
   claim has_layer(items, folder, tree)
   claim every at in old items.size..items.size { is_in_layer(items[at], folder, tree) }
 
-  items.push(Item { path: folder, filling: :new_folder })
+  items.push(folder_like(folder, source, top))
   for path, entry in tree {
     original = if game.get(path) == entry {
       Original { source: Int(Source.game), path, entry }
@@ -132,10 +139,10 @@ pub fn list_items(survey: Survey, plan: Plan, report: Str) -> List<Item> {
   var items: List<Item> = [
     Item { path: manifest_file, filling: :new_file(write_manifest(survey, plan)) },
     Item { path: report_file, filling: :new_file(report) },
-    Item { path: mods_folder, filling: :new_folder },
+    folder_like(mods_folder, :library, ""),
   ]
 
-  add_layer(edit items, clean_folder, survey.clean, survey.game, :clean, path => path)
+  add_layer(edit items, clean_folder, survey.clean, survey.game, :clean, "", path => path)
   for done, index in plan.order {
     invariant has_layer(items, clean_folder, survey.clean)
     invariant has_mods(items, survey.library, plan.order[..done])
@@ -145,11 +152,20 @@ pub fn list_items(survey: Survey, plan: Plan, report: Str) -> List<Item> {
     }
 
     mod = survey.library[index]
-    add_layer(edit items, "{mods_folder}/{mod.name}", mod.tree, survey.game, :library, path => {
+    folder = "{mods_folder}/{mod.name}"
+    add_layer(edit items, folder, mod.tree, survey.game, :library, mod.name, path => {
       "{mod.name}/{mod.library_paths.get(path) else path}"
     })
   }
 
-  add_layer(edit items, personal_folder, plan.personal.entries, survey.game, :game, path => path)
+  add_layer(
+    edit items,
+    personal_folder,
+    plan.personal.entries,
+    survey.game,
+    :game,
+    "",
+    path => path,
+  )
   items
 }

@@ -331,11 +331,12 @@ test "a file that's still in the game keeps the permissions and time it has ther
 }
 
 test "a private game stays private" with scenarios {
+  (mode, kept) = each((0o700, 0o700), (0o744, 0o700), (0o750, 0o750), (0o755, 0o755))
   with_files(small, () => {
-    prepare(() => file_details.chmod("game", 0o700))
+    prepare(() => file_details.chmod("game", mode))
     expect run_command("apply {inputs} --to out").exit_code == 0
     expect run_command("rebuild out --to again").exit_code == 0
-    expect mode_and_time("out").0 == 0o700 and mode_and_time("again").0 == 0o700
+    expect mode_and_time("out").0 == kept and mode_and_time("again").0 == kept
   })
 }
 
@@ -344,7 +345,7 @@ fn files_and_folders() -> List<Path> {
   names.map(name => Path.inside(".", name) else panic("it's inside"))
 }
 
-test "all that's written but the manifest and the report keeps its permissions and time" (
+test "every copy keeps its permissions and time, and nothing new is more open than the game" (
   clean: Sketch,
   game: Sketch,
   mod: Sketch,
@@ -365,8 +366,11 @@ test "all that's written but the manifest and the report keeps its permissions a
     expect run_command("apply {inputs} --to out").exit_code == 0
     expect run_command("rebuild out --to again").exit_code == 0
     for path in files_and_folders() {
-      is_new = "{path}".ends_with("/layers.json") or "{path}".ends_with("/report.txt")
-      expect is_new or mode_and_time(path) == (0o710, 1000)
+      match "{path}".trim_prefix("./") {
+        "out" | "again" => expect mode_and_time(path).0 == 0o700
+        "out/layers.json" | "out/report.txt" => expect mode_and_time(path).0 == 0o600
+        else => expect mode_and_time(path) == (0o710, 1000)
+      }
     }
   })
 }

@@ -9,7 +9,7 @@ import ./scanning { Hasher }
 // Something that a scan found at `path`, in the folder that has the position `source`.
 pub data Original { source: Size, path: Text, entry: Entry }
 
-pub type Filling = copy_of(Original) | new_folder | new_file(Text)
+pub type Filling = copy_of(Original) | new_file(Text)
 
 pub data Item { path: Text, filling: Filling }
 
@@ -54,7 +54,6 @@ fn Copier.step(edit self, edit out: List<u8>) -> UnpackStep {
   @done += 1
   match item.filling {
     :copy_of(original) => @start_copy(item.path, original)
-    :new_folder => :folder(item.path, EntryMetadata {})
     :new_file(text) => {
       out.extend(text)
       :file(item.path, EntryMetadata {})
@@ -62,7 +61,17 @@ fn Copier.step(edit self, edit out: List<u8>) -> UnpackStep {
   }
 }
 
-// Creates the folder `to`, which mustn't exist. Each folder has to come before the items inside it.
+// The mode for new files, which also decides who may enter the new folder. It gives nothing to a
+// group, or to others, who can't enter `folder`.
+fn mode_like(folder: io.Folder) -> Int {
+  found = Int(file_details.metadata_of(folder).mode)
+  group = if (found & 0o010) != 0 { found & 0o060 } else { 0 }
+  others = if (found & 0o001) != 0 { found & 0o006 } else { 0 }
+  0o600 | group | others
+}
+
+// Creates the folder `to`, which mustn't exist, and makes it as private as the first source.
+// Each folder has to come before the items inside it.
 pub fn save_new_folder(to: Path, sources: [io.Folder], items: [Item]) {
   // The default limits are for strangers' archives, but these files are on the player's disk
   // already. Links are copied as they are, wherever they lead, and none is followed.
@@ -74,7 +83,7 @@ pub fn save_new_folder(to: Path, sources: [io.Folder], items: [Item]) {
     special_files: :inside_links_or_reject,
     allow_control_chars: true,
     allow_executable: true,
-    mode: 0o666,
+    mode: mode_like(sources[0]),
   }.any_links()
 
   var copier = Copier { sources, items }

@@ -15,18 +15,13 @@ fn save(items: [Item]) {
 
 fn scan(folder: Path) -> layers.Tree { scanning.scan(io.Folder.open_to_read(folder)) }
 
-test "files, folders and links are copied, and new ones are made" {
+test "files, folders and links are copied, and new files are made" {
   Fs.write_file("in/d/big", List.filled_by(300_000, n => u8(n % 251)))
   Fs.write_file("in/empty", "")
   file_details.make_symlink("/elsewhere", "in/away")
   copies = scan("in").map((path, entry) => copy_item(path, entry))
-  save(
-    copies + [
-      Item { path: "new", filling: :new_folder },
-      Item { path: "new/a", filling: :new_file("1") },
-    ]
-  )
-  expect scan("out") == layers.Layer { entries: tree("new/a=1") }.laid_over(scan("in"))
+  save(copies + [Item { path: "d/new", filling: :new_file("1") }])
+  expect scan("out") == layers.Layer { entries: tree("d/new=1") }.laid_over(scan("in"))
 }
 
 test "a copy keeps its permissions and its time" {
