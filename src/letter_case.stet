@@ -24,6 +24,7 @@ pub fn Spellings.of(game: Tree) -> Spellings {
 fn Spellings.name_in_game(self, folder: Str, name: Str) -> Text {
   claim unicode.folded(result) == unicode.folded(name)
   claim name.bytes.has('/') or not result.bytes.has('/')
+  claim every path, _ in @game { path != folder.bytes + name or result == name }
 
   if @game.has("{folder}{name}") { return name }
   @names.get((folder, unicode.fold_simple(name))) else name
