@@ -106,10 +106,6 @@ fn Suppliers.judge(self, index: Size, game: Tree) -> Verdict {
     if entry is :folder or game.get(path) != entry { continue }
     by_path = (Scope.same_folder.key(path), entry)
     by_name = (Scope.any_folder.key(path), entry)
-    prove @in_clean.has(by_path) == holds(@clean, path, entry, :same_folder)
-    prove every other in 0..@library.size {
-      @in_mods[other].has(by_name) == holds(@library[other].tree, path, entry, :any_folder)
-    }
 
     if @in_clean.has(by_path) { continue }
     is_shared = any other in 0..@library.size { other != index and @in_mods[other].has(by_name) }

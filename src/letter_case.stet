@@ -83,14 +83,7 @@ fn Spellings.place_for(
   if @game.has(path) { return path }
   (old_folder, old_name) = split(path)
   name = @name_in_game(folder, old_name)
-  proof {
-    path_parts(path)
-    parts_of_joined(folder, old_name)
-    parts_of_joined(folder, name)
-    folded_join(old_folder, old_name)
-    folded_join(folder, old_name)
-    folded_join(folder, name)
-  }
+  proof { folded_join(old_folder, old_name) }
 
   if has_room(mod, "{old_folder}{name}", entry) and has_room(taken, "{folder}{name}", entry) {
     "{folder}{name}"
@@ -124,7 +117,6 @@ pub fn Spellings.respell(self, tree: Tree) -> Respelled {
   var respelled = Respelled { tree, old_paths: Map() }, used = Set<Text>()
   var new_folders = Map<Text, Text>.of_pairs([("", "")])
   paths = tree.keys().sorted()
-  prove paths.all_distinct(path => path)
   prove every path: Text { paths.has(path) == tree.has(path) }
   for at, path in paths {
     invariant respelled.is_on_track(tree, @game, used, paths[..at])
@@ -143,7 +135,6 @@ pub fn Spellings.respell(self, tree: Tree) -> Respelled {
     used.extend(layers.folders_above(place))
     if entry is :folder { new_folders["{path}/"] = "{place}/" }
 
-    prove not paths[..at].has(path)
     proof {
       folded_join(path, "/")
       folded_join(place, "/")

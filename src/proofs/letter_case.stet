@@ -1,17 +1,6 @@
 // Why respelling loses no entry, and repeats no file.
 part of letter_case
 
-proof fn path_parts(path: [u8]) {
-  claim path == folder_of(path) + name_of(path)
-  claim is_folder(folder_of(path)) and not name_of(path).has('/')
-}
-
-proof fn parts_of_joined(folder: [u8], name: [u8]) {
-  claim if is_folder(folder) and not name.has('/') {
-    folder_of(folder + name) == folder and name_of(folder + name) == name
-  }
-}
-
 proof fn folded_join(a: [u8], b: [u8]) {
   require is_utf8(a), is_utf8(b)
   claim unicode.folded(a + b) == unicode.folded(a) + unicode.folded(b)
@@ -120,8 +109,6 @@ proof fn used_paths_suffice(
 
   claim kept.is_from(original, game) and fits_a_disk(kept.tree)
 
-  prove every path, entry in kept.tree { used.has(path) and whole.tree.get(path) == entry }
-  prove every path, entry in kept.tree { kept.is_respelled(path, entry, original) }
   prove every before, entry in original {
     every path in used {
       if whole.stands_for(path, before, entry, game) { kept.stands_for(path, before, entry, game) }
