@@ -7,7 +7,23 @@
   neither is called installed. Comparing whole paths would tell those apart, but could call a mod
   installed that never was.
 - **How much of a mod makes it installed?** Here, one file of its own. So a mod that the player took
-  a single file from counts, and the rest of its files become deletions in the last layer.
+  a single file from counts, and the rest of its files become deletions in the last layer. Even an
+  empty `log.txt` counts, though the game may have written it.
+- **Should a link to a folder be followed?** Here, never. So if the game's `Data` is a link to another
+  disk, no mod is found in it, its files are reported as deleted, the layers hold only the link, and
+  `--to` may be inside it. A mod that's linked into the library is skipped, so a file that it shares
+  can get another mod called installed. Following links would mean reading outside the named folders.
+- **Is a change of case a rename?** Here, it's a deletion and a new file. If a mod's `sword.dds` took
+  the place of the clean game's `Sword.dds`, the last layer deletes `Sword.dds`. `rebuild` gives the
+  game back, but with that mod taken out there's no sword at all. And laying the layers by hand, on a
+  disk that ignores case, would delete the mod's file. `layers.json` could record renames instead.
+- **How hard should it look for the best order when the evidence conflicts?** Here, it makes one greedy
+  pass, which can be far off. Say that 50 mods each overwrote 2 files of Base, that Patch overwrote 2
+  of each of theirs, and that the player then put 3 of Base's files back over Patch's. It shows 50
+  contradictions and overrules 100 files, where one and 3 would do, and puts Patch near the start.
+  Going on to move one mod at a time would mend that case, but no quick method mends them all.
+- **Should `rebuild` notice that the layers have changed?** Here it doesn't, so the player can edit
+  them. But a file that's been lost or cut short also gives a different game, with no warning.
 
 ## Rules that must always hold
 1. Laying the layers over the clean game gives me my folder back, byte for byte, with what I deleted
@@ -33,6 +49,7 @@
   would, only one gets the game's spelling. The clean game is written as it is.
 - A mod is only looked for at the game's top. If it was unpacked a level off, its files go to the
   last layer, and the report says which mod has the same bytes.
+- Names that differ in more than case are different, even two Unicode forms of é.
 - A mod that later ones overwrote completely leaves no trace, and isn't in the order.
 - A file that the player edited or deleted is no evidence for an order, and never makes a
   contradiction. But if a mod's file is missing, and another mod has a file in place of its folder,

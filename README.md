@@ -53,8 +53,15 @@ of one mod. Take the spare out of the library to have the other recognized.
 | `report.txt` | the preview, with nothing shortened |
 
 To lay them by hand, copy `clean/`, copy each mod over it in order, remove what's in `deleted`, and
-copy `personal/` over that. `rebuild` does the same. To try the game without a mod, take it out of
-`order` first.
+copy `personal/` over that. Each copy has to replace what's in its way, even a folder or a link.
+`rebuild` does the same. To try the game without a mod, take it out of `order` first.
+
+If a name in your game differs from the clean game's only in case, the clean one is in `deleted`. On
+a disk that ignores case, removing it by hand would remove yours too, so use `rebuild`. If you take
+out the mod that replaced it, take it out of `deleted` as well.
+
+Links inside the three folders are never followed. If the game's `Data` is a link, what it leads to
+isn't scanned, and isn't in the layers.
 
 It exits with 0 on success, even if there are contradictions, with 1 if something couldn't be read or
 written, and with 2 for a wrong command line.
@@ -68,7 +75,7 @@ Files count as the same when their sizes and SHA-256 digests are.
   folder, deletions included.
 - A mod is in the order just when it has a file in the game that the clean game doesn't have at that
   path, and that no other mod has under that name in any folder, whatever the case. No mod is there
-  twice.
+  twice. That's with its names matched to the game's, and counts only the library's folders as mods.
 - Matching a mod's names to the game's changes only their case, which can make two folders one, and
   loses or adds nothing. It leaves alone a path that the game has exactly, and can't make a shared
   file look like the mod's own.
@@ -97,10 +104,11 @@ the `--to` folder and its unfinished copy.
 - That laying a layer acts as copying it does, and that the overwrites mean what a player would
   expect. Generated games, in which the player also edited, deleted and brought back files, are
   compared with copying up to four mods in every order.
-- That a mod's names do take the game's case.
+- That a mod's names do take the game's case, however it spells its folders.
 - Which order is chosen where there's a choice, and which side of a contradiction is overruled. On two
   large games the last layer mustn't grow, but it needn't be the smallest: for 2,000 mods it has 225
   files, where the true order needs at most 220. `slow/largest.sh` runs that one, outside the gate.
+  Other games can be much further off: NOTES.md has one with 100 files where 3 would do.
 - That the new folder appears whole or not at all, through kills, power cuts, disk failures and two
   runs at once.
 - The report: its words and counts, that it prints each contradiction, and whether a mod that isn't
