@@ -58,7 +58,7 @@ copy `personal/` over that. Each copy has to replace what's in its way, even a f
 
 If a name in your game differs from the clean game's only in case, the clean one is in `deleted`. On
 a disk that ignores case, removing it by hand would remove yours too, so use `rebuild`. If you take
-out the mod that replaced it, take it out of `deleted` as well.
+out the mod that replaced that file, take the clean name out of `deleted` as well.
 
 Links inside the three folders are never followed. If the game's `Data` is a link, what it leads to
 isn't scanned, and isn't in the layers.
