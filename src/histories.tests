@@ -5,7 +5,7 @@ import ./detection { Mod }
 import ./layers { Entry, Tree }
 import ./planning { Plan, Survey }
 import ./report
-import ./samples { Sketch, Spot, every_order, file, survey }
+import ./samples { Sketch, Spot, every_move, every_order, file, survey }
 
 fn delete(edit folder: Tree, path: Str) {
   folder.retain((each, _) => each != path and not each.starts_with("{path}/"))
@@ -75,6 +75,7 @@ fn expect_best_order(found: Survey, plan: Plan) {
   explainable = Set.of(outcomes.flat_map(outcome => outcome.keys()))
   explained = explained_by(plan.order, found)
   expect plan.contradictions.is_empty() == outcomes.has(explainable)
+  expect every_move(plan.order).all(order => explained_by(order, found).size <= explained.size)
 
   // Just the files that are shown as overruled are left unexplained, and go to the last layer.
   overruled = paths_of(plan, plan.contradictions.map(each => each.overruled))

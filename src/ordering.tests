@@ -1,4 +1,5 @@
-import ./samples { every_order }
+import random
+import ./samples { every_move, every_order }
 
 fn overwrite(losers: List<Size>, winners: List<Size>, files: Size = 1) -> Overwrite {
   Overwrite { winners, losers, paths: List.filled_by(files, n => "file{n}") }
@@ -86,4 +87,31 @@ test "agrees with trying every order" (drawn: List<Drawn>) {
       (against + [overruled]).all(rule => is_explained(order, overwrites[rule]))
     })
   }
+}
+
+// Drawn lists are too short to tangle many mods, so this makes its rules from a seed.
+fn tangle(edit rng: random.Rng, mod_count: Size, rule_count: Size) -> List<Overwrite> {
+  List.filled_by(rule_count, _ => {
+    var mods = List<Size>.filled_by(mod_count, mod => mod)
+    rng.shuffle(edit mods)
+    winners = 1 + rng.below(4) / 3
+    losers = 1 + rng.below(3)
+    overwrite(copy mods[winners..winners + losers], copy mods[..winners], 1 + rng.below(4))
+  })
+}
+
+fn files_overruled(order: [Size], overwrites: [Overwrite]) -> Int {
+  overwrites.sum(each => if is_explained(order, each) { 0 } else { each.paths.size })
+}
+
+test "moving one mod never leaves fewer files overruled" (seed: u64) {
+  var rng = random.new(seed)
+  mod_count = 5 + rng.below(8)
+  rule_count = rng.below(40)
+  hint_count = rng.below(4)
+  overwrites = tangle(edit rng, mod_count, rule_count)
+  found = find_order(mod_count, overwrites, tangle(edit rng, mod_count, hint_count))
+  shown = found.contradictions.sum(each => overwrites[each.overruled].paths.size)
+  expect shown == files_overruled(found.order, overwrites)
+  expect every_move(found.order).all(order => files_overruled(order, overwrites) >= shown)
 }

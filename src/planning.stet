@@ -5,6 +5,7 @@ import ./detection { Mod, Verdict }
 import ./evidence { Evidence, Overwrite }
 import ./layers { Entry, Layer, Tree, fits_a_disk }
 import ./letter_case { Respelled, Spellings }
+import ./moves
 import ./ordering { Contradiction }
 
 // What was found in the three folders that the player named.
@@ -134,6 +135,9 @@ pub fn make_plan(survey: Survey) -> Plan {
         or any each in result.contradictions { result.overwrites[each.overruled].paths.has(path) }
     }
   }
+
+  // Where the evidence conflicts, the player can't explain more of it by moving one mod.
+  claim moves.no_move_helps(result.order, result.overwrites)
 
   library = survey.library
   everything = List<Size>.filled_by(library.size, index => index)

@@ -73,3 +73,18 @@ pub fn every_order(count: Size) -> List<List<Size>> {
 
   orders
 }
+
+// Returns each order that results from moving one mod to any place.
+pub fn every_move(order: [Size]) -> List<List<Size>> {
+  var orders = List<List<Size>>()
+  for from, mod in order {
+    for to in 0..order.size {
+      var other = copy order
+      _ = other.remove(from)
+      other.insert(to, mod)
+      orders.push(other)
+    }
+  }
+
+  orders
+}
