@@ -17,11 +17,6 @@
   the place of the clean game's `Sword.dds`, the last layer deletes `Sword.dds`. `rebuild` gives the
   game back, but with that mod taken out there's no sword at all. And laying the layers by hand, on a
   disk that ignores case, would delete the mod's file. `layers.json` could record renames instead.
-- **How hard should it look for the best order when the evidence conflicts?** Here, it makes one greedy
-  pass, which can be far off. Say that 50 mods each overwrote 2 files of Base, that Patch overwrote 2
-  of each of theirs, and that the player then put 3 of Base's files back over Patch's. It shows 50
-  contradictions and overrules 100 files, where one and 3 would do, and puts Patch near the start.
-  Going on to move one mod at a time would mend that case, but no quick method mends them all.
 - **Should `rebuild` notice that the layers have changed?** Here it doesn't, so the player can edit
   them. But a file that's been lost or cut short also gives a different game, with no warning.
 
@@ -31,7 +26,7 @@
 2. A mod is never called installed solely on files that it shares with another mod or with the clean
    game.
 3. If some order of my mods explains which overwrote which, I get such an order. If none does, I'm
-   shown the files that contradict each other.
+   shown the files that contradict each other, and I can't explain more files by moving one mod.
 4. My game, my clean copy and my library are never changed, and a preview writes nothing.
 5. What's written goes to a new location, and appears there complete or not at all.
 
@@ -54,8 +49,9 @@
 - A file that the player edited or deleted is no evidence for an order, and never makes a
   contradiction. But if a mod's file is missing, and another mod has a file in place of its folder,
   that one is put later wherever the evidence leaves the choice.
-- Where the evidence conflicts, the order tries to leave few files unexplained, but not always the
-  fewest. The overruled files go to the last layer. Where there's no evidence, mods go by name.
+- Where the evidence conflicts, moving several mods at once may still explain more files. They're
+  counted as the report counts them, so a folder in place of another mod's file is one. The overruled
+  files go to the last layer. Where there's no evidence, mods go by name.
 - `apply` scans afresh, so it writes what a preview would show at that moment.
 - `--to` mustn't exist, even as an empty folder, and mustn't be inside a folder that's read. The folder
   above it has to exist. The game and its clean copy mustn't be inside the library.

@@ -83,6 +83,8 @@ Files count as the same when their sizes and SHA-256 digests are.
   and another would replace or remove it, and each names just the mods on its two sides.
 - If some order explains all of those overwrites, the plan's does, and has no contradiction. If none
   does, each that's left unexplained has a contradiction, whose overwrites no order explains together.
+- Moving any one mod to another place in the plan's order never explains more of those overwrites'
+  files.
 - A file that's in the game just as a mod in the order has it goes to the last layer only if it's
   overruled in a contradiction.
 - `apply` hands over for saving each of the plan's layers whole, a `layers.json` that has the plan's
@@ -105,10 +107,9 @@ the `--to` folder and its unfinished copy.
   expect. Generated games, in which the player also edited, deleted and brought back files, are
   compared with copying up to four mods in every order.
 - That a mod's names do take the game's case, however it spells its folders.
-- Which order is chosen where there's a choice, and which side of a contradiction is overruled. On two
-  large games the last layer mustn't grow, but it needn't be the smallest: for 2,000 mods it has 225
-  files, where the true order needs at most 220. `slow/largest.sh` runs that one, outside the gate.
-  Other games can be much further off: NOTES.md has one with 100 files where 3 would do.
+- Which order is chosen where there's a choice, and that it goes by name. It needn't be the best of
+  all orders, but on two large games the last layer mustn't grow: for 2,000 mods it has 195 files,
+  where the true order needs at most 220. `slow/largest.sh` runs that one, outside the gate.
 - That the new folder appears whole or not at all, through kills, power cuts, disk failures and two
   runs at once.
 - The report: its words and counts, that it prints each contradiction, and whether a mod that isn't

@@ -183,6 +183,7 @@ const put_back_report = """
       sky1.dds  (was from Patch; same as in Base)
       sky2.dds  (was from Patch; same as in Base)
       sky3.dds  (was from Patch; same as in Base)
+
   """
 
 test "three files that were put back make one contradiction" with scenarios {

@@ -2,6 +2,7 @@
 part proofs/ordering
 
 import ./evidence { Overwrite, explains }
+import ./moves { Lineup }
 
 // No order explains `overruled` along with all of `against`, which the chosen order does explain.
 // Both are positions in the list of overwrites.
@@ -273,38 +274,40 @@ fn Placement.against(self, latest: Size) -> List<Size> {
   against
 }
 
-// The hints only settle what the overwrites leave open, and never make a contradiction.
-pub fn find_order(mod_count: Size, overwrites: [Overwrite], hints: [Overwrite] = []) -> Ordering {
-  claim is_order_of(result.order, mod_count)
+// Returns an order that keeps these rules, and as many more as it can, and otherwise goes by name.
+// The rules are the overwrites, and then the hints.
+fn Rules.complete(self, overwrites: [Overwrite], take is_kept: List<Bool>) -> Ordering {
+  proved require overwrites.is_prefix_of(@overwrites)
+  proved require is_kept.size == @overwrites.size and @can_keep(is_kept)
+  proved require every hint in overwrites.size..is_kept.size { not is_kept[hint] }
+  claim is_order_of(result.order, @lost_by.size)
   claim accounts_for(result.order, result.contradictions, overwrites)
 
-  evidence = overwrites + hints
-  rules = Rules.of(evidence, mod_count)
-  var is_kept = rules.choose(overwrites.size), contradictions = List<Contradiction>()
+  var contradictions = List<Contradiction>()
 
   // Each rule that was given up gets another try, so that only a real contradiction overrules one.
   given_up = List<Size>.filled_by(overwrites.size, rule => rule).filter(rule => not is_kept[rule])
   retries = given_up.sorted_by(rule => -overwrites[rule].paths.size)
   for at, rule in retries {
-    invariant is_kept.size == evidence.size and rules.can_keep(is_kept)
+    invariant is_kept.size == @overwrites.size and @can_keep(is_kept)
     invariant every each in 0..overwrites.size {
       is_kept[each] or retries[at..].has(each) or is_overruled(each, contradictions)
     }
 
-    invariant every hint in overwrites.size..evidence.size { not is_kept[hint] }
+    invariant every hint in overwrites.size..@overwrites.size { not is_kept[hint] }
     invariant retries.all_distinct(each => each)
       and every each in retries[at..] { not is_kept[each] }
     invariant are_real_against_kept(contradictions, overwrites, is_kept)
 
     is_kept[rule] = true
-    placement = rules.attempt(is_kept)
+    placement = @attempt(is_kept)
     if placement.is_stuck() {
       is_kept[rule] = false
       contradictions.push(Contradiction { overruled: rule, against: placement.against(rule) })
     }
   }
 
-  for hint in overwrites.size..evidence.size {
+  for hint in overwrites.size..@overwrites.size {
     invariant every each in 0..overwrites.size {
       is_kept[each] or is_overruled(each, contradictions)
     }
@@ -312,10 +315,37 @@ pub fn find_order(mod_count: Size, overwrites: [Overwrite], hints: [Overwrite] =
     invariant are_real_against_kept(contradictions, overwrites, is_kept)
 
     is_kept[hint] = true
-    if rules.attempt(is_kept).is_stuck() { is_kept[hint] = false }
+    if @attempt(is_kept).is_stuck() { is_kept[hint] = false }
   }
 
-  last = rules.attempt(is_kept)
+  last = @attempt(is_kept)
   proof complete_is_order(last, is_kept)
   Ordering { order: last.latest_first.reversed(), contradictions }
+}
+
+// The hints only settle what the overwrites leave open, and never make a contradiction.
+pub fn find_order(mod_count: Size, overwrites: [Overwrite], hints: [Overwrite] = []) -> Ordering {
+  claim is_order_of(result.order, mod_count)
+  claim accounts_for(result.order, result.contradictions, overwrites)
+  claim moves.no_move_helps(result.order, overwrites)
+
+  evidence = overwrites + hints
+  rules = Rules.of(evidence, mod_count)
+  var is_kept = rules.choose(overwrites.size)
+
+  // Putting the moved mods back in order of their names can open up another move, so the two take
+  // turns. Each round explains more files than the one before.
+  loop {
+    invariant is_kept.size == evidence.size and rules.can_keep(is_kept)
+    invariant every hint in overwrites.size..evidence.size { not is_kept[hint] }
+
+    found = rules.complete(overwrites, is_kept)
+    var lineup = Lineup.of(found.order, mod_count)
+    if not lineup.improve(overwrites) { return found }
+    is_kept = List.filled_by(evidence.size, rule => {
+      rule < overwrites.size and lineup.is_explaining(overwrites[rule])
+    })
+
+    prove rules.keeps(lineup.order, is_kept)
+  }
 }

@@ -148,25 +148,9 @@ pub fn make_plan(survey: Survey) -> Plan {
   order = found.order.filter(index => verdicts[index] is :installed(_))
   prove every index: Size { order.has(index) == installed.has(index) }
   prove evidence.are_the_overwrites(overwrites, library, order, survey.game)
-  prove every overwrite in overwrites {
-    if evidence.explains(found.order, overwrite) { evidence.explains(order, overwrite) }
-  } by {
-    prove evidence.are_sides(
-      overwrite.winners,
-      overwrite.losers,
-      overwrite.paths[0],
-      library,
-      installed,
-      survey.game,
-    )
-    filter_still_explains(
-      found.order,
-      overwrite,
-      index => verdicts.get(index) is some(:installed(_)),
-    )
-  }
-
+  proof installed_mods_suffice(survey, found.order, overwrites, installed, verdicts)
   prove ordering.accounts_for(order, found.contradictions, overwrites)
+  prove moves.no_move_helps(order, overwrites)
   prove every path, entry in survey.game {
     every index in order {
       if library[index].tree.get(path) == entry {

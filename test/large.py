@@ -83,7 +83,7 @@ assert set(manifest["deleted"]) == set(clean) - set(game)
 
 # The order needn't leave the fewest files unexplained, and the true order may leave fewer. These are
 # the counts that it has reached on these two games, so that a change for the worse is noticed.
-reached = {1: 28, 20: 225}
+reached = {1: 28, 20: 195}
 print(f"{len(personal)} files in the last layer")
 if scale in reached:
     assert len(personal) <= reached[scale]

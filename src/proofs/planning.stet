@@ -9,6 +9,52 @@ proof fn filter_still_explains(order: [Size], overwrite: Overwrite, is_kept: fn(
   }
 }
 
+// The mods that aren't installed have no part in any overwrite, so they can be left out.
+proof fn installed_mods_suffice(
+  survey: Survey,
+  order: [Size],
+  overwrites: [Overwrite],
+  installed: [Size],
+  verdicts: [Verdict],
+) {
+  require evidence.are_the_overwrites(overwrites, survey.library, installed, survey.game)
+  require every index in installed { is_installed(verdicts, index) }
+  require moves.no_move_helps(order, overwrites)
+  claim moves.no_move_helps(order.filter(index => is_installed(verdicts, index)), overwrites)
+  claim every overwrite in overwrites {
+    if evidence.explains(order, overwrite) {
+      evidence.explains(order.filter(index => is_installed(verdicts, index)), overwrite)
+    }
+  }
+
+  prove every overwrite in overwrites {
+    (every mod in overwrite.winners { is_installed(verdicts, mod) })
+      and every mod in overwrite.losers { is_installed(verdicts, mod) }
+  } by {
+    prove evidence.are_sides(
+      overwrite.winners,
+      overwrite.losers,
+      overwrite.paths[0],
+      survey.library,
+      installed,
+      survey.game,
+    )
+  }
+
+  moves.filter_opens_no_move(order, overwrites, index => is_installed(verdicts, index))
+  prove every overwrite in overwrites {
+    if evidence.explains(order, overwrite) {
+      evidence.explains(order.filter(index => is_installed(verdicts, index)), overwrite)
+    }
+  } by {
+    filter_still_explains(order, overwrite, index => is_installed(verdicts, index))
+  }
+}
+
+spec fn is_installed(verdicts: [Verdict], index: Size) -> Bool {
+  verdicts.get(index) is some(:installed(_))
+}
+
 proof fn last_winner_stays(survey: Survey, order: [Size], at: Int, path: Text) {
   require every index in order { index < survey.library.size }
   require 0 <= at < order.size and evidence.wins(survey.library[order[at]].tree, path, survey.game)
