@@ -209,52 +209,53 @@ fn Rules.choose(self, count: Size) -> List<Bool> {
   is_kept
 }
 
-// Returns the few rules that contradict `latest`, without which this placement wouldn't be stuck.
-// So each stuck mod waits for a loser of `latest`, through some chain of open rules. This follows
-// the shortest such chains from its winners.
-fn Placement.against(self, latest: Size) -> List<Size> {
-  claim is_real(Contradiction { overruled: latest, against: result }, @rules.overwrites)
-  claim every rule in result { rule != latest and @is_open[rule] }
-
-  overwrites = @rules.overwrites
-  var waits_by = Map<Size, Size>.of(overwrites[latest].losers, loser => (loser, latest)), next = 0
-  while next < waits_by.size {
-    invariant @are_losses(waits_by, latest)
-
-    for rule in @rules.won_by[waits_by.key_at(next)] {
-      invariant @are_losses(waits_by, latest)
-
-      if not @is_open[rule] { continue }
-      for loser in overwrites[rule].losers { _ = waits_by.get_or_insert(loser, rule) }
-    }
-
-    next += 1
+// Returns a few open rules that contradict `latest`. A mod waits for the winners of each open rule
+// that it lost, and this follows the shortest such chains from its losers until they reach its
+// winners. It returns none if they don't, or if they take a rule with a winner that's never
+// reached.
+fn Rules.against(self, latest: Size, is_open: [Bool]) -> List<Size>? {
+  proved require is_open.size == @overwrites.size and latest < is_open.size
+  claim if result is some(against) {
+    is_real(Contradiction { overruled: latest, against }, @overwrites)
+      and every rule in against { rule != latest and is_open[rule] }
   }
 
+  overwrites = @overwrites
+  var waits_by = Map<Size, Size>.of(overwrites[latest].losers, loser => (loser, latest)), next = 0
   var chain = Set<Size>.of([latest]), done = 0
   while done < chain.size {
+    invariant @are_losses(waits_by, latest, is_open)
     invariant chain.has(latest) and done <= chain.size
-    invariant every rule in chain {
-      rule < overwrites.size and (rule == latest or @is_open[rule])
-    }
+    invariant every rule in chain { rule < overwrites.size and (rule == latest or is_open[rule]) }
 
     invariant every at in 0..done {
-      every winner in overwrites[chain.key_at(at)].winners {
-        waits_by.get(winner) is some(lost) and chain.has(lost)
-      }
+      every winner in overwrites[chain.key_at(at)].winners { @lost_one_of(winner, chain) }
     }
 
     spec before = chain
     winners = overwrites[chain.key_at(done)].winners
     for at, winner in winners {
+      invariant @are_losses(waits_by, latest, is_open)
       invariant before.size <= chain.size
       invariant every each in 0..before.size { chain.key_at(each) == before.key_at(each) }
       invariant every rule in before { chain.has(rule) }
-      invariant every rule in chain {
-        rule < overwrites.size and (rule == latest or @is_open[rule])
-      }
+      invariant every rule in chain { rule < overwrites.size and (rule == latest or is_open[rule]) }
 
-      invariant every each in winners[..at] { waits_by.get(each) is some(lost) and chain.has(lost) }
+      invariant every each in winners[..at] { @lost_one_of(each, chain) }
+
+      while not waits_by.has(winner) {
+        invariant @are_losses(waits_by, latest, is_open)
+
+        if next == waits_by.size { return none }
+        for rule in @won_by[waits_by.key_at(next)] {
+          invariant @are_losses(waits_by, latest, is_open)
+
+          if not is_open[rule] { continue }
+          for loser in overwrites[rule].losers { _ = waits_by.get_or_insert(loser, rule) }
+        }
+
+        next += 1
+      }
 
       chain.add(waits_by[winner])
     }
@@ -265,13 +266,31 @@ fn Placement.against(self, latest: Size) -> List<Size> {
   against = chain.keys().filter(rule => rule != latest)
   prove every rule: Size { chain.has(rule) == (rule == latest or against.has(rule)) }
   prove every rule in chain {
-    every winner in overwrites[rule].winners {
-      waits_by.get(winner) is some(lost) and chain.has(lost) and overwrites[lost].losers.has(winner)
-    }
+    every winner in overwrites[rule].winners { @lost_one_of(winner, chain) }
   }
 
   proof circle_is_real(Contradiction { overruled: latest, against }, overwrites, chain)
   against
+}
+
+// Returns a few of the kept rules that contradict `latest`, or none if an order keeps them all.
+fn Rules.contradicting(self, latest: Size, is_kept: [Bool]) -> List<Size>? {
+  proved require is_kept.size == @overwrites.size and latest < is_kept.size
+  claim if result is some(against) {
+    is_real(Contradiction { overruled: latest, against }, @overwrites)
+      and every rule in against { rule != latest and is_kept[rule] }
+  } else {
+    @can_keep(is_kept)
+  }
+
+  // This is much quicker than placing the mods, but a rule with several winners can mislead it.
+  if @against(latest, is_kept) is some(found) { return found }
+
+  // The other rules can be kept, so each mod that's stuck waits for a loser of `latest`.
+  placement = @attempt(is_kept)
+  if not placement.is_stuck() { return none }
+  found = @against(latest, placement.is_open) else panic("the stuck mods make a circle")
+  found
 }
 
 // Returns an order that keeps these rules, and as many more as it can, and otherwise goes by name.
@@ -300,10 +319,9 @@ fn Rules.complete(self, overwrites: [Overwrite], take is_kept: List<Bool>) -> Or
     invariant are_real_against_kept(contradictions, overwrites, is_kept)
 
     is_kept[rule] = true
-    placement = @attempt(is_kept)
-    if placement.is_stuck() {
+    if @contradicting(rule, is_kept) is some(against) {
       is_kept[rule] = false
-      contradictions.push(Contradiction { overruled: rule, against: placement.against(rule) })
+      contradictions.push(Contradiction { overruled: rule, against })
     }
   }
 

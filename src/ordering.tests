@@ -35,6 +35,16 @@ test "a contradiction names the shortest circle" {
   expect find_order(3, chain).contradictions == [Contradiction { overruled: 3, against: [2] }]
 }
 
+test "a shorter way round is no circle if another mod shares its file" {
+  rules = [
+    overwrite([1], [0, 3], 3),
+    overwrite([2], [0], 3),
+    overwrite([1], [2], 3),
+    overwrite([0], [1]),
+  ]
+  expect find_order(4, rules).contradictions == [Contradiction { overruled: 3, against: [2, 1] }]
+}
+
 test "a file counts once, however many mods lost it" {
   found = find_order(4, [
     overwrite([1, 2, 3], [0]),

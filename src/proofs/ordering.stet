@@ -197,11 +197,15 @@ proof fn complete_is_order(placement: Placement, is_kept: [Bool]) {
 }
 
 // Each mod lost the rule that it waits by, which is open or is `latest`.
-spec fn Placement.are_losses(self, waits_by: Map<Size, Size>, latest: Size) -> Bool {
-  every mod, rule in waits_by {
-    rule < @is_open.size
-      and (rule == latest or @is_open[rule])
-      and @rules.overwrites[rule].losers.has(mod)
+spec fn Rules.are_losses(self, waits_by: Map<Size, Size>, latest: Size, is_open: [Bool]) -> Bool {
+  is_open.size == @overwrites.size and every mod, rule in waits_by {
+    rule < is_open.size and (rule == latest or is_open[rule]) and @overwrites[rule].losers.has(mod)
+  }
+}
+
+spec fn Rules.lost_one_of(self, mod: Size, rules: Set<Size>) -> Bool {
+  any rule in rules {
+    rule < @overwrites.size and @overwrites[rule].losers.has(mod)
   }
 }
 
