@@ -533,6 +533,86 @@ test "a mod's folder is written in the game's case" with scenarios {
   })
 }
 
+const recased = "clean/Data/Sword.dds=old game/Data/sword.dds=new library/Swords/Data/sword.dds=new"
+
+const recased_applied = """
+  Scanned folder: 1 file, 3 B
+  Clean game: 1 file, 3 B
+  Names in the clean game were changed to the game's upper and lower case.
+
+  Installed mods, the earliest first:
+    #  Mod     In place  Overwritten  Changed  Missing  Recognized by
+    1  Swords         1            0        0        0  Data/sword.dds
+
+  There are no unexplained changes.
+
+  Wrote the layers to out.
+
+  """
+
+const recased_clean_report = """
+  Scanned folder: 1 file, 3 B
+  Clean game: 1 file, 3 B
+  Names in the clean game were changed to the game's upper and lower case.
+
+  No mod was recognized.
+
+  No trace of these mods:
+    Swords
+
+  There are no unexplained changes.
+
+  """
+
+test "a clean file that a mod replaced in another case is back without the mod" with scenarios {
+  with_files(recased, () => {
+    expect run_command("apply {inputs} --to out") == CommandResult { stdout: recased_applied }
+    expect run_command("preview out/clean --clean clean --mods library")
+      == CommandResult { stdout: recased_clean_report }
+
+    write_file("out/layers.json", read_file("out/layers.json")?.replace(`"Swords"`, "") else "")
+    expect run_command("rebuild out --to again").exit_code == 0
+    expect scan("again") == tree("Data/sword.dds=old")
+  })
+}
+
+const lowered_report = """
+  Scanned folder: 4 files, 15 B
+  Clean game: 4 files, 16 B
+  Names in the clean game were changed to the game's upper and lower case.
+
+  Installed mods, the earliest first:
+    #  Mod    In place  Overwritten  Changed  Missing  Recognized by
+    1  Trees         1            0        0        0  data/tree.nif
+
+  Names in these mods were changed to the game's upper and lower case:
+    Trees
+
+  Last layer, of unexplained changes: 1 file, 4 B
+    Edited:
+      game.ini
+    Deleted:
+      data/Intro.bik
+
+  """
+
+test "a game in lower case shows only what the player changed" with scenarios {
+  files = """
+    clean/Game.exe=exe clean/Game.ini=easy clean/Data/Rock.dds=rock clean/Data/Intro.bik=movie
+    game/game.exe=exe game/game.ini=hard game/data/rock.dds=rock game/data/tree.nif=tree
+    library/Trees/Data/Tree.nif=tree
+    """
+
+  with_files(files, () => {
+    expect run_command("preview {inputs}") == CommandResult { stdout: lowered_report }
+    expect run_command("apply {inputs} --to out").exit_code == 0
+    expect scan("out/clean")
+      == tree("game.exe=exe game.ini=easy data/rock.dds=rock data/Intro.bik=movie")
+    expect run_command("rebuild out --to again").exit_code == 0
+    expect scan("again") == scan("game")
+  })
+}
+
 test "the player can take a mod out of the order" with scenarios {
   with_files(tangled, () => {
     expect run_command("apply {inputs} --to out").exit_code == 0
