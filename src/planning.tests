@@ -81,3 +81,42 @@ test "a game that only had mods copied over it needs no last layer" (sketches: L
   expect plan.order.sorted() == turns.sorted() and plan.contradictions.is_empty()
   expect plan.personal == Layer { entries: Map() }
 }
+
+// A sketch's paths have only these letters, and each folder that's scanned has its own case for
+// them.
+data Casing { is_upper: [Bool; 3] }
+
+fn Casing.spell(self, original: Tree) -> Tree {
+  Map.of_pairs(original.map((path, entry) => {
+    var spelled = "{path}"
+    for at, letter in ["a", "b", "c"] {
+      if @is_upper[at] { spelled = spelled.replace(letter, letter.upper_ascii()) }
+    }
+
+    (spelled, entry)
+  }))
+}
+
+test "case alone is no change, and without its mods the game has each clean file" (
+  clean: Sketch,
+  clean_casing: Casing,
+  game_casing: Casing,
+  mods: List<(Sketch, Casing)>,
+) {
+  var game = clean.tree(), library = List<Mod>()
+  for index, (sketch, casing) in mods {
+    var entries = sketch.tree()
+    entries["own{index}"] = samples.file("1")
+    Layer { entries }.lay_over(edit game)
+    library.push(Mod { name: "", tree: casing.spell(entries) })
+  }
+
+  found = Survey(game_casing.spell(game), clean_casing.spell(clean.tree()), library)
+  plan = make_plan(found)
+  expect plan.personal == Layer { entries: Map() }
+
+  without_mods = plan.personal.laid_over(found.modded([]))
+  expect without_mods.size == clean.tree().size
+  expect Map.of_pairs(without_mods.map((path, entry) => (path.lower_ascii(), entry)))
+    == clean.tree()
+}
