@@ -13,10 +13,6 @@
   disk, no mod is found in it, its files are reported as deleted, the layers hold only the link, and
   `--to` may be inside it. A mod that's linked into the library is skipped, so a file that it shares
   can get another mod called installed. Following links would mean reading outside the named folders.
-- **Is a change of case a rename?** Here, it's a deletion and a new file. If a mod's `sword.dds` took
-  the place of the clean game's `Sword.dds`, the last layer deletes `Sword.dds`. `rebuild` gives the
-  game back, but with that mod taken out there's no sword at all. And laying the layers by hand, on a
-  disk that ignores case, would delete the mod's file. `layers.json` could record renames instead.
 - **Should `rebuild` notice that the layers have changed?** Here it doesn't, so the player can edit
   them. But a file that's been lost or cut short also gives a different game, with no warning.
 
@@ -39,9 +35,9 @@
 - Empty folders are reproduced. Links are copied as links, wherever they lead, and never followed. A
   pipe, a device or anything unreadable stops the run.
 - What isn't a folder at the top of the library, even a link to one, is skipped and listed.
-- A mod's name for a file or a folder is changed to the game's if they differ only in case, and the
-  mod is written that way. Its folders that then have the same path become one. Of two files that
-  would, only one gets the game's spelling. The clean game is written as it is.
+- A name in a mod or in the clean game is changed to the game's if they differ only in case, and is
+  written that way. Folders that then have the same path become one. Of two files that would, only
+  one gets the game's spelling.
 - A mod is only looked for at the game's top. If it was unpacked a level off, its files go to the
   last layer, and the report says which mod has the same bytes.
 - Names that differ in more than case are different, even two Unicode forms of é.

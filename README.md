@@ -46,7 +46,7 @@ of one mod. Take the spare out of the library to have the other recognized.
 
 | In `layers/` | |
 |-|-|
-| `clean/` | the clean game |
+| `clean/` | the clean game, whose names may be respelled |
 | `mods/NAME/` | each detected mod, whole |
 | `personal/` | the last layer: files that nothing else explains |
 | `layers.json` | `order`, the mods with the earliest first, and `deleted`, the paths that the last layer removes |
@@ -56,9 +56,8 @@ To lay them by hand, copy `clean/`, copy each mod over it in order, remove what'
 copy `personal/` over that. Each copy has to replace what's in its way, even a folder or a link.
 `rebuild` does the same. To try the game without a mod, take it out of `order` first.
 
-If a name in your game differs from the clean game's only in case, the clean one is in `deleted`. On
-a disk that ignores case, removing it by hand would remove yours too, so use `rebuild`. If you take
-out the mod that replaced that file, take the clean name out of `deleted` as well.
+A name in the clean game or in a mod that differs from your game's only in case is written as your
+game has it, and the preview says so. So lay the layers over `clean/`, and not over your own copy.
 
 Links inside the three folders are never followed. If the game's `Data` is a link, what it leads to
 isn't scanned, and isn't in the layers.
@@ -71,14 +70,14 @@ written, and with 2 for a wrong command line.
 Files count as the same when their sizes and SHA-256 digests are.
 
 **Proved,** from the folders as they were scanned to the list of what's to be saved:
-- Laying the clean game, the mods in the plan's order and the last layer gives exactly the scanned
-  folder, deletions included.
+- Laying the respelled clean game, the mods in the plan's order and the last layer gives exactly the
+  scanned folder, deletions included.
 - A mod is in the order just when it has a file in the game that the clean game doesn't have at that
   path, and that no other mod has under that name in any folder, whatever the case. No mod is there
   twice. That's with its names matched to the game's, and counts only the library's folders as mods.
-- Matching a mod's names to the game's changes only their case, which can make two folders one, and
-  loses or adds nothing. It leaves alone a path that the game has exactly, and can't make a shared
-  file look like the mod's own.
+- Matching the names in a mod or in the clean game to the game's changes only their case, which can
+  make two folders one, and loses or adds nothing. It leaves alone a path that the game has exactly,
+  and can't make a shared or a clean file look like a mod's own.
 - The plan has an overwrite for each path in the game where one mod in the order has what's there
   and another would replace or remove it, and each names just the mods on its two sides.
 - If some order explains all of those overwrites, the plan's does, and has no contradiction. If none
@@ -106,7 +105,8 @@ the `--to` folder and its unfinished copy.
 - That laying a layer acts as copying it does, and that the overwrites mean what a player would
   expect. Generated games, in which the player also edited, deleted and brought back files, are
   compared with copying up to four mods in every order.
-- That a mod's names do take the game's case, however it spells its folders.
+- That the names in a mod and in the clean game do take the game's case, however they spell their
+  folders, so that case alone is no change.
 - Which order is chosen where there's a choice, and that it goes by name. It needn't be the best of
   all orders, but on two large games the last layer mustn't grow: for 2,000 mods it has 195 files,
   where the true order needs at most 220. `slow/largest.sh` runs that one, outside the gate.

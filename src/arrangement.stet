@@ -142,7 +142,10 @@ pub fn list_items(survey: Survey, plan: Plan, report: Str) -> List<Item> {
     folder_like(mods_folder, :library, ""),
   ]
 
-  add_layer(edit items, clean_folder, survey.clean, survey.game, :clean, "", path => path)
+  add_layer(edit items, clean_folder, survey.clean, survey.game, :clean, "", path => {
+    survey.clean_paths.get(path) else path
+  })
+
   for done, index in plan.order {
     invariant has_layer(items, clean_folder, survey.clean)
     invariant has_mods(items, survey.library, plan.order[..done])

@@ -613,6 +613,23 @@ test "a game in lower case shows only what the player changed" with scenarios {
   })
 }
 
+test "two of the clean game's folders become one, and the report says so" with scenarios {
+  with_files("clean/Data/a=0 game/Data/a=0 library/One/b=1", () => {
+    prepare(() => io.make_folders("clean/data"))
+    expect run_command("apply {inputs} --to out").stdout.contains("Names in the clean game were")
+    expect scan("out/clean") == tree("Data/a=0")
+  })
+}
+
+test "layers that have the clean game's own spelling still rebuild" with scenarios {
+  with_files("old/clean/Data/Sword.dds=old old/mods/Swords/Data/sword.dds=new", () => {
+    prepare(() => io.make_folders("old/personal"))
+    write_file("old/layers.json", `{"order": ["Swords"], "deleted": ["Data/Sword.dds"]}`)
+    expect run_command("rebuild old --to again").exit_code == 0
+    expect scan("again") == tree("Data/sword.dds=new")
+  })
+}
+
 test "the player can take a mod out of the order" with scenarios {
   with_files(tangled, () => {
     expect run_command("apply {inputs} --to out").exit_code == 0

@@ -13,6 +13,10 @@ pub type Survey {
   pub readonly game: Tree,
   pub readonly clean: Tree,
   pub readonly library: List<Mod>,
+
+  // Where an entry is in the clean game's folder, if `clean` spells its path differently.
+  pub readonly clean_paths: Map<Text, Text> = Map(),
+  pub readonly is_clean_respelled: Bool = false,
 }
   claim fits_a_disk(@game)
     and fits_a_disk(@clean)
@@ -24,12 +28,17 @@ pub spec fn is_respelling(mod: Mod, scanned: Mod, game: Tree) -> Bool {
     and Respelled { tree: mod.tree, old_paths: mod.library_paths }.is_from(scanned.tree, game)
 }
 
-// Spells the mods' names as the game does. The clean game keeps its own spelling, so that the
-// layers also fit the player's copy of it.
-pub fn Survey.new(take game: Tree, take clean: Tree, take library: List<Mod>) -> Survey {
+// The same, for the clean game.
+pub spec fn Survey.has_respelled(self, scanned_clean: Tree) -> Bool {
+  Respelled { tree: @clean, old_paths: @clean_paths }.is_from(scanned_clean, @game)
+}
+
+// Spells the names in the clean game and in the mods as the game does.
+pub fn Survey.new(take game: Tree, clean: Tree, take library: List<Mod>) -> Survey {
   require layers.is_well_formed(game) and layers.is_well_formed(clean)
   require library.all(mod => layers.is_well_formed(mod.tree))
-  claim result.game == old game and result.clean == old clean
+  claim result.game == old game and result.has_respelled(clean)
+  claim result.is_clean_respelled == (result.clean != clean)
   claim result.library.size == old library.size
     and every index, mod in result.library { is_respelling(mod, (old library)[index], result.game) }
 
@@ -40,11 +49,15 @@ pub fn Survey.new(take game: Tree, take clean: Tree, take library: List<Mod>) ->
     mod.library_paths = respelled.old_paths
   }
 
-  Survey { game, clean, library }
+  // A folder that only joins another has no old path, so it's the trees that are compared.
+  Respelled { tree, old_paths } = spellings.respell(clean)
+  is_clean_respelled = tree != clean
+  Survey { game, clean: tree, library, clean_paths: old_paths, is_clean_respelled }
 }
 
 // Respelling hides no file that's shared, and a mod keeps each file of its own.
-pub proof fn respelling_keeps_owners(survey: Survey, scanned: [Mod]) {
+pub proof fn respelling_keeps_owners(survey: Survey, scanned: [Mod], scanned_clean: Tree) {
+  require survey.has_respelled(scanned_clean)
   require survey.library.size == scanned.size
     and every index, mod in survey.library { is_respelling(mod, scanned[index], survey.game) }
   claim every index, mod in survey.library {
@@ -56,9 +69,16 @@ pub proof fn respelling_keeps_owners(survey: Survey, scanned: [Mod]) {
     }
   }
 
+  claim every path: Text {
+    every entry: Entry {
+      detection.holds(survey.clean, path, entry, :same_folder)
+        == detection.holds(scanned_clean, path, entry, :same_folder)
+    }
+  }
+
   claim every index in 0..scanned.size {
     every path: Text {
-      if detection.owns(scanned, index, path, survey.clean, survey.game) {
+      if detection.owns(scanned, index, path, scanned_clean, survey.game) {
         detection.owns(survey.library, index, path, survey.clean, survey.game)
       }
     }

@@ -194,6 +194,10 @@ pub fn describe(survey: Survey, plan: Plan, skipped: [Text], detail: Detail) -> 
   var report = Report { survey, plan, detail }
   report.line("Scanned folder: {size_of(survey.game)}")
   report.line("Clean game: {size_of(survey.clean)}")
+  if survey.is_clean_respelled {
+    report.line("Names in the clean game were changed to the game's upper and lower case.")
+  }
+
   report.installed_mods()
   report.overwrites()
   report.contradictions()
