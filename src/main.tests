@@ -630,6 +630,43 @@ test "layers that have the clean game's own spelling still rebuild" with scenari
   })
 }
 
+// Grass is on another disk, and has a loader that Trees has too.
+fn with_linked_grass(scene: fn()) {
+  files = """
+    clean/run=exe game/run=exe game/loader.dll=common game/Data/grass=green
+    disk/grass-1.0/loader.dll=common disk/grass-1.0/Data/grass=green disk/grass-1.0/Data/weed=tall
+    library/Trees/loader.dll=common library/Trees/Data/oak=green
+    """
+
+  with_files(files, () => {
+    prepare(() => file_details.make_symlink("../disk/grass-1.0", "library/Grass"))
+    scene()
+  })
+}
+
+const grass_report = """
+  Scanned folder: 3 files, 14 B
+  Clean game: 1 file, 3 B
+
+  Installed mods, the earliest first:
+    #  Mod    In place  Overwritten  Changed  Missing  Recognized by
+    1  Grass         2            0        0        1  Data/grass
+
+  Not called installed, since other mods have all of their files that were found:
+    Trees
+
+  Last layer, of unexplained changes: 0 files, 0 B
+    Deleted:
+      Data/weed  (was from Grass)
+
+  """
+
+test "a mod that's linked into the library is installed, and shares its files" with scenarios {
+  with_linked_grass(() => {
+    expect run_command("preview {inputs}") == CommandResult { stdout: grass_report }
+  })
+}
+
 test "the player can take a mod out of the order" with scenarios {
   with_files(tangled, () => {
     expect run_command("apply {inputs} --to out").exit_code == 0
