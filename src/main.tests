@@ -630,6 +630,10 @@ test "layers that have the clean game's own spelling still rebuild" with scenari
   })
 }
 
+fn link(path: Str, to: Str) {
+  prepare(() => file_details.make_symlink_below(io.Folder.open_to_edit("."), path, to))
+}
+
 // Grass is on another disk, and has a loader that Trees has too.
 fn with_linked_grass(scene: fn()) {
   files = """
@@ -639,7 +643,7 @@ fn with_linked_grass(scene: fn()) {
     """
 
   with_files(files, () => {
-    prepare(() => file_details.make_symlink("../disk/grass-1.0", "library/Grass"))
+    link("library/Grass", to: "../disk/grass-1.0")
     scene()
   })
 }
@@ -664,6 +668,30 @@ const grass_report = """
 test "a mod that's linked into the library is installed, and shares its files" with scenarios {
   with_linked_grass(() => {
     expect run_command("preview {inputs}") == CommandResult { stdout: grass_report }
+  })
+}
+
+test "it makes no difference which mods are linked into the library" (
+  clean: Sketch,
+  game: Sketch,
+  mods: [(Sketch, Bool); 3],
+) with scenarios {
+  with_files("linked/notes.txt=1 library/notes.txt=1", () => {
+    write_sketch("clean", clean)
+    write_sketch("game", game)
+    for index, (mod, is_linked) in mods {
+      write_sketch("library/{index}", mod)
+      write_sketch(if is_linked { "disk/mod{index}" } else { "linked/{index}" }, mod)
+      if is_linked { link("linked/{index}", to: "../disk/mod{index}") }
+    }
+
+    before = scan(".")
+    expect run_command("apply {inputs} --to plain").exit_code == 0
+    expect run_command("apply game --clean clean --mods linked --to out").exit_code == 0
+    expect scan("out") == scan("plain")
+    expect run_command("rebuild out --to again").exit_code == 0
+    expect scan("again") == game.tree()
+    expect scan(".").filter((path, _) => path.cut('/').0 is not "plain" | "out" | "again") == before
   })
 }
 
