@@ -9,21 +9,18 @@
 - **How much of a mod makes it installed?** Here, one file of its own. So a mod that the player took
   a single file from counts, and the rest of its files become deletions in the last layer. Even an
   empty `log.txt` counts, though the game may have written it.
-- **Should a link to a folder be followed?** Here, never. So if the game's `Data` is a link to another
-  disk, no mod is found in it, its files are reported as deleted, the layers hold only the link, and
-  `--to` may be inside it. A mod that's linked into the library is skipped, so a file that it shares
-  can get another mod called installed. Following links would mean reading outside the named folders.
 - **Should `rebuild` notice that the layers have changed?** Here it doesn't, so the player can edit
   them. But a file that's been lost or cut short also gives a different game, with no warning.
 
 ## Rules that must always hold
 1. Laying the layers over the clean game gives me my folder back, byte for byte, with what I deleted
    still deleted.
-2. A mod is never called installed solely on files that it shares with another mod or with the clean
-   game.
+2. A mod is never called installed solely on files that it shares with another mod, even a linked one, or
+   with the clean game.
 3. If some order of my mods explains which overwrote which, I get such an order. If none does, I'm
    shown the files that contradict each other, and I can't explain more files by moving one mod.
-4. My game, my clean copy and my library are never changed, and a preview writes nothing.
+4. My game, my clean copy, my library and the folders of its linked mods are never changed, and a
+   preview writes nothing.
 5. What's written goes to a new location, and appears there complete or not at all.
 
 ## Other rules
@@ -32,9 +29,11 @@
   file that's still in the game gets those that it has there, whichever layer it's in. A folder's
   owner can always write to it, and set-ID and sticky bits are dropped. `--to` itself is no more open
   to other users than the game, or the layers, that it's made from.
-- Empty folders are reproduced. Links are copied as links, wherever they lead, and never followed. A
-  pipe, a device or anything unreadable stops the run.
-- What isn't a folder at the top of the library, even a link to one, is skipped and listed.
+- Empty folders are reproduced. Links are copied as links, wherever they lead, and aren't followed,
+  except at the library's top. A pipe, a device or anything unreadable stops the run.
+- What doesn't lead to a folder at the library's top, such as a loop of links, is skipped and listed.
+  A link there that the player may not follow stops the run, since it may be a mod. So does one with
+  `..` next to a backslash in its name. A link to another of the library's mods is a second copy of it.
 - A name in a mod or in the clean game is changed to the game's if they differ only in case, and is
   written that way. Folders that then have the same path become one. Of two files that would, only
   one gets the game's spelling.
@@ -50,7 +49,8 @@
   files go to the last layer. Where there's no evidence, mods go by name.
 - `apply` scans afresh, so it writes what a preview would show at that moment.
 - `--to` mustn't exist, even as an empty folder, and mustn't be inside a folder that's read. The folder
-  above it has to exist. The game and its clean copy mustn't be inside the library.
+  above it has to exist. The game and its clean copy mustn't be inside the library. A linked
+  mod's folder counts as library for both.
 - Ctrl-C removes the unfinished folder. After a kill, it stays beside `--to` as
   `.partial-tree-of-NAME`, until the next run with the same `--to`. A folder that holds something of
   that name can be previewed, but not written.

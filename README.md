@@ -9,6 +9,7 @@ Build it with `stet release -o out/untangle`, and put `out` on your PATH.
 ## Using it
 
 The library has one folder for each mod, laid out as it would be copied onto the game's top folder.
+A link to such a folder will do. That mod has the link's name, and is written as a real folder.
 
     untangle preview game --clean clean --mods library              # show the plan; --all for whole lists
     untangle apply game --clean clean --mods library --to layers    # write it to a new folder
@@ -59,7 +60,7 @@ copy `personal/` over that. Each copy has to replace what's in its way, even a f
 A name in the clean game or in a mod that differs from your game's only in case is written as your
 game has it, and the preview says so. So lay the layers over `clean/`, and not over your own copy.
 
-Links inside the three folders are never followed. If the game's `Data` is a link, what it leads to
+Only the links at the library's top are followed. If the game's `Data` is a link, what it leads to
 isn't scanned, and isn't in the layers.
 
 It exits with 0 on success, even if there are contradictions, with 1 if something couldn't be read or
@@ -74,7 +75,7 @@ Files count as the same when their sizes and SHA-256 digests are.
   scanned folder, deletions included.
 - A mod is in the order just when it has a file in the game that the clean game doesn't have at that
   path, and that no other mod has under that name in any folder, whatever the case. No mod is there
-  twice. That's with its names matched to the game's, and counts only the library's folders as mods.
+  twice. That's with its names matched to the game's, and among the mods that were scanned, linked or not.
 - Matching the names in a mod or in the clean game to the game's changes only their case, which can
   make two folders one, and loses or adds nothing. It leaves alone a path that the game has exactly,
   and can't make a shared or a clean file look like a mod's own.
@@ -89,7 +90,8 @@ Files count as the same when their sizes and SHA-256 digests are.
 - `apply` hands over for saving each of the plan's layers whole, a `layers.json` that has the plan's
   order and deletions, a `report.txt`, and nothing else.
 - Given the layers that it has read, `rebuild` lists just what's left once they're laid.
-- Both commands save only after finding that `--to` is outside each folder that they read.
+- Both commands save only after finding that `--to` is outside each folder that they read,
+  including each mod's that was found in the library.
 
 The compiler also checks that a preview writes no file, and that nothing writes but that one save.
 The proofs don't say that a run finishes, or that it never stops at an internal check.
@@ -99,7 +101,7 @@ copied still has the contents that were scanned, or else nothing is saved. Nothi
 the `--to` folder and its unfinished copy.
 
 **Only tested:**
-- All that touches the disk: scanning, finding each file to copy, saving it with its permissions and
+- All that touches the disk: finding the library's mods, following no other link, scanning, finding each file to copy, saving it with its permissions and
   time, refusing a `--to` that exists, and reading the layers back. Generated folders go through
   `apply` and `rebuild`, and a large game's layers are also laid by an ordinary copy.
 - That laying a layer acts as copying it does, and that the overwrites mean what a player would

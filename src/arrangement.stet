@@ -16,9 +16,23 @@ pub data Manifest { order: List<Text>, deleted: List<Text> }
 
 pub Manifest is Json { is_saved = true }
 
-// The folders that a plan's files are copied from, in the order that they're passed for saving. The
-// game is first, so that the layers are as private as it is.
-pub type Source = game | clean | library
+// The folders that a plan's files are copied from. A mod is given by its position in the library.
+type Source = game | clean | library | mod(Size)
+
+// Returns those folders as they're passed for saving. The game is first, so that the layers are as
+// private as it is.
+pub fn list_sources(game: Path, clean: Path, library: Path, mods: [Path]) -> List<Path> {
+  [game, clean, library] + mods
+}
+
+fn Source.position(self) -> Size {
+  match self {
+    :game => 0
+    :clean => 1
+    :library => 2
+    :mod(index) => 3 + index
+  }
+}
 
 spec fn is_folder(item: Item, folder: [u8]) -> Bool {
   item.path == folder and item.filling is :copy_of(original) and original.entry is :folder
@@ -87,33 +101,32 @@ spec fn is_in_mods(item: Item, library: [Mod], order: [Size]) -> Bool {
   }
 }
 
-// A folder, without what's in it, that gets the permissions and the time of `from` in `source`.
-fn folder_like(path: Str, source: Source, from: Str) -> Item {
-  Item { path, filling: :copy_of(Original { source: Int(source), path: from, entry: :folder }) }
+// A folder, without what's in it, that gets the permissions and the time of `source`.
+fn folder_like(path: Str, source: Source) -> Item {
+  Item { path, filling: :copy_of(Original { source: source.position(), path: "", entry: :folder }) }
 }
 
-// Adds `folder`, with a copy of `tree`. In `source`, that's the folder `top`, and its entries are
-// at the paths that `locate` gives. What the game still has is copied from there instead, so that
-// it keeps the permissions and the time that it had in the game.
+// Adds `folder`, with a copy of `tree`. `old_paths` says where an entry is in `source`, if it has
+// been respelled. What the game still has is copied from there instead, so that it keeps the
+// permissions and the time that it had in the game.
 fn add_layer(
   edit items: List<Item>,
   folder: Str,
   tree: Tree,
   game: Tree,
   source: Source,
-  top: Str,
-  locate: fn(Str) -> Text,
+  old_paths: Map<Text, Text> = Map(),
 ) {
   claim items.size > old items.size and every at, item in old items { items[at] == item }
   claim has_layer(items, folder, tree)
   claim every at in old items.size..items.size { is_in_layer(items[at], folder, tree) }
 
-  items.push(folder_like(folder, source, top))
+  items.push(folder_like(folder, source))
   for path, entry in tree {
     original = if game.get(path) == entry {
-      Original { source: Int(Source.game), path, entry }
+      Original { source: Source.game.position(), path, entry }
     } else {
-      Original { source: Int(source), path: locate(path), entry }
+      Original { source: source.position(), path: old_paths.get(path) else path, entry }
     }
 
     items.push(Item { path: "{folder}/{path}", filling: :copy_of(original) })
@@ -139,13 +152,10 @@ pub fn list_items(survey: Survey, plan: Plan, report: Str) -> List<Item> {
   var items: List<Item> = [
     Item { path: manifest_file, filling: :new_file(write_manifest(survey, plan)) },
     Item { path: report_file, filling: :new_file(report) },
-    folder_like(mods_folder, :library, ""),
+    folder_like(mods_folder, :library),
   ]
 
-  add_layer(edit items, clean_folder, survey.clean, survey.game, :clean, "", path => {
-    survey.clean_paths.get(path) else path
-  })
-
+  add_layer(edit items, clean_folder, survey.clean, survey.game, :clean, survey.clean_paths)
   for done, index in plan.order {
     invariant has_layer(items, clean_folder, survey.clean)
     invariant has_mods(items, survey.library, plan.order[..done])
@@ -156,19 +166,9 @@ pub fn list_items(survey: Survey, plan: Plan, report: Str) -> List<Item> {
 
     mod = survey.library[index]
     folder = "{mods_folder}/{mod.name}"
-    add_layer(edit items, folder, mod.tree, survey.game, :library, mod.name, path => {
-      "{mod.name}/{mod.library_paths.get(path) else path}"
-    })
+    add_layer(edit items, folder, mod.tree, survey.game, :mod(index), mod.library_paths)
   }
 
-  add_layer(
-    edit items,
-    personal_folder,
-    plan.personal.entries,
-    survey.game,
-    :game,
-    "",
-    path => path,
-  )
+  add_layer(edit items, personal_folder, plan.personal.entries, survey.game, :game)
   items
 }

@@ -9,13 +9,13 @@ import ./planning { Survey }
 import ./rebuilding
 import ./report
 import ./saving
-import ./scanning
+import ./scanning { Library }
 
-// Nothing is written but a new folder, at a place that has been checked.
+// Nothing is written but a new folder, at a place that's outside each folder that it's made from.
 claim never uses files except [files.read, saving.save_new_folder]
 
-claim before saving.save_new_folder(to, _, _) {
-  any check_destination(checked, _) returned _ { checked == to }
+claim before saving.save_new_folder(to, sources, _) {
+  any check_destination(checked, kept_clear) returned _ { checked == to and kept_clear == sources }
 }
 
 // Separates a hand-modified game folder into the clean game, mods and personal edits.
@@ -57,35 +57,28 @@ type Refusal { message: Text }
 
 data Inputs { game: Path, clean: Path, mods: Path }
 
-fn Inputs.open(self, source: arrangement.Source) -> io.Folder {
-  match source {
-    :game => io.Folder.open_to_read(@game)
-    :clean => io.Folder.open_to_read(@clean)
-    :library => io.Folder.open_to_read(@mods)
-  }
-}
-
-// Returns what the folders hold, and the names in the library that aren't mods.
-fn Inputs.survey(self) -> (Survey, List<Text>) {
-  game = @open(:game)
-  clean = @open(:clean)
-  mods = @open(:library)
+fn Inputs.survey(self, library: Library) -> Survey {
+  game = io.Folder.open_to_read(@game)
+  clean = io.Folder.open_to_read(@clean)
 
   // The game would be taken for a mod, which shares every file of the real ones.
-  if io.is_within(@game, @mods) or io.is_within(@clean, @mods) {
-    fail Refusal { message: "the game and its clean copy have to be outside the library" }
+  for folder in [@mods] + library.paths() {
+    if io.is_within(@game, folder) or io.is_within(@clean, folder) {
+      fail Refusal { message: "the game and its clean copy have to be outside the library" }
+    }
   }
 
-  library = scanning.scan_library(mods)
-  survey = Survey(scanning.scan(game), scanning.scan(clean), library.mods)
-  (survey, library.skipped)
+  mods = library.mods.map(mod => mod.scan())
+  Survey(scanning.scan(game), scanning.scan(clean), mods)
 }
 
 fn preview(inputs: Inputs, detail: report.Detail) {
   claim never uses files except [files.read]
 
-  (survey, skipped) = inputs.survey()
-  Console.print(report.describe(survey, planning.make_plan(survey), skipped, detail).trim_end())
+  library = scanning.list_library(inputs.mods)
+  survey = inputs.survey(library)
+  plan = planning.make_plan(survey)
+  Console.print(report.describe(survey, plan, library.skipped, detail).trim_end())
 }
 
 // Saving would refuse a name that's taken too, but only after a scan that can take minutes.
@@ -102,7 +95,7 @@ fn check_destination(to: Path, inputs: [Path]) {
 
 // Ctrl-C cancels the save, which then removes what it has copied. That could be many gigabytes, in
 // a hidden folder.
-fn save(to: Path, sources: [io.Folder], items: [saving.Item]) {
+fn save(to: Path, sources: [Path], items: [saving.Item]) {
   (_, received) =
     sockets.until_signal([:int, :term, :hup], 1m, () => saving.save_new_folder(to, sources, items))
   if received is some(signal) { Signals.exit_with_signal(signal) }
@@ -112,7 +105,11 @@ fn apply(inputs: Inputs, to: Path, detail: report.Detail) {
   claim if succeeds { saving.save_new_folder returned _ }
   claim before saving.save_new_folder(_, _, _) {
     any check_destination(_, kept_clear) returned _ {
-      kept_clear.has(inputs.game) and kept_clear.has(inputs.clean) and kept_clear.has(inputs.mods)
+      kept_clear.has(inputs.game)
+        and kept_clear.has(inputs.clean)
+        and kept_clear.has(inputs.mods)
+        and last Inputs.survey(_, library) returned _
+        and every mod in library.mods { kept_clear.has(mod.path) }
     }
   }
 
@@ -121,16 +118,18 @@ fn apply(inputs: Inputs, to: Path, detail: report.Detail) {
     destination == to
       and last Inputs.survey returned scanned
       and last planning.make_plan(planned) returned plan
-      and identical(planned, scanned.0)
+      and identical(planned, scanned)
       and arrangement.arranges(items, planned, plan)
   }
 
-  check_destination(to, [inputs.game, inputs.clean, inputs.mods])
-  (survey, skipped) = inputs.survey()
+  library = scanning.list_library(inputs.mods)
+  sources = arrangement.list_sources(inputs.game, inputs.clean, inputs.mods, library.paths())
+  check_destination(to, sources)
+  survey = inputs.survey(library)
   plan = planning.make_plan(survey)
-  items = arrangement.list_items(survey, plan, report.describe(survey, plan, skipped, :full))
-  save(to, arrangement.Source.all.map(source => inputs.open(source)), items)
-  Console.print(report.describe(survey, plan, skipped, detail))
+  full_report = report.describe(survey, plan, library.skipped, :full)
+  save(to, sources, arrangement.list_items(survey, plan, full_report))
+  Console.print(report.describe(survey, plan, library.skipped, detail))
   Console.print("Wrote the layers to {to}.")
 }
 
@@ -140,9 +139,7 @@ fn rebuild(from: Path, to: Path) {
   }
 
   check_destination(to, [from])
-  top = io.Folder.open_to_read(from)
-  items = rebuilding.list_items(top)
-  save(to, [take top], items)
+  save(to, [from], rebuilding.list_items(io.Folder.open_to_read(from)))
   Console.print("Wrote the game to {to}.")
 }
 

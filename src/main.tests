@@ -671,6 +671,35 @@ test "a mod that's linked into the library is installed, and shares its files" w
   })
 }
 
+test "a linked mod is written as a folder, with the permissions of what it leads to"
+    with scenarios {
+  with_linked_grass(() => {
+    prepare(() => file_details.chmod("disk/grass-1.0", 0o710))
+    expect run_command("apply {inputs} --to out").exit_code == 0
+    expect scan("out/mods")
+      == tree("Grass/loader.dll=common Grass/Data/grass=green Grass/Data/weed=tall")
+    expect mode_and_time("out/mods/Grass") == mode_and_time("disk/grass-1.0")
+  })
+}
+
+test "a linked mod's folder counts as library, and is never changed" with scenarios {
+  with_linked_grass(() => {
+    before = scan(".")
+    inputs_outside = "the game and its clean copy have to be outside the library"
+    to_outside = "--to has to be outside the folders that are read"
+    for (command, message) in [
+      ("apply {inputs} --to disk/grass-1.0/out", to_outside),
+      ("apply {inputs} --to library/Grass/Data/out", to_outside),
+      ("preview disk/grass-1.0 --clean clean --mods library", inputs_outside),
+      ("preview game --clean library/Grass/Data --mods library", inputs_outside),
+      ("apply disk/grass-1.0/Data --clean clean --mods library --to out", inputs_outside),
+    ] {
+      expect run_command(command) == CommandResult { exit_code: 2, stderr: "untangle: {message}\n" }
+      expect scan(".") == before
+    }
+  })
+}
+
 test "it makes no difference which mods are linked into the library" (
   clean: Sketch,
   game: Sketch,

@@ -29,10 +29,23 @@ fn Transfer.advance(edit self, edit out: List<u8>) -> Bool {
   true
 }
 
-type Copier { sources: [io.Folder], items: [Item], done: Size = 0, transfer: Transfer? = none }
+// Only one source is open at a time, since there can be more of them than a program may have open.
+type Copier {
+  sources: [Path],
+  items: [Item],
+  done: Size = 0,
+  open_source: Size = 0,
+  source: io.Folder,
+  transfer: Transfer? = none,
+}
 
 fn Copier.start_copy(edit self, path: Str, original: Original) -> UnpackStep {
-  source = @sources[original.source]
+  if original.source != @open_source {
+    @source = io.Folder.open_to_read(@sources[original.source])
+    @open_source = original.source
+  }
+
+  source = @source
   details =
     file_details.metadata_in(source, original.path) else fail source.error(original.path, :missing)
   kept = EntryMetadata { mode: details.mode & 0o777, modified: details.modified.seconds }
@@ -72,7 +85,9 @@ fn mode_like(folder: io.Folder) -> Int {
 
 // Creates the folder `to`, which mustn't exist, and makes it as private as the first source.
 // Each folder has to come before the items inside it.
-pub fn save_new_folder(to: Path, sources: [io.Folder], items: [Item]) {
+pub fn save_new_folder(to: Path, sources: [Path], items: [Item]) {
+  source = io.Folder.open_to_read(sources[0])
+
   // The default limits are for strangers' archives, but these files are on the player's disk
   // already. Links are copied as they are, wherever they lead, and none is followed.
   options = system.TreeOptions {
@@ -83,10 +98,10 @@ pub fn save_new_folder(to: Path, sources: [io.Folder], items: [Item]) {
     special_files: :inside_links_or_reject,
     allow_control_chars: true,
     allow_executable: true,
-    mode: mode_like(sources[0]),
+    mode: mode_like(source),
   }.any_links()
 
-  var copier = Copier { sources, items }
+  var copier = Copier { sources, items, source }
   keep = file_trees.Preserve { times: true, modes: true }
   _ = file_trees.save_tree_preserving(
     to,

@@ -9,9 +9,7 @@ fn copy_item(path: Str, entry: Entry) -> Item {
   Item { path, filling: :copy_of(Original { source: 0, path, entry }) }
 }
 
-fn save(items: [Item]) {
-  save_new_folder("out", [io.Folder.open_to_read("in")], items)
-}
+fn save(items: [Item]) { save_new_folder("out", ["in"], items) }
 
 fn scan(folder: Path) -> layers.Tree { scanning.scan(io.Folder.open_to_read(folder)) }
 

@@ -1,5 +1,5 @@
-// Reads folders into trees. It follows no link inside them, and fails if anything can't be read,
-// since a plan that left something out wouldn't reproduce the game.
+// Reads folders into trees. The only links that it follows are those at the library's top. It fails
+// if anything can't be read, since a plan that left something out wouldn't reproduce the game.
 import cores
 import file_details
 import io
@@ -43,14 +43,31 @@ pub fn scan(top: io.Folder) -> Tree {
   Map.of_pairs(cores.map(listing, found => (copy found.name, read_entry(top, found))))
 }
 
-// `skipped` names what isn't a folder, such as an archive that wasn't unpacked.
-pub data Library { mods: List<Mod>, skipped: List<Text> }
+pub data ModFolder { name: Text, path: Path }
 
-pub fn scan_library(top: io.Folder) -> Library {
+pub fn ModFolder.scan(self) -> Mod {
+  Mod { name: @name, tree: scan(io.Folder.open_to_read(@path)) }
+}
+
+// `skipped` names what doesn't lead to a folder, such as an archive that wasn't unpacked.
+pub data Library { mods: List<ModFolder>, skipped: List<Text> }
+
+pub fn Library.paths(self) -> List<Path> { @mods.map(mod => copy mod.path) }
+
+fn leads_to_folder(link: Path) -> Bool {
+  // A loop of links leads to nothing. But what can't be looked at may be a mod that shares files.
+  found = io.stat(link) catch io.Error { reason: :invalid, .. } { return false }
+  found is some(stat) and stat.kind is :folder
+}
+
+pub fn list_library(top: Path) -> Library {
   var library = Library { mods: [], skipped: [] }
-  for found in top.list() {
+  for found in io.Folder.open_to_read(top).list() {
+    path: Path = "{top}/{found.name}"
     if found.stat.kind is :folder {
-      library.mods.push(Mod { name: found.name, tree: scan(top.subfolder(found.name)) })
+      library.mods.push(ModFolder { name: found.name, path })
+    } else if found.stat.kind is :link and leads_to_folder(path.any_links()) {
+      library.mods.push(ModFolder { name: found.name, path: path.any_links() })
     } else {
       library.skipped.push(found.name)
     }

@@ -28,11 +28,39 @@ test "a scan fails at a pipe" {
   expect scan(io.Folder.open_to_read("game")) fails io.Error { reason: :not_file, .. }
 }
 
-test "each folder in the library is a mod" {
-  for path in ["mods/B/b", "mods/A/Data/a", "mods/C.zip"] { Fs.write_file(path, "1") }
-  file_details.make_symlink("A", "mods/D")
-  expect scan_library(io.Folder.open_to_read("mods")) == Library {
-    mods: [Mod { name: "A", tree: tree("Data/a=1") }, Mod { name: "B", tree: tree("b=1") }],
-    skipped: ["C.zip", "D"],
-  }
+fn link(path: Str, to: Str) {
+  file_details.make_symlink_below(io.Folder.open_to_edit("."), path, to)
+}
+
+test "each folder in the library is a mod, and so is each link to one" {
+  for path in ["mods/B/b", "mods/A/Data/a", "mods/C.zip", "disk/d/d"] { Fs.write_file(path, "1") }
+  link("mods/D", to: "../disk/d")
+  link("mods/E", to: "D")
+  link("disk/d/inner", to: "../../mods/A")
+  library = list_library("mods")
+  linked = tree("d=1 inner>../../mods/A")
+  expect library.skipped == ["C.zip"]
+  expect library.mods.map(mod => mod.scan()) == [
+    Mod { name: "A", tree: tree("Data/a=1") },
+    Mod { name: "B", tree: tree("b=1") },
+    Mod { name: "D", tree: linked },
+    Mod { name: "E", tree: linked },
+  ]
+}
+
+test "a link in the library that leads to a file or to nothing is skipped" {
+  Fs.write_file("disk/file", "1")
+  io.make_folders("mods")
+  file_details.make_pipe("disk/pipe", 0o600)
+  link("mods/A", to: each("../disk/file", "../disk/pipe", "../disk/gone", "../disk/file/in", "A"))
+  library = list_library("mods")
+  expect library.mods.is_empty() and library.skipped == ["A"]
+}
+
+test "a link in the library that can't be followed isn't taken to lead to nothing" {
+  Fs.write_file("disk/a/file", "1")
+  io.make_folders("mods")
+  link("mods/A", to: "../disk/a")
+  file_details.chmod("disk", 0)
+  expect list_library("mods") fails io.Error { reason: :denied, .. }
 }

@@ -15,8 +15,10 @@ put clean/Data/sword plain
 put clean/Movies/intro long
 put clean/game.ini easy
 put 'library/Sharp Swords/Data/sword' sharp
-put library/Weapons/Data/sword rusty
-put library/Weapons/Data/axe heavy
+put disk/weapons/Data/sword rusty
+put disk/weapons/Data/axe heavy
+ln -s "$PWD/disk/weapons" library/Weapons
+ln -s Loop library/Loop
 put library/Unused/Data/oak green
 
 cp -R clean game
@@ -42,9 +44,20 @@ expect_text preview 'Sharp Swords overwrote Weapons in 1 file'
 
 "$PROGRAM" apply game --clean clean --mods library --to layers > applied
 diff -r clean layers/clean
-diff -r library/Weapons layers/mods/Weapons
+diff -r disk/weapons layers/mods/Weapons
+test ! -L layers/mods/Weapons
 test ! -e layers/mods/Unused
 
 "$PROGRAM" rebuild layers --to again > rebuilt
 diff -r --no-dereference game again
 test -x again/Data/axe
+
+# There can be more linked mods than the program may have files open.
+mkdir none many links
+for n in $(seq 300); do
+  put "disk/$n/file$n" "$n"
+  put "many/file$n" "$n"
+  ln -s "../disk/$n" "links/$n"
+done
+(ulimit -n 200 && "$PROGRAM" apply many --clean none --mods links --to linked > applied)
+diff -r links linked/mods
