@@ -724,6 +724,39 @@ test "it makes no difference which mods are linked into the library" (
   })
 }
 
+const linked_data_report = """
+  Scanned folder: 3 files, 0 B
+  Clean game: 3 files, 3 B
+  Names in the clean game were changed to the game's upper and lower case.
+
+  Links that weren't followed, so what they lead to isn't in the layers:
+    Data
+    movies
+
+  No mod was recognized.
+
+  No trace of these mods:
+    One
+
+  Last layer, of unexplained changes: 3 files, 0 B
+    Edited:
+      Data
+      movies
+      run
+    Deleted:
+      Data/a
+      movies/b
+
+  """
+
+test "a link in place of one of the clean game's folders is pointed out" with scenarios {
+  with_files("clean/Movies/b=0 clean/Data/a=0 clean/run=0 disk/a=1 library/One/Data/a=1", () => {
+    prepare(() => io.make_folders("game"))
+    for name in ["movies", "Data", "run"] { link("game/{name}", to: "../disk") }
+    expect run_command("preview {inputs}") == CommandResult { stdout: linked_data_report }
+  })
+}
+
 test "the player can take a mod out of the order" with scenarios {
   with_files(tangled, () => {
     expect run_command("apply {inputs} --to out").exit_code == 0
