@@ -61,7 +61,8 @@ A name in the clean game or in a mod that differs from your game's only in case 
 game has it, and the preview says so. So lay the layers over `clean/`, and not over your own copy.
 
 Only the links at the library's top are followed. If the game's `Data` is a link, what it leads to
-isn't scanned, and isn't in the layers.
+isn't scanned, and isn't in the layers. The preview lists each link that's in place of one of the
+clean game's folders, and reports that folder's files as deleted.
 
 It exits with 0 on success, even if there are contradictions, with 1 if something couldn't be read or
 written, and with 2 for a wrong command line.
@@ -114,5 +115,5 @@ the `--to` folder and its unfinished copy.
   where the true order needs at most 220. `slow/largest.sh` runs that one, outside the gate.
 - That the new folder appears whole or not at all, through kills, power cuts, disk failures and two
   runs at once.
-- The report: its words and counts, that it prints each contradiction, and whether a mod that isn't
+- The report: its words and counts, that it prints each contradiction, the links that it lists, and whether a mod that isn't
   installed is listed as sharing its files or as leaving no trace.

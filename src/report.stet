@@ -49,6 +49,16 @@ fn size_of(tree: Tree) -> Text {
   "{files.with_noun("file")}, {printf.format_size(bytes, :decimal)}"
 }
 
+fn Report.unfollowed_links(edit self) {
+  links = @survey.game.filter(
+    (path, entry) => entry is :link(_) and @survey.clean.get(path) is some(:folder)
+  )
+  @section(
+    "Links that weren't followed, so what they lead to isn't in the layers:",
+    links.keys().sorted(),
+  )
+}
+
 // What became of one of an installed mod's files.
 table Fate    | title: Str {
   in_place    | "In place"
@@ -198,6 +208,7 @@ pub fn describe(survey: Survey, plan: Plan, skipped: [Text], detail: Detail) -> 
     report.line("Names in the clean game were changed to the game's upper and lower case.")
   }
 
+  report.unfollowed_links()
   report.installed_mods()
   report.overwrites()
   report.contradictions()
