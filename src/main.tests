@@ -240,6 +240,48 @@ test "a preview says where unexplained files may be from" with scenarios {
   })
 }
 
+const empty_log_report = """
+  Scanned folder: 2 files, 3 B
+  Clean game: 1 file, 3 B
+
+  No mod was recognized.
+
+  No trace of these mods:
+    Trees
+
+  Last layer, of unexplained changes: 1 file, 0 B
+    Added:
+      log.txt
+
+  """
+
+test "an empty file that the game wrote is no trace of a mod" with scenarios {
+  files = "clean/Game.exe=exe game/Game.exe=exe game/log.txt library/Trees/log.txt library/Trees/Data/tree.nif=tree"
+  with_files(files, () => {
+    expect run_command("preview {inputs}") == CommandResult { stdout: empty_log_report }
+  })
+}
+
+const no_intro_report = """
+  Scanned folder: 2 files, 3 B
+  Clean game: 2 files, 8 B
+
+  Installed mods, the earliest first:
+    #  Mod       In place  Overwritten  Changed  Missing  Recognized by
+    1  No Intro         1            0        0        0  Movies/intro.bik
+
+  There are no unexplained changes.
+
+  """
+
+test "a mod that blanks a clean file is installed" with scenarios {
+  files = "clean/Game.exe=exe clean/Movies/intro.bik=movie game/Game.exe=exe game/Movies/intro.bik"
+  with_files(files, () => {
+    write_file("library/No Intro/Movies/intro.bik", "")
+    expect run_command("preview {inputs}") == CommandResult { stdout: no_intro_report }
+  })
+}
+
 test "a clean game needs no layers" with scenarios {
   with_files(tangled, () => {
     preview = run_command("preview clean --clean clean --mods library").stdout
