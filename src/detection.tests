@@ -1,4 +1,4 @@
-import ./samples { Sketch, tree }
+import ./samples { Sketch, Spot, tree }
 
 fn verdicts(clean: Str, game: Str, mods: [Str]) -> List<Verdict> {
   library = mods.map(listing => Mod { name: listing, tree: tree(listing) })
@@ -62,4 +62,20 @@ test "a mod that was never copied isn't called installed" (clean: Sketch, mods: 
   for index, mod in mods {
     expect mod.copied_to is not none or found[index] is not :installed(_)
   }
+}
+
+test "a game that only wrote empty files, and blanked none, has no trace of any mod" (
+  clean: Sketch,
+  written: List<Spot>,
+  mods: List<Sketch>,
+) {
+  var game = clean.tree()
+  for spot in written {
+    if clean.tree().get(spot.path) is not some(:file(_)) {
+      layers.Layer { entries: tree("{spot.path}=") }.lay_over(edit game)
+    }
+  }
+
+  library = mods.map(mod => Mod { name: "", tree: mod.tree() })
+  expect judge(library, clean.tree(), game).all(verdict => verdict is :absent)
 }

@@ -538,7 +538,7 @@ fn write_sketch(folder: Path, sketch: Sketch) {
         match entry {
           :folder => top.make_folders(path)
           :link(target) => file_details.make_symlink_below(top, path, target)
-          :file(_) => for text in ["1", "2", "3"] {
+          :file(_) => for text in ["1", "2", "3", ""] {
             if samples.file(text) == entry { top.save(path, text) }
           }
         }

@@ -131,6 +131,14 @@ pub fn make_plan(survey: Survey) -> Plan {
       and detection.owns(survey.library, index, path, survey.clean, survey.game)
   }
 
+  // That file isn't one that the game could have written just by creating it.
+  claim every index in result.order {
+    result.verdicts[index] is :installed(path)
+      and if survey.game.get(path) is some(:file(contents)) and contents.size == 0 {
+        survey.clean.get(path) is some(:file(original)) and original.size > 0
+      }
+  }
+
   // Each mod that has such a file is in the order, and no mod is there twice.
   claim every index in 0..survey.library.size {
     every path: Text {

@@ -42,6 +42,7 @@ pub table Filling | suffix: Str {
   one             | "=1"
   two             | "=2"
   three           | "=3"
+  empty           | "="
   folder          | "/"
   link            | ">a"
 }
