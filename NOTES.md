@@ -1,16 +1,7 @@
 # Notes
 
 ## Open questions
-- **When do two mods share a file?** Here, when they have the same bytes under the same name,
-  whatever its case, in any of their folders. The other mod may be unpacked a level off, and a player
-  can copy any of its folders. So of two mods that only put the same files in different folders,
-  neither is called installed. Comparing whole paths would tell those apart, but could call a mod
-  installed that never was.
-- **How much of a mod makes it installed?** Here, one file of its own. So a mod that the player took
-  a single file from counts, and the rest of its files become deletions in the last layer. Even an
-  empty `log.txt` counts, though the game may have written it.
-- **Should `rebuild` notice that the layers have changed?** Here it doesn't, so the player can edit
-  them. But a file that's been lost or cut short also gives a different game, with no warning.
+None.
 
 ## Rules that must always hold
 1. Laying the layers over the clean game gives me my folder back, byte for byte, with what I deleted
@@ -25,6 +16,12 @@
 
 ## Other rules
 - Only paths, bytes and link targets are compared. Permissions and times aren't evidence.
+- Two mods share a file when they have the same bytes under the same name, whatever its case, in any
+  of their folders. So of two mods that only put the same files in different folders, neither is
+  called installed.
+- One file of its own makes a mod installed, and its missing files become deletions in the last layer.
+- An empty file is a trace of a mod only where the clean game has a file that isn't empty. Once a mod
+  is installed, its empty files are laid, and count for the order, like any others.
 - Copies keep their permissions, and their times to the second unless those are centuries ahead. A
   file that's still in the game gets those that it has there, whichever layer it's in. A folder's
   owner can always write to it, and set-ID and sticky bits are dropped. `--to` itself is no more open
@@ -48,6 +45,8 @@
   counted as the report counts them, so a folder in place of another mod's file is one. The overruled
   files go to the last layer. Where there's no evidence, mods go by name.
 - `apply` scans afresh, so it writes what a preview would show at that moment.
+- `rebuild` takes the layers as it finds them, so the player can edit them. A file that's been lost or
+  cut short gives a different game, with no warning.
 - `--to` mustn't exist, even as an empty folder, and mustn't be inside a folder that's read. The folder
   above it has to exist. The game and its clean copy mustn't be inside the library. A linked
   mod's folder counts as library for both.

@@ -75,8 +75,8 @@ Files count as the same when their sizes and SHA-256 digests are.
 - Laying the respelled clean game, the mods in the plan's order and the last layer gives exactly the
   scanned folder, deletions included.
 - A mod is in the order just when it has a file in the game that the clean game doesn't have at that
-  path, and that no other mod has under that name in any folder, whatever the case. No mod is there
-  twice. That's with its names matched to the game's, and among the mods that were scanned, linked or not.
+  path, and that no other mod has under that name in any folder, whatever the case. An empty file
+  counts only where the clean game has a file that isn't empty. No mod is there twice. That's with its names matched to the game's, and among the mods that were scanned, linked or not.
 - Matching the names in a mod or in the clean game to the game's changes only their case, which can
   make two folders one, and loses or adds nothing. It leaves alone a path that the game has exactly,
   and can't make a shared or a clean file look like a mod's own.

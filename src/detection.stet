@@ -9,7 +9,7 @@ pub data Mod { name: Text, tree: Tree, library_paths: Map<Text, Text> = Map() }
 pub type Verdict =
   | installed(own_file: Text)  // The game has this file, and only this mod can have put it there.
   | uncertain                  // The game has some of its files, but other mods have those too.
-  | absent                     // The game has none of its files, or only those of the clean game.
+  | absent                     // The game has none of its files, or only ones that are no trace.
 
 // Where a tree has to have a file, to have been able to put it in the game. The clean game is laid
 // as it is. But a mod may be unpacked a level off, and the player can have copied any of its
@@ -42,11 +42,29 @@ pub spec fn holds(tree: Tree, path: Str, entry: Entry, scope: Scope) -> Bool {
   }
 }
 
+// Folders prove nothing. Nor does an empty file, which the game may have written, unless it blanks
+// one of the clean game's.
+fn can_be_trace(path: Str, entry: Entry, clean: Tree) -> Bool {
+  match entry {
+    :folder => false
+    :link(_) => true
+    :file(contents) =>
+      contents.size > 0 or (clean.get(path) is some(:file(original)) and original.size > 0)
+  }
+}
+
+spec fn is_merely_created(path: Text, entry: Entry, clean: Tree) -> Bool {
+  entry is :file(contents)
+    and contents.size == 0
+    and not (clean.get(path) is some(:file(original)) and original.size > 0)
+}
+
 // The game has a file from this mod that neither the clean game nor any other mod has.
 pub spec fn owns(library: [Mod], index: Int, path: Text, clean: Tree, game: Tree) -> Bool {
   0 <= index < library.size
     and game.get(path) is some(entry)
     and entry is :file(_) | :link(_)
+    and not is_merely_created(path, entry, clean)
     and library[index].tree.get(path) == entry
     and not holds(clean, path, entry, :same_folder)
     and every other in 0..library.size {
@@ -102,8 +120,7 @@ fn Suppliers.judge(self, index: Size, game: Tree) -> Verdict {
   var verdict = Verdict.absent
   mod = @library[index]
   for path, entry in mod.tree {
-    // Folders prove nothing.
-    if entry is :folder or game.get(path) != entry { continue }
+    if game.get(path) != entry or not can_be_trace(path, entry, @clean) { continue }
     by_path = (Scope.same_folder.key(path), entry)
     by_name = (Scope.any_folder.key(path), entry)
 

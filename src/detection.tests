@@ -26,6 +26,13 @@ test "the clean game's files and folders show nothing" {
     == [:absent, :absent, :absent, :absent]
 }
 
+test "an empty file shows a mod only where it blanks a clean file" {
+  expect verdicts("a=0", "a=", ["a="]) == [:installed("a")]
+  expect verdicts("a=0", "a=", ["a=", "d/a="]) == [:uncertain, :absent]
+  expect verdicts(each("", "a=", "a/b=0", "a>b", "d/a=0"), "a=", ["a="]) == [:absent]
+  expect verdicts("", "a= b=1", ["a= b=1", "a="]) == [:installed("b"), :absent]
+}
+
 test "a file is still shared if the other mod was unpacked a level off" {
   trees = "Trees-1.0/loader.dll=1 Trees-1.0/Data/oak=2"
   expect verdicts("", "loader.dll=1 Data/oak=2", ["loader.dll=1 Data/cheat=3", trees])

@@ -37,7 +37,7 @@ data History { clean: Sketch, mods: [Sketch; 4], first_installs: [OneOfFour; 4],
 fn History.play(self) -> Survey {
   library = List.filled_by(4, index => {
     var tree = @mods[index].tree()
-    tree["readme{index}"] = file("")
+    tree["readme{index}"] = file("read me")
     Mod { name: "", tree }
   })
 

@@ -38,6 +38,15 @@ test "a mod is recognized whatever the case of its names" {
   expect plan.order == [0] and plan.personal == Layer { entries: Map() }
 }
 
+test "a mod that blanks a clean file in another case is recognized" {
+  expect make_plan(survey("Movies/Intro=0", "movies/intro=", ["MOVIES/intro="])).order == [0]
+}
+
+test "an installed mod's empty files are laid, and count for the order" {
+  plan = make_plan(survey("", "log= one=1 two=2", ["log= one=1", "log=2 two=2"]))
+  expect plan.order == [1, 0] and plan.personal == Layer { entries: Map() }
+}
+
 test "a change of case doesn't make a file a mod's own" {
   expect make_plan(survey("", "Lib=1", ["Lib=1", "lib=1"])).verdicts == [:uncertain, :uncertain]
   expect make_plan(survey("Run=0", "run=0", ["Run=0"])).verdicts == [:absent]
@@ -71,7 +80,7 @@ test "the layers reproduce any game" (clean: Sketch, game: Sketch, sketches: Lis
 test "a game that only had mods copied over it needs no last layer" (sketches: List<(Sketch, u8)>) {
   library = List.filled_by(sketches.size, index => {
     var entries = sketches[index].0.tree()
-    entries["readme{index}"] = samples.file("")
+    entries["readme{index}"] = samples.file("read me")
     Mod { name: "", tree: entries }
   })
 
