@@ -33,15 +33,7 @@ pub fn Lineup.of(take order: List<Size>, mod_count: Size) -> Lineup {
   claim result.order == old order and result.gap_after.size == mod_count
 
   var gap_after = List<Size>.filled(mod_count, 0)
-  for at, mod in order {
-    invariant gap_after.size == mod_count
-    invariant every earlier in 0..at {
-      earlier < gap_after[order[earlier]] <= at
-        and order[gap_after[order[earlier]] - 1] == order[earlier]
-    }
-
-    gap_after[mod] = at + 1
-  }
+  for at, mod in order { gap_after[mod] = at + 1 }
 
   Lineup { order, gap_after }
 }
@@ -52,10 +44,7 @@ fn Lineup.gap_after_all(self, mods: [Size], moving: Size? = none) -> Size {
     and every mod in mods { mod == moving or @order.has(mod) }
 
   var gap: Size = 0
-  for at, mod in mods {
-    invariant is_gap_after_all(gap, @order, mods[..at], moving)
-    invariant every each in mods[..at] { each == moving or @order.has(each) }
-
+  for mod in mods {
     if mod != moving { gap = max(gap, @gap_after[mod]) }
   }
 
@@ -108,7 +97,6 @@ fn Lineup.scores(self, mod: Size, own: [Size], overwrites: [Overwrite]) -> List<
   // How much each gap's score differs from the one before.
   var steps = List.filled(@order.size + 2, 0)
   for at, rule in own {
-    invariant steps.size == @order.size + 2
     invariant every gap in 0..=@order.size {
       steps[..gap + 1].sum()
         == own[..at].sum(each => files_in(moved(@order, mod, gap), overwrites, each))
@@ -122,7 +110,6 @@ fn Lineup.scores(self, mod: Size, own: [Size], overwrites: [Overwrite]) -> List<
   var scores = List<Int>(), score = 0
   for gap in 0..@order.size + 1 {
     invariant scores.size == gap and score == steps[..gap].sum()
-    invariant every each in 0..gap { scores[each] == steps[..each + 1].sum() }
 
     score += steps[gap]
     scores.push(score)
@@ -188,12 +175,8 @@ fn rules_by_mod(overwrites: [Overwrite], mod_count: Size) -> List<List<Size>> {
 
   var rules = List.filled(mod_count, List<Size>())
   for rule, overwrite in overwrites {
-    invariant rules.size == mod_count
-    invariant every mod in 0..mod_count { rules[mod] == rules_of(mod, overwrites, rule) }
-
     mods = overwrite.winners + overwrite.losers
     for at, mod in mods {
-      invariant rules.size == mod_count
       invariant every each in 0..mod_count {
         rules[each]
           == rules_of(each, overwrites, if mods[..at].has(each) { rule + 1 } else { rule })
@@ -227,7 +210,6 @@ pub fn Lineup.improve(edit self, overwrites: [Overwrite]) -> Bool {
 
     var is_settled = true
     for mod, own in rules {
-      invariant @gap_after.size == rules.size
       invariant if has_moved or not is_settled {
         files_explained(@order, overwrites) > files_explained(old @order, overwrites)
       } else {
@@ -270,8 +252,6 @@ pub proof fn filter_opens_no_move(
   } by {
     wide = gap_before_filter(order, gap, is_kept)
     move_commutes_with_filter(order, mod, wide, is_kept)
-    filter_explains_as_many(order, overwrites, is_kept)
     filter_explains_as_many(moved(order, mod, wide), overwrites, is_kept)
-    prove is_well_placed(mod, order, overwrites)
   }
 }

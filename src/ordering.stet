@@ -196,8 +196,6 @@ fn Rules.choose(self, count: Size) -> List<Bool> {
     mod = waiting.min_by(each => (placement.open_losses[each], -wins[each]))
       else panic("only a mod can be stuck")
     for rule in @lost_by[mod] {
-      invariant placement.follows(is_kept)
-
       if placement.is_open[rule] { is_kept[rule] = false }
       placement.close(rule)
     }
@@ -314,8 +312,6 @@ fn Rules.complete(self, overwrites: [Overwrite], take is_kept: List<Bool>) -> Or
     }
 
     invariant every hint in overwrites.size..@overwrites.size { not is_kept[hint] }
-    invariant retries.all_distinct(each => each)
-      and every each in retries[at..] { not is_kept[each] }
     invariant are_real_against_kept(contradictions, overwrites, is_kept)
 
     is_kept[rule] = true
@@ -354,9 +350,6 @@ pub fn find_order(mod_count: Size, overwrites: [Overwrite], hints: [Overwrite] =
   // Putting the moved mods back in order of their names can open up another move, so the two take
   // turns. Each round explains more files than the one before.
   loop {
-    invariant is_kept.size == evidence.size and rules.can_keep(is_kept)
-    invariant every hint in overwrites.size..evidence.size { not is_kept[hint] }
-
     found = rules.complete(overwrites, is_kept)
     var lineup = Lineup.of(found.order, mod_count)
     if not lineup.improve(overwrites) { return found }

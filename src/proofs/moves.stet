@@ -68,16 +68,7 @@ proof fn filter_ends_well(order: [Size], from: Int, to: Int, mod: Size, overwrit
   claim ends_well(order[from..to].filter(each => each != mod), overwrite)
     == part_ends_well(order, from, to, mod, overwrite)
 
-  if from < to {
-    filter_ends_well(order, from, to - 1, mod, overwrite)
-    earlier = order[from..to - 1].filter(each => each != mod)
-    if order[to - 1] == mod {
-      prove order[from..to].filter(each => each != mod) == earlier
-    } else {
-      prove order[from..to].filter(each => each != mod) == earlier + [order[to - 1]]
-      join_ends_well(earlier, [order[to - 1]], overwrite)
-    }
-  }
+  if from < to { filter_ends_well(order, from, to - 1, mod, overwrite) }
 }
 
 proof fn moved_has_the_same(order: [Size], mod: Size, gap: Int) {
@@ -98,11 +89,7 @@ proof fn move_ends_well(order: [Size], overwrite: Overwrite, mod: Size, gap: Int
   before = order[..gap].filter(each => each != mod)
   after = order[gap..].filter(each => each != mod)
   filter_ends_well(order, 0, gap, mod, overwrite)
-  filter_ends_well(order, gap, order.size, mod, overwrite)
-  join_ends_well(before, [mod], overwrite)
   join_ends_well(before + [mod], after, overwrite)
-  prove has_loser(after, overwrite)
-    != every at in gap..order.size { order[at] == mod or not overwrite.losers.has(order[at]) }
 }
 
 proof fn move_explains(
@@ -121,8 +108,6 @@ proof fn move_explains(
     == if overwrite.losers.has(mod) { won > lost and gap < won } else { won > lost or gap >= lost }
 
   moved_has_the_same(order, mod, gap)
-  move_ends_well(order, overwrite, mod, gap)
-  prove part_ends_well(order, gap, order.size, mod, overwrite) == (won > lost and gap < won)
 }
 
 proof fn other_rule_stays(order: [Size], overwrite: Overwrite, mod: Size, gap: Int) {
@@ -131,7 +116,6 @@ proof fn other_rule_stays(order: [Size], overwrite: Overwrite, mod: Size, gap: I
 
   moved_has_the_same(order, mod, gap)
   move_ends_well(order, overwrite, mod, gap)
-  prove ends_well(moved(order, mod, gap), overwrite) == ends_well(order, overwrite)
 }
 
 proof fn only_own_rules_change(order: [Size], mod: Size, gap: Int, overwrites: [Overwrite]) {
@@ -182,7 +166,6 @@ proof fn staying_changes_nothing(order: [Size], mod: Size, gap: Int, overwrites:
     explains(moved(order, mod, gap), overwrite) == explains(order, overwrite)
   } by {
     move_ends_well(order, overwrite, mod, gap)
-    prove ends_well(moved(order, mod, gap), overwrite) == ends_well(order, overwrite)
   }
 }
 
@@ -208,28 +191,8 @@ proof fn move_commutes_with_filter(order: [Size], mod: Size, gap: Int, is_kept: 
       == moved(order, mod, gap).filter(is_kept)
 
   filter_join(order[..gap], order[gap..], is_kept)
-  size = order[..gap].filter(is_kept).size
-  prove order.filter(is_kept)[..size] == order[..gap].filter(is_kept)
-  prove order.filter(is_kept)[size..] == order[gap..].filter(is_kept)
   filters_commute(order[..gap], mod, is_kept)
   filters_commute(order[gap..], mod, is_kept)
-}
-
-proof fn filter_ends_alike(order: [Size], overwrite: Overwrite, is_kept: fn(Size) -> Bool) {
-  require every mod in overwrite.winners { is_kept(mod) },
-    every mod in overwrite.losers { is_kept(mod) }
-  decreases order.size
-  claim ends_well(order.filter(is_kept), overwrite) == ends_well(order, overwrite)
-
-  if order.last() is some(last) {
-    earlier = order[..order.size - 1]
-    filter_ends_alike(earlier, overwrite, is_kept)
-    prove order == earlier + [last]
-    join_ends_well(earlier, [last], overwrite)
-    join_ends_well(earlier.filter(is_kept), [last], overwrite)
-    prove order.filter(is_kept)
-      == if is_kept(last) { earlier.filter(is_kept) + [last] } else { earlier.filter(is_kept) }
-  }
 }
 
 proof fn filter_explains_as_many(
@@ -246,7 +209,5 @@ proof fn filter_explains_as_many(
 
   prove every overwrite in overwrites {
     explains(order.filter(is_kept), overwrite) == explains(order, overwrite)
-  } by {
-    filter_ends_alike(order, overwrite, is_kept)
   }
 }

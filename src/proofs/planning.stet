@@ -1,14 +1,6 @@
 // Why the mods' layers supply each file whose overwrite the order explains.
 part of planning
 
-proof fn filter_still_explains(order: [Size], overwrite: Overwrite, is_kept: fn(Size) -> Bool) {
-  require every mod in overwrite.winners { is_kept(mod) },
-    every mod in overwrite.losers { is_kept(mod) }
-  claim if evidence.explains(order, overwrite) {
-    evidence.explains(order.filter(is_kept), overwrite)
-  }
-}
-
 // The mods that aren't installed have no part in any overwrite, so they can be left out.
 proof fn installed_mods_suffice(
   survey: Survey,
@@ -27,28 +19,7 @@ proof fn installed_mods_suffice(
     }
   }
 
-  prove every overwrite in overwrites {
-    (every mod in overwrite.winners { is_installed(verdicts, mod) })
-      and every mod in overwrite.losers { is_installed(verdicts, mod) }
-  } by {
-    prove evidence.are_sides(
-      overwrite.winners,
-      overwrite.losers,
-      overwrite.paths[0],
-      survey.library,
-      installed,
-      survey.game,
-    )
-  }
-
   moves.filter_opens_no_move(order, overwrites, index => is_installed(verdicts, index))
-  prove every overwrite in overwrites {
-    if evidence.explains(order, overwrite) {
-      evidence.explains(order.filter(index => is_installed(verdicts, index)), overwrite)
-    }
-  } by {
-    filter_still_explains(order, overwrite, index => is_installed(verdicts, index))
-  }
 }
 
 spec fn is_installed(verdicts: [Verdict], index: Size) -> Bool {
