@@ -4,10 +4,10 @@
 None.
 
 ## Rules that must always hold
-1. Laying the layers over the clean game gives me my folder back, byte for byte, with what I deleted
-   still deleted.
-2. A mod is never called installed solely on files that it shares with another mod, even a linked one, or
-   with the clean game.
+1. Laying the layers over the clean game, as it's written with them, gives me my folder back, byte
+   for byte, with what I deleted still deleted.
+2. A mod is never called installed solely on files that it shares with another mod, even a linked
+   one, or with the clean game.
 3. If some order of my mods explains which overwrote which, I get such an order. If none does, I'm
    shown the files that contradict each other, and I can't explain more files by moving one mod.
 4. My game, my clean copy, my library and the folders of its linked mods are never changed, and a
@@ -41,14 +41,14 @@ None.
 - A file that the player edited or deleted is no evidence for an order, and never makes a
   contradiction. But if a mod's file is missing, and another mod has a file in place of its folder,
   that one is put later wherever the evidence leaves the choice.
-- Where the evidence conflicts, moving several mods at once may still explain more files. They're
-  counted as the report counts them, so a folder in place of another mod's file is one. The overruled
-  files go to the last layer. Where there's no evidence, mods go by name.
+- Where the evidence conflicts, moving several mods at once may still explain more files. Files are
+  counted as the report counts them, so a folder in place of another mod's file is one. The
+  overruled files go to the last layer. Where there's no evidence, mods go by name.
 - `apply` scans afresh, so it writes what a preview would show at that moment.
 - `rebuild` takes the layers as it finds them, so the player can edit them. A file that's been lost or
   cut short gives a different game, with no warning.
-- `--to` mustn't exist, even as an empty folder, and mustn't be inside a folder that's read. The folder
-  above it has to exist. The game and its clean copy mustn't be inside the library. A linked
+- `--to` mustn't exist, even as an empty folder, and mustn't be inside a folder that's read. The
+  folder above it has to exist. The game and its clean copy mustn't be inside the library. A linked
   mod's folder counts as library for both.
 - Ctrl-C removes the unfinished folder. After a kill, it stays beside `--to` as
   `.partial-tree-of-NAME`, until the next run with the same `--to`. A folder that holds something of

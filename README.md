@@ -76,7 +76,8 @@ Files count as the same when their sizes and SHA-256 digests are.
   scanned folder, deletions included.
 - A mod is in the order just when it has a file in the game that the clean game doesn't have at that
   path, and that no other mod has under that name in any folder, whatever the case. An empty file
-  counts only where the clean game has a file that isn't empty. No mod is there twice. That's with its names matched to the game's, and among the mods that were scanned, linked or not.
+  counts only where the clean game has a file that isn't empty. No mod is there twice. That's with
+  all names matched to the game's, and among the mods that were scanned, linked or not.
 - Matching the names in a mod or in the clean game to the game's changes only their case, which can
   make two folders one, and loses or adds nothing. It leaves alone a path that the game has exactly,
   and can't make a shared or a clean file look like a mod's own.
@@ -99,12 +100,15 @@ The proofs don't say that a run finishes, or that it never stops at an internal 
 
 **Checked on every run:** whatever has something inside it was scanned as a folder. Each file that's
 copied still has the contents that were scanned, or else nothing is saved. Nothing can be written but
-the `--to` folder and its unfinished copy.
+the `--to` folder and its unfinished copy. Reading isn't confined in that way, since a linked mod can
+be anywhere.
 
 **Only tested:**
-- All that touches the disk: finding the library's mods, following no other link, scanning, finding each file to copy, saving it with its permissions and
-  time, refusing a `--to` that exists, and reading the layers back. Generated folders go through
-  `apply` and `rebuild`, and a large game's layers are also laid by an ordinary copy.
+- All that touches the disk: finding the library's mods, following no other link, scanning, finding
+  each file to copy, saving it with its permissions and time, refusing a `--to` that exists, and
+  reading the layers back. So is refusing a game that's inside the library or a linked mod.
+  Generated folders go through `apply` and `rebuild`, and a large game's layers are also laid by an
+  ordinary copy.
 - That laying a layer acts as copying it does, and that the overwrites mean what a player would
   expect. Generated games, in which the player also edited, deleted and brought back files, are
   compared with copying up to four mods in every order.
@@ -115,5 +119,5 @@ the `--to` folder and its unfinished copy.
   where the true order needs at most 220. `slow/largest.sh` runs that one, outside the gate.
 - That the new folder appears whole or not at all, through kills, power cuts, disk failures and two
   runs at once.
-- The report: its words and counts, that it prints each contradiction, the links that it lists, and whether a mod that isn't
-  installed is listed as sharing its files or as leaving no trace.
+- The report: its words and counts, that it prints each contradiction, the links that it lists, and
+  whether a mod that isn't installed is listed as sharing its files or as leaving no trace.

@@ -34,7 +34,6 @@ pub fn Lineup.of(take order: List<Size>, mod_count: Size) -> Lineup {
 
   var gap_after = List<Size>.filled(mod_count, 0)
   for at, mod in order { gap_after[mod] = at + 1 }
-
   Lineup { order, gap_after }
 }
 
@@ -152,6 +151,7 @@ fn Lineup.better_gap(self, mod: Size, own: [Size], overwrites: [Overwrite]) -> S
     only_own_rules_change(@order, mod, gap, overwrites)
   }
 
+  // Most mods have nothing to gain, and needn't have every gap scored.
   if own.all(rule => @is_explaining(overwrites[rule])) { return none }
   scores = @scores(mod, own, overwrites)
   proof staying_changes_nothing(@order, mod, @gap_after[mod], overwrites)

@@ -208,9 +208,8 @@ fn Rules.choose(self, count: Size) -> List<Bool> {
 }
 
 // Returns a few open rules that contradict `latest`. A mod waits for the winners of each open rule
-// that it lost, and this follows the shortest such chains from its losers until they reach its
-// winners. It returns none if they don't, or if they take a rule with a winner that's never
-// reached.
+// that it lost. This follows the shortest such chains from the winners of `latest` to its losers,
+// and returns none if it meets a winner that has no such chain.
 fn Rules.against(self, latest: Size, is_open: [Bool]) -> List<Size>? {
   proved require is_open.size == @overwrites.size and latest < is_open.size
   claim if result is some(against) {
