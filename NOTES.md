@@ -1,7 +1,9 @@
 # Notes
 
 ## Open questions
-None.
+- With `--anywhere`, a mod can have an own file that no copy puts in place. Say that the game has both
+  `Data/a` and `data/`, and the mod has `data/a`, whose spelling is kept. If it has no other own file,
+  should it be installed? For now it is, with an empty layer, and is recognized by its first own file.
 
 ## Rules that must always hold
 1. Laying the layers over the clean game, as it's written with them, gives me my folder back, byte
@@ -13,6 +15,8 @@ None.
 4. My game, my clean copy, my library and the folders of its linked mods are never changed, and a
    preview writes nothing.
 5. What's written goes to a new location, and appears there complete or not at all.
+6. With `--anywhere`, each file in a mod's layer is one of that mod's files, just where a copy puts
+   it, and none is laid twice. Without it, a mod is laid whole, at the game's top.
 
 ## Other rules
 - Only paths, bytes and link targets are compared. Permissions and times aren't evidence.
@@ -34,8 +38,8 @@ None.
 - A name in a mod or in the clean game is changed to the game's if they differ only in case, and is
   written that way. Folders that then have the same path become one. Of two files that would, only
   one gets the game's spelling.
-- A mod is only looked for at the game's top. If it was unpacked a level off, its files go to the
-  last layer, and the report says which mod has the same bytes.
+- Without `--anywhere`, a mod is only looked for at the game's top. If it was unpacked a level off,
+  its files go to the last layer, and the report says which mod has the same bytes.
 - Names that differ in more than case are different, even two Unicode forms of é.
 - A mod that later ones overwrote completely leaves no trace, and isn't in the order.
 - A file that the player edited or deleted is no evidence for an order, and never makes a
@@ -53,3 +57,27 @@ None.
 - Ctrl-C removes the unfinished folder. After a kill, it stays beside `--to` as
   `.partial-tree-of-NAME`, until the next run with the same `--to`. A folder that holds something of
   that name can be previewed, but not written.
+
+## Other rules, with `--anywhere`
+- A game file is a mod's own if the mod has its name and bytes in any folder, whatever the case, and
+  neither another mod nor the clean game does. A mod with an own file is installed. One whose found
+  files are all in other mods too is listed as sharing. What the clean game has anywhere is no trace.
+- A copy lays the contents of one of a mod's folders onto one of the game's, and either may be the
+  top. Two folders with the same name, whatever the case, aren't paired, but their parents are.
+- A mod's copies are chosen one at a time, until none qualifies. One qualifies if it puts more own
+  files in place, takes no file out of place, and its mod folder wasn't copied already. A file is
+  taken out of place if its path in the game loses it, even if it lands in a backup that has it too.
+- A copy onto the top or a folder of the clean game is preferred, then the one that puts more own
+  files in place, and then the first by the mod folder's path and the game folder's. Those are
+  compared as bytes, without the last slash, so the top is first and `Main/` is before `Main 4K/`.
+- A mod's copies make one layer, without the files outside them. A copied folder is taken out of a
+  copy that it's inside, with any folder that this empties. Where copies clash, what agrees with the
+  game is kept, and otherwise the earlier copy's. A folder that loses to a file takes its contents.
+- Each copy's names take the game's case before clashes are settled. If a mod has two files whose
+  paths differ only in case, taking out the folder of one can pass the game's spelling to the other.
+  That counts for the layer, but not for choosing copies.
+- The counts, the order, contradictions and deletions go by the layer, which is what `apply` writes.
+  A mod is recognized by its first own file in place, by its path in the game. The "same as" remarks
+  go by the whole library, as without the option.
+- The report lists each mod's copies in the order chosen, unless its only one is `./` to `./`. It
+  says that a mod's case was changed only if that's so of a name in its layer.
