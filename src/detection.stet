@@ -13,7 +13,7 @@ pub type Verdict =
 
 // Where a tree has to have a file, to have been able to put it in the game. The clean game is laid
 // as it is. But a mod may be unpacked a level off, and the player can have copied any of its
-// folders to any of the game's.
+// folders to any of the game's. With --anywhere, the clean game's files count in any folder too.
 pub type Scope = same_folder | any_folder
 
 // Case is ignored. It isn't enough to compare respelled paths, since of two names in a mod that
@@ -141,4 +141,117 @@ pub fn judge(library: [Mod], clean: Tree, game: Tree) -> List<Verdict> {
   in_mods = library.map(mod => lookup_of(mod.tree, :any_folder))
   suppliers = Suppliers { library, clean, in_mods, in_clean: lookup_of(clean, :same_folder) }
   List.filled_by(library.size, index => suppliers.judge(index, game))
+}
+
+// The game has a file that this mod has in some folder, and that nothing else has in any.
+pub spec fn owns_anywhere(library: [Mod], index: Int, path: Text, clean: Tree, game: Tree) -> Bool {
+  0 <= index < library.size
+    and game.get(path) is some(entry)
+    and entry is :file(_) | :link(_)
+    and not is_merely_created(path, entry, clean)
+    and holds(library[index].tree, path, entry, :any_folder)
+    and not holds(clean, path, entry, :any_folder)
+    and every other in 0..library.size {
+      other == index or not holds(library[other].tree, path, entry, :any_folder)
+    }
+}
+
+// What the game has of a mod, in any of its folders. `own_files` has paths in the game.
+pub data Traces { own_files: Set<Text> = Set(), shares_a_file: Bool = false }
+
+// Returns the positions of the mods that have each name and entry.
+fn find_holders(in_mods: [Lookup]) -> Map<(Text, Entry), List<Size>> {
+  claim every key: (Text, Entry) {
+    every index, lookup in in_mods {
+      if lookup.has(key) { result.get(key) is some(mods) and mods.has(index) }
+    }
+  }
+
+  claim every key, mods in result {
+    every index in mods { index < in_mods.size and in_mods[index].has(key) }
+  }
+
+  var holders = Map<(Text, Entry), List<Size>>()
+  for index, lookup in in_mods {
+    for key in lookup { holders.get_or_insert(key, []).push(index) }
+  }
+
+  holders
+}
+
+proof fn lookup_finds(lookup: Lookup, tree: Tree, path: Text, key: (Text, Entry)) {
+  require is_lookup_of(lookup, tree, :any_folder), key.0 == Scope.any_folder.compared(path)
+  claim lookup.has(key) == holds(tree, path, key.1, :any_folder)
+}
+
+// Returns each mod's traces, wherever in the game they are.
+pub fn find_traces(library: [Mod], clean: Tree, game: Tree) -> List<Traces> {
+  claim result.size == library.size
+  claim every index, traces in result {
+    every path: Text {
+      traces.own_files.has(path) == owns_anywhere(library, index, path, clean, game)
+    }
+  }
+
+  in_mods = library.map(mod => lookup_of(mod.tree, :any_folder))
+  in_clean = lookup_of(clean, :any_folder)
+  holders = find_holders(in_mods)
+
+  var own_files = List.filled(library.size, Set<Text>()), shared_files = Lookup()
+  for path, entry in game {
+    invariant own_files.size == library.size and every index, paths in own_files {
+      every each: Text {
+        paths.has(each)
+          == (not _rest.has(each) and owns_anywhere(library, index, each, clean, game))
+      }
+    }
+
+    if not can_be_trace(path, entry, clean) { continue }
+    key = (Scope.any_folder.key(path), entry)
+    proof lookup_finds(in_clean, clean, path, key)
+    prove every index, mod in library {
+      in_mods[index].has(key) == holds(mod.tree, path, entry, :any_folder)
+    } by {
+      lookup_finds(in_mods[index], mod.tree, path, key)
+    }
+
+    if in_clean.has(key) { continue }
+    mods = holders.get(key) else continue
+    first = mods[0]
+    is_own = mods.all(mod => mod == first)
+    prove game.get(path) == entry and entry is :file(_) | :link(_)
+    prove not is_merely_created(path, entry, clean)
+    prove not holds(clean, path, entry, :any_folder)
+    prove first < library.size and holds(library[first].tree, path, entry, :any_folder)
+    prove every other in 0..library.size {
+      if holds(library[other].tree, path, entry, :any_folder) { mods.has(other) }
+    }
+
+    prove if is_own { owns_anywhere(library, first, path, clean, game) }
+    prove every index in 0..library.size {
+      owns_anywhere(library, index, path, clean, game) == (is_own and index == first)
+    }
+
+    if is_own { own_files[first].add(path) } else { shared_files.add(key) }
+  }
+
+  List.filled_by(library.size, index => Traces {
+    own_files: own_files[index],
+    shares_a_file: in_mods[index].any(key => shared_files.has(key)),
+  })
+}
+
+// An installed mod is recognized by the first of its own files that `layer` has in place, or by
+// the first of them all if it has none in place.
+pub fn Traces.verdict(self, layer: Tree, game: Tree) -> Verdict {
+  claim if result is :installed(path) { @own_files.has(path) } else { @own_files.is_empty() }
+
+  paths = @own_files.keys()
+  if paths.min_by(path => (layer.get(path) != game.get(path), path[..])) is some(first) {
+    :installed(first)
+  } else if @shares_a_file {
+    :uncertain
+  } else {
+    :absent
+  }
 }
