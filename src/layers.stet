@@ -53,6 +53,18 @@ pub fn split(path: Str) -> (Str, Str) {
   (path[..at], path[at..])
 }
 
+// Returns each folder that a path is in, with its slash: the top, a/ and a/b/ for a/b/c.
+pub fn folders_holding(path: Str) -> List<Text> {
+  claim every folder in result { is_folder(folder) and path.starts_with(folder) }
+
+  var folders: List<Text> = [""]
+  for at in 0..path.size {
+    if path[at] == '/' { folders.push(path[..at + 1]) }
+  }
+
+  folders
+}
+
 // Whether a disk could hold this tree: everything that has something inside it is a folder.
 pub spec fn fits_a_disk(tree: Tree) -> Bool {
   every path, _ in tree {

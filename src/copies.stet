@@ -1,0 +1,142 @@
+// Makes a mod's layer out of the folders of it that were copied into the game.
+import unicode
+import ./layers { Entry, Tree, fits_a_disk, is_folder }
+import ./letter_case { Respelled, Spellings }
+
+// The game's folder that each of a mod's folders was copied onto, in the order that they were
+// chosen. A folder is written with its slash, and the top is empty.
+pub type Copies = Map<Text, Text>
+
+// A mod as it is in the library. `leaves` has the files, links and empty folders below each folder.
+pub type Unpacked { pub readonly tree: read Tree, pub readonly leaves: Map<Text, List<Text>> }
+  claim every folder, paths in @leaves {
+    is_folder(folder) and every path in paths { path.starts_with(folder) }
+  }
+
+pub fn Unpacked.of(tree: Tree) -> Unpacked {
+  claim identical(result.tree, tree)
+
+  parents = Set.of(tree.map((path, _) => layers.split(path).0))
+  var leaves = Map<Text, List<Text>>()
+  for path, entry in tree {
+    if entry is :folder and parents.has("{path}/") { continue }
+    for folder in layers.folders_holding(path) { leaves.get_or_insert(folder, []).push(path) }
+  }
+
+  Unpacked { tree, leaves }
+}
+
+// The path is in this folder of the mod, and not in a copied one inside that.
+pub spec fn is_left_in(path: Text, folder: Text, copies: Copies) -> Bool {
+  is_folder(folder) and path.starts_with(folder) and every inner, _ in copies {
+    not (is_folder(inner) and path.starts_with(inner)) or inner.size <= folder.size
+  }
+}
+
+// Returns the leaves of a folder, without those that the copied folders inside it take.
+pub fn Unpacked.left_in(self, folder: Text, copies: Copies) -> List<Text> {
+  claim every path in result { is_left_in(path, folder, copies) }
+
+  @leaves[folder].filter(path => every at in folder.size..path.size {
+    path[at] != '/' or not copies.has(path[..at + 1])
+  })
+}
+
+// Copying `from` onto `to` takes the mod's `source` to this path, but for its case.
+pub spec fn lands_at(source: Text, from: Text, to: Text, path: Text) -> Bool {
+  source.starts_with(from)
+    and unicode.folded(path) == unicode.folded(to.bytes + source.bytes[from.size..])
+}
+
+// No two of its files or links are from the same path.
+pub spec fn lays_none_twice(layer: Respelled) -> Bool {
+  every path, entry in layer.tree {
+    every other, found in layer.tree {
+      entry is :folder
+        or found is :folder
+        or other == path
+        or layer.old_path(other) != layer.old_path(path)
+    }
+  }
+}
+
+// Returns these leaves of `from` as they'd be in `to`, with the folders above them, in the game's
+// case. `old_paths` has the mod's path for all but `to` and the folders above that.
+pub fn Unpacked.copy_onto(
+  self,
+  leaves: [Text],
+  from: Text,
+  to: Text,
+  spellings: Spellings,
+) -> Respelled {
+  claim every path, entry in result.tree {
+    entry is :folder
+      or (leaves.has(result.old_path(path))
+        and @tree.get(result.old_path(path)) == entry
+        and lands_at(result.old_path(path), from, to, path))
+  }
+
+  claim lays_none_twice(result)
+
+  var moved = Tree()
+  for source in leaves {
+    rest = source.strip_prefix(from) else panic("the leaves are in the folder that's copied")
+    path = "{to}{rest}"
+    for above in layers.folders_above(path) { moved[above] = :folder }
+    moved[path] = @tree[source]
+  }
+
+  if not layers.is_well_formed(moved) { panic("nothing is inside a leaf") }
+  respelled = spellings.respell(moved)
+  var old_paths = Map<Text, Text>()
+  for path, _ in respelled.tree {
+    before = respelled.old_paths.get(path) else path
+    if before.strip_prefix(to) is some(rest) { old_paths[path] = "{from}{rest}" }
+  }
+
+  Respelled { tree: respelled.tree, old_paths }
+}
+
+// Adds an entry of one copy, unless the layer has something else there or in place of its folder.
+fn add_if_free(edit layer: Respelled, part: Respelled, path: Text) {
+  is_free = not layer.tree.has(path) and every at in 0..path.size {
+    path[at] != '/' or layer.tree.get(path[..at]) is some(:folder)
+  }
+
+  if not is_free { return }
+  layer.tree[path] = part.tree[path]
+  layer.old_paths[path] = part.old_paths.get(path) else path
+}
+
+// Each file or link in the layer is one of the mod's, just where a copy puts it, and none is there
+// twice.
+pub spec fn is_layer_of(layer: Respelled, mod: Tree, copies: Copies) -> Bool {
+  lays_none_twice(layer) and every path, entry in layer.tree {
+    entry is :folder
+      or (mod.get(layer.old_path(path)) == entry and any from, to in copies {
+        is_left_in(layer.old_path(path), from, copies)
+          and lands_at(layer.old_path(path), from, to, path)
+      })
+  }
+}
+
+// Returns the one layer that the copies make. Each folder comes before what's in it.
+pub fn Unpacked.layer(self, copies: Copies, spellings: Spellings) -> Respelled {
+  claim is_layer_of(result, @tree, copies) and fits_a_disk(result.tree)
+
+  parts = copies.map((from, to) => @copy_onto(@left_in(from, copies), from, to, spellings))
+
+  // Where copies clash, what agrees with the game is kept, and otherwise the earlier copy's.
+  var layer = Respelled { tree: Map(), old_paths: Map() }
+  for must_agree in [true, false] {
+    for part in parts {
+      for path, entry in part.tree {
+        if not must_agree or spellings.game.get(path) == entry {
+          add_if_free(edit layer, part, path)
+        }
+      }
+    }
+  }
+
+  layer
+}
