@@ -1,0 +1,165 @@
+// Works out which of a mod's folders were copied into the game, and where to.
+import unicode
+import ./copies { Copies, Unpacked }
+import ./layers { Entry, Tree }
+import ./letter_case { Spellings }
+
+// A copy, with how many more own files it puts in place, or an upper limit on that.
+data Candidate { from: Text, to: Text, is_onto_clean: Bool, gain: Size }
+
+// The smallest is preferred.
+fn Candidate.rank(self) -> (Bool, Int, Str, Str) {
+  (not @is_onto_clean, -@gain, @from.trim_suffix("/"), @to.trim_suffix("/"))
+}
+
+fn Candidate.beats(self, best: Candidate?) -> Bool {
+  if best is some(other) { @rank() < other.rank() } else { true }
+}
+
+// Two folders with the same name aren't paired, since their parents are.
+fn starts_high(from: Str, to: Str) -> Bool {
+  from.is_empty() or to.is_empty() or folded_name(from) != folded_name(to)
+}
+
+fn folded_name(folder: Str) -> Text { unicode.fold_simple(layers.split(folder.trim_suffix("/")).1) }
+
+// What a file has in common with another that it can be a copy of, if its folder is copied.
+fn key_below(folder: Str, path: Str, entry: Entry) -> (Text, Entry) {
+  (unicode.fold_simple(path.trim_prefix(folder)), entry)
+}
+
+// An own file, and one of the game's folders that it's in.
+data Target { path: Text, folder: Text }
+
+type Search {
+  mod: read Unpacked,
+  clean: read Tree,
+  spellings: read Spellings,
+  targets: Map<(Text, Entry), List<Target>>,
+  wanted: Set<Text>,  // the own files that aren't in place yet
+  copies: Copies = Map(),
+  places: Map<Text, Text> = Map(),    // the path in the game of each of the mod's files in place
+  suppliers: Map<Text, Int> = Map(),  // how many of the mod's files are in place at each path
+}
+
+// Returns the copies of a folder that may put more own files in place. They gain less than this
+// says only where two names differ just in case.
+fn Search.estimates(self, from: Text, leaves: [Text]) -> List<Candidate> {
+  var gains = Map<Text, Int>()
+  for leaf in leaves {
+    targets = @targets.get(key_below(from, leaf, @mod.tree[leaf])) else continue
+    for target in targets {
+      if @wanted.has(target.path) { gains.increment(target.folder) }
+    }
+  }
+
+  gains.filter_map((to, gain) => {
+    is_onto_clean = to.is_empty() or @clean.get(to.trim_suffix("/")) is some(:folder)
+    if starts_high(from, to) { some(Candidate { from, to, is_onto_clean, gain }) } else { none }
+  })
+}
+
+// Returns the mod's path for each file that a copy puts in place, by its path in the game.
+fn Search.in_place(self, candidate: Candidate, leaves: [Text]) -> Map<Text, Text> {
+  part = @mod.copy_onto(leaves, candidate.from, candidate.to, @spellings)
+  part.old_paths.filter(
+    (path, _) => part.tree[path] is not :folder and @spellings.game.get(path) == part.tree[path]
+  )
+}
+
+// Returns the paths in the game that nothing but these leaves puts in place.
+fn Search.relying_on(self, leaves: [Text]) -> List<Text> {
+  var counts = Map<Text, Int>()
+  for leaf in leaves {
+    if @places.get(leaf) is some(path) { counts.increment(path) }
+  }
+
+  counts.filter((path, count) => @suppliers[path] == count).keys()
+}
+
+// Replaces `best` if a copy of this folder qualifies and is preferred. Returns the most that a copy
+// of it can hope for from now on, since its gain can only fall.
+fn Search.weigh(self, from: Text, edit best: Candidate?) -> Candidate? {
+  leaves = @mod.left_in(from, @copies)
+  estimates = @estimates(from, leaves)
+
+  // The leaves would be taken out of the copy that has them now, so the new one has to make up for
+  // it.
+  needed = @relying_on(leaves)
+  possible = estimates.filter(estimate => needed.all(path => path.starts_with(estimate.to)))
+  for estimate in possible.sorted_by(each => each.rank()) {
+    if not estimate.beats(best) { break }
+    found = @in_place(estimate, leaves)
+    exact = Candidate { ..estimate, gain: found.count((path, _) => @wanted.has(path)) }
+    qualifies = exact.gain > 0 and needed.all(path => found.has(path))
+    if qualifies and exact.beats(best) { best = exact }
+  }
+
+  estimates.min_by(each => each.rank())
+}
+
+fn Search.add(edit self, chosen: Candidate) {
+  leaves = @mod.left_in(chosen.from, @copies)
+  for leaf in leaves {
+    if @places.swap_remove(leaf) is some(path) { @suppliers[path] -= 1 }
+  }
+
+  for path, leaf in @in_place(chosen, leaves) {
+    @places[leaf] = path
+    @suppliers.increment(path)
+    @wanted.swap_remove(path)
+  }
+
+  @copies[chosen.from] = chosen.to
+}
+
+// Chooses the mod's copies one at a time, until none qualifies. `own_files` has paths in the game.
+pub fn choose_copies(
+  mod: Unpacked,
+  own_files: Set<Text>,
+  clean: Tree,
+  spellings: Spellings,
+) -> Copies {
+  var targets = Map<(Text, Entry), List<Target>>()
+  for path in own_files {
+    for folder in layers.folders_holding(path) {
+      targets.get_or_insert(key_below(folder, path, spellings.game[path]), [])
+        .push(Target { path, folder })
+    }
+  }
+
+  var search = Search { mod, clean, spellings, targets, wanted: own_files }
+
+  // A mod can have thousands of folders, so one is weighed only while it can hope to be chosen.
+  var hopes = Heap.of(
+    mod.leaves.map((from, leaves) => Candidate {
+      from,
+      to: "",
+      is_onto_clean: true,
+      gain: leaves.size,
+    }),
+    is_preferred,
+  )
+
+  while not search.wanted.is_empty() {
+    var best: Candidate? = none, renewed = List<Candidate>()
+    while hopes.pop(is_preferred) is some(hope) {
+      if not hope.beats(best) {
+        renewed.push(hope)
+        break
+      }
+
+      if search.weigh(hope.from, edit best) is some(next) { renewed.push(next) }
+    }
+
+    chosen = best else break
+    search.add(chosen)
+    for hope in renewed {
+      if hope.from != chosen.from { hopes.push(hope, is_preferred) }
+    }
+  }
+
+  search.copies
+}
+
+fn is_preferred(a: Candidate, b: Candidate) -> Bool { a.beats(b) }

@@ -1,0 +1,57 @@
+import ./detection { Mod }
+import ./samples { tree }
+
+// Returns the copies of `mod`, each as FROM>TO. What's in `other`, a second mod, isn't its own.
+fn chosen(clean: Str, game: Str, mod: Str, other: Str = "") -> List<Text> {
+  game_tree = tree(game)
+  library = [Mod { name: "", tree: tree(mod) }, Mod { name: "", tree: tree(other) }]
+  own_files = detection.find_traces(library, tree(clean), game_tree)[0].own_files
+  choose_copies(Unpacked.of(library[0].tree), own_files, tree(clean), Spellings.of(game_tree))
+    .map((from, to) => "{from}>{to}")
+}
+
+test "a copy starts as high as it can, whatever the case" {
+  expect chosen("", "Data/a=1", each("v2/Data/a=1", "v2/DATA/A=1")) == ["v2/>"]
+  expect chosen("", "Data/Trees/a=1", "trees/a=1") == [">Data/"]
+  expect chosen("Data/", "Data/a=1", "Data/a=1") == [">"]
+
+  // The top has been copied already, and Trees isn't paired with Trees in its place.
+  expect chosen("", "a=1 Data/Trees/b=2", "a=1 Trees/b=2") == [">"]
+}
+
+test "a copy has to put an own file in place" {
+  expect chosen("", "a=1 b=2 c=3", "x/a=1 y/b=2 z/c=4", other: "b=2") == ["x/>"]
+  expect chosen("", "a=1", "x/a=1 y/a=1") == ["x/>"]
+}
+
+test "a copy onto the top or a clean folder is first, however few files it puts in place" {
+  expect chosen("Data/", "Data/a=1 Old/a=1 Old/b=2", "a=1 b=2") == [">Data/"]
+  expect chosen("", "a=1 Old/a=1 Old/b=2", "a=1 b=2") == [">"]
+  expect chosen("", "Data/a=1 Old/a=1 Old/b=2", "a=1 b=2") == [">Old/"]
+}
+
+test "then the most own files, and then the paths, with the top first" {
+  expect chosen("", "a=1 b=2 c=3 d=4", "x/a=1 x/d=4 y/b=2 y/c=3", other: "d=4") == ["y/>", "x/>"]
+  expect chosen("", "a=1 b=2 c=3", "x-2/c=3 x/a=1 !/b=2") == ["!/>", "x/>", "x-2/>"]
+  expect chosen("!/", "!/a=1 a=1", "a=1") == [">"]
+  expect chosen("", "d-2/a=1 d/a=1", "a=1") == [">d/"]
+}
+
+test "a copy takes no file out of place, even one that's shared or that lands in a backup" {
+  expect chosen("", "a=1 x/b=2 c=3", "a=1 x/b=2 x/c=3", other: "b=2") == [">"]
+  expect chosen("", "Data/a=1 Old/a=1 Old/b=2", "Data/a=1 Data/b=2") == [">"]
+}
+
+test "a folder can be taken out if its files stay in place by its new copy" {
+  expect chosen("", "a=1 b=2 x/c=3 d=4", "a=1 b=2 x/c=3 x/x/c=3 x/d=4") == [">", "x/>"]
+}
+
+test "a copy that didn't qualify does once another has put the same file in place" {
+  game = "a=1 b=2 x/c=3 d=4 e=5"
+  expect chosen("", game, "a=1 b=2 x/c=3 x/d=4 y/x/c=3 y/e=5") == [">", "y/>", "x/>"]
+}
+
+test "an own file whose name can't take the game's case isn't put in place" {
+  expect chosen("", "Data/a=1 data/", "data/a=1").is_empty()
+  expect chosen("", "a=1 b=3", "x/A=1 x/a=2 y/b=3") == ["y/>"]
+}
