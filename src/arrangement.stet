@@ -107,7 +107,7 @@ fn folder_like(path: Str, source: Source) -> Item {
 }
 
 // Adds `folder`, with a copy of `tree`. `old_paths` says where an entry is in `source`, if it has
-// been respelled. What the game still has is copied from there instead, so that it keeps the
+// another path there. What the game still has is copied from there instead, so that it keeps the
 // permissions and the time that it had in the game.
 fn add_layer(
   edit items: List<Item>,

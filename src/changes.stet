@@ -28,7 +28,7 @@ fn find_twins(survey: Survey, plan: Plan) -> Map<Contents, List<Twin>> {
     if entry is :file(contents) and contents.size > 0 { twins[contents] = [] }
   }
 
-  for index, mod in survey.library {
+  for index, mod in survey.whole_mods() {
     for path, entry in mod.tree {
       :file(contents) = entry else continue
       if edit twins.get(contents) is some(found) { found.push(Twin { mod: index, path }) }

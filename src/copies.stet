@@ -7,6 +7,15 @@ import ./letter_case { Respelled, Spellings }
 // chosen. A folder is written with its slash, and the top is empty.
 pub type Copies = Map<Text, Text>
 
+pub fn top_to_top() -> Copies { Map.of_pairs([("", "")]) }
+
+// Whether the mod's `source` is at this path in another case than its copy alone would leave it.
+pub fn is_respelled(path: Str, source: Str, copies: Copies) -> Bool {
+  folders = layers.folders_holding(source)
+  from = folders.last_where(folder => copies.has(folder)) else panic("it was copied")
+  path != "{copies[from]}{source.trim_prefix(from)}"
+}
+
 // A mod as it is in the library. `leaves` has the files, links and empty folders below each folder.
 pub type Unpacked { pub readonly tree: read Tree, pub readonly leaves: Map<Text, List<Text>> }
   claim every folder, paths in @leaves {
@@ -105,7 +114,7 @@ fn add_if_free(edit layer: Respelled, part: Respelled, path: Text) {
 
   if not is_free { return }
   layer.tree[path] = part.tree[path]
-  layer.old_paths[path] = part.old_paths.get(path) else path
+  if part.old_paths.get(path) is some(source) { layer.old_paths[path] = source }
 }
 
 // Each file or link in the layer is one of the mod's, just where a copy puts it, and none is there

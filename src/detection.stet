@@ -1,10 +1,16 @@
 // Decides which of the library's mods were installed.
 import unicode
+import ./copies { Copies }
 import ./layers { Entry, Tree }
 
-// `library_paths` says where an entry is in the mod's folder, if `tree` spells its path
-// differently.
-pub data Mod { name: Text, tree: Tree, library_paths: Map<Text, Text> = Map() }
+// `library_paths` says where an entry is in the mod's folder, if `tree` has it at another path.
+// That's so if it was respelled, or if `copies` took it elsewhere.
+pub data Mod {
+  name: Text,
+  tree: Tree,
+  library_paths: Map<Text, Text> = Map(),
+  copies: Copies = copies.top_to_top(),
+}
 
 pub type Verdict =
   | installed(own_file: Text)  // The game has this file, and only this mod can have put it there.
@@ -154,6 +160,20 @@ pub spec fn owns_anywhere(library: [Mod], index: Int, path: Text, clean: Tree, g
     and every other in 0..library.size {
       other == index or not holds(library[other].tree, path, entry, :any_folder)
     }
+}
+
+pub spec fn is_right_anywhere(
+  verdict: Verdict,
+  library: [Mod],
+  index: Int,
+  clean: Tree,
+  game: Tree,
+) -> Bool {
+  if verdict is :installed(path) {
+    owns_anywhere(library, index, path, clean, game)
+  } else {
+    every path: Text { not owns_anywhere(library, index, path, clean, game) }
+  }
 }
 
 // What the game has of a mod, in any of its folders. `own_files` has paths in the game.

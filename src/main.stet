@@ -29,6 +29,7 @@ type Command =
 data Preview {
   clean: cli.File,  // an unmodified copy of the game
   mods: cli.File,   // the library, with a folder for each unpacked mod
+  anywhere: Bool,   // find mods wherever in the game they were copied
   all: Bool,        // don't shorten long lists
 }
 
@@ -36,6 +37,7 @@ data Apply {
   clean: cli.File,  // an unmodified copy of the game
   mods: cli.File,   // the library, with a folder for each unpacked mod
   to: cli.File,     // where to write the layers. It mustn't exist yet
+  anywhere: Bool,   // find mods wherever in the game they were copied
   all: Bool,        // don't shorten long lists
 }
 
@@ -55,7 +57,7 @@ Rebuild is cli.Cli { to as "--to FOLDER" }
 // A request that's turned down before any work is done.
 type Refusal { message: Text }
 
-data Inputs { game: Path, clean: Path, mods: Path }
+data Inputs { game: Path, clean: Path, mods: Path, anywhere: Bool }
 
 fn Inputs.survey(self, library: Library) -> Survey {
   game = io.Folder.open_to_read(@game)
@@ -69,7 +71,8 @@ fn Inputs.survey(self, library: Library) -> Survey {
   }
 
   mods = library.mods.map(mod => mod.scan())
-  Survey(scanning.scan(game), scanning.scan(clean), mods)
+  (in_game, in_clean) = (scanning.scan(game), scanning.scan(clean))
+  if @anywhere { Survey.anywhere(in_game, in_clean, mods) } else { Survey(in_game, in_clean, mods) }
 }
 
 fn preview(inputs: Inputs, detail: report.Detail) {
@@ -146,11 +149,23 @@ fn rebuild(from: Path, to: Path) {
 fn run(command: Command) {
   match command {
     :preview(game, options) => {
-      inputs = Inputs { game: game.path(), clean: options.clean.path(), mods: options.mods.path() }
+      inputs = Inputs {
+        game: game.path(),
+        clean: options.clean.path(),
+        mods: options.mods.path(),
+        anywhere: options.anywhere,
+      }
+
       preview(inputs, if options.all { :full } else { :brief })
     }
     :apply(game, options) => {
-      inputs = Inputs { game: game.path(), clean: options.clean.path(), mods: options.mods.path() }
+      inputs = Inputs {
+        game: game.path(),
+        clean: options.clean.path(),
+        mods: options.mods.path(),
+        anywhere: options.anywhere,
+      }
+
       apply(inputs, options.to.path(), if options.all { :full } else { :brief })
     }
     :rebuild(from, options) => rebuild(from.path(), options.to.path())

@@ -1,6 +1,8 @@
 // Splits a game folder into the clean game, mods in an order, and a last layer of everything else.
 part proofs/planning
 
+import ./choosing
+import ./copies { Unpacked }
 import ./detection { Mod, Verdict }
 import ./evidence { Evidence, Overwrite }
 import ./layers { Entry, Layer, Tree, fits_a_disk }
@@ -8,7 +10,11 @@ import ./letter_case { Respelled, Spellings }
 import ./moves
 import ./ordering { Contradiction }
 
-// What was found in the three folders that the player named.
+// What --anywhere keeps beside the mods' layers: each mod whole, as it would be without the option,
+// and the verdict on it.
+pub data Search { whole_mods: List<Mod>, verdicts: List<Verdict> }
+
+// What was found in the three folders that the player named. `library` has each mod as it's laid.
 pub type Survey {
   pub readonly game: Tree,
   pub readonly clean: Tree,
@@ -17,10 +23,42 @@ pub type Survey {
   // Where an entry is in the clean game's folder, if `clean` spells its path differently.
   pub readonly clean_paths: Map<Text, Text> = Map(),
   pub readonly is_clean_respelled: Bool = false,
+  pub readonly search: Search? = none,
 }
   claim fits_a_disk(@game)
     and fits_a_disk(@clean)
     and every mod in @library { fits_a_disk(mod.tree) }
+  claim if @search is some(found) {
+    found.verdicts.size == @library.size and every index, verdict in found.verdicts {
+      detection.is_right_anywhere(verdict, found.whole_mods, index, @clean, @game)
+    }
+  }
+
+pub fn Survey.whole_mods(self) -> [Mod] {
+  if @search is some(found) { found.whole_mods } else { @library }
+}
+
+// The game has a file from this mod that neither the clean game nor any other mod has.
+pub spec fn Survey.owns(self, index: Int, path: Text) -> Bool {
+  if @search is some(found) {
+    detection.owns_anywhere(found.whole_mods, index, path, @clean, @game)
+  } else {
+    detection.owns(@library, index, path, @clean, @game)
+  }
+}
+
+fn Survey.verdicts(self) -> List<Verdict> {
+  claim result.size == @library.size
+  claim every index, verdict in result {
+    if verdict is :installed(path) {
+      @owns(index, path)
+    } else {
+      every path: Text { not @owns(index, path) }
+    }
+  }
+
+  if @search is some(found) { found.verdicts } else { detection.judge(@library, @clean, @game) }
+}
 
 // It's the scanned mod, but for the case of its paths, and knows where each entry was scanned.
 pub spec fn is_respelling(mod: Mod, scanned: Mod, game: Tree) -> Bool {
@@ -38,7 +76,7 @@ pub fn Survey.new(take game: Tree, clean: Tree, take library: List<Mod>) -> Surv
   require layers.is_well_formed(game) and layers.is_well_formed(clean)
   require library.all(mod => layers.is_well_formed(mod.tree))
   claim result.game == old game and result.has_respelled(clean)
-  claim result.is_clean_respelled == (result.clean != clean)
+  claim result.is_clean_respelled == (result.clean != clean) and result.search is none
   claim result.library.size == old library.size
     and every index, mod in result.library { is_respelling(mod, (old library)[index], result.game) }
 
@@ -53,6 +91,51 @@ pub fn Survey.new(take game: Tree, clean: Tree, take library: List<Mod>) -> Surv
   Respelled { tree, old_paths } = spellings.respell(clean)
   is_clean_respelled = tree != clean
   Survey { game, clean: tree, library, clean_paths: old_paths, is_clean_respelled }
+}
+
+// It's the layer that its copies make of the scanned mod.
+pub spec fn is_copied_from(mod: Mod, scanned: Mod) -> Bool {
+  mod.name == scanned.name
+    and copies.is_layer_of(
+      Respelled { tree: mod.tree, old_paths: mod.library_paths },
+      scanned.tree,
+      mod.copies,
+    )
+}
+
+// Looks for each mod in all of the game's folders, and lays it as it seems to have been copied.
+pub fn Survey.anywhere(take game: Tree, clean: Tree, library: [Mod]) -> Survey {
+  claim result.game == old game and result.has_respelled(clean)
+  claim result.library.size == library.size
+    and every index, mod in result.library { is_copied_from(mod, library[index]) }
+
+  // Which files are a mod's own goes by all that was scanned, whatever is left out of the layers.
+  claim every index in 0..library.size {
+    every path: Text {
+      result.owns(index, path)
+        == detection.owns_anywhere(library, index, path, result.clean, result.game)
+    }
+  }
+
+  at_top = Survey(game, clean, library)
+  spellings = Spellings.of(at_top.game)
+  traces = detection.find_traces(at_top.library, at_top.clean, at_top.game)
+  laid = List.filled_by(
+    library.size,
+    index => lay_out(library[index], traces[index].own_files, at_top.clean, spellings),
+  )
+  verdicts =
+    List.filled_by(library.size, index => traces[index].verdict(laid[index].tree, at_top.game))
+  Survey { ..at_top, library: laid, search: Search { whole_mods: at_top.library, verdicts } }
+}
+
+fn lay_out(mod: Mod, own_files: Set<Text>, clean: Tree, spellings: Spellings) -> Mod {
+  claim is_copied_from(result, mod) and fits_a_disk(result.tree)
+
+  unpacked = Unpacked.of(mod.tree)
+  chosen = choosing.choose_copies(unpacked, own_files, clean, spellings)
+  Respelled { tree, old_paths } = unpacked.layer(chosen, spellings)
+  Mod { name: mod.name, tree, library_paths: old_paths, copies: chosen }
 }
 
 // Respelling hides no file that's shared, and a mod keeps each file of its own.
@@ -127,8 +210,7 @@ pub fn make_plan(survey: Survey) -> Plan {
 
   // Each mod in the order is there on a file that it shares with no other.
   claim every index in result.order {
-    result.verdicts[index] is :installed(path)
-      and detection.owns(survey.library, index, path, survey.clean, survey.game)
+    result.verdicts[index] is :installed(path) and survey.owns(index, path)
   }
 
   // That file isn't one that the game could have written just by creating it.
@@ -142,9 +224,7 @@ pub fn make_plan(survey: Survey) -> Plan {
   // Each mod that has such a file is in the order, and no mod is there twice.
   claim every index in 0..survey.library.size {
     every path: Text {
-      if detection.owns(survey.library, index, path, survey.clean, survey.game) {
-        result.order.has(index)
-      }
+      if survey.owns(index, path) { result.order.has(index) }
     }
   }
 
@@ -169,7 +249,7 @@ pub fn make_plan(survey: Survey) -> Plan {
 
   library = survey.library
   everything = List<Size>.filled_by(library.size, index => index)
-  verdicts = detection.judge(library, survey.clean, survey.game)
+  verdicts = survey.verdicts()
   installed = everything.filter(index => verdicts[index] is :installed(_))
   Evidence { overwrites, hints } = evidence.gather(library, installed, survey.game)
   found = ordering.find_order(library.size, overwrites, hints)

@@ -2,6 +2,7 @@
 import printf
 import unicode
 import ./changes { Change }
+import ./copies
 import ./evidence { Overwrite }
 import ./layers { Entry, Tree }
 import ./planning { Plan, Survey }
@@ -101,8 +102,31 @@ fn Report.installed_mods(edit self) {
   if @plan.order.size > 1 {
     @line("  Where the files don't decide the order, it goes by name.")
   }
+}
 
-  respelled = @plan.order.filter(index => not @survey.library[index].library_paths.is_empty())
+fn show_folder(folder: Str) -> Str {
+  if folder.is_empty() { "./" } else { folder }
+}
+
+fn Report.copied_mods(edit self) {
+  var lines = List<Text>()
+  for index in @plan.order {
+    mod = @survey.library[index]
+    if mod.copies == copies.top_to_top() { continue }
+    for from, to in mod.copies {
+      lines.push("{mod.name}: {show_folder(from)} to {show_folder(to)}")
+    }
+  }
+
+  @section("Where these mods were copied:", lines)
+}
+
+fn Report.respelled_mods(edit self) {
+  respelled = @plan.order.filter(index => {
+    mod = @survey.library[index]
+    mod.library_paths.any((path, source) => copies.is_respelled(path, source, mod.copies))
+  })
+
   @section(
     "Names in these mods were changed to the game's upper and lower case:",
     respelled.map(index => @names([index])),
@@ -210,6 +234,8 @@ pub fn describe(survey: Survey, plan: Plan, skipped: [Text], detail: Detail) -> 
 
   report.unfollowed_links()
   report.installed_mods()
+  report.copied_mods()
+  report.respelled_mods()
   report.overwrites()
   report.contradictions()
   report.other_mods(skipped)
