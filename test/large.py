@@ -5,6 +5,7 @@ import json, os, random, re, shutil, subprocess, sys, time
 
 scale = int(sys.argv[1]) if len(sys.argv) > 1 else 1
 rng = random.Random(1)
+seconds = {}
 
 
 def write(top, files):
@@ -17,7 +18,9 @@ def write(top, files):
 def run(*command):
     start = time.monotonic()
     output = subprocess.run(command, check=True, stdout=subprocess.PIPE, text=True).stdout
-    print(f"{command[1]}: {time.monotonic() - start:.1f} s")
+    name = f"{command[1]} --anywhere" if "--anywhere" in command else command[1]
+    seconds[name] = time.monotonic() - start
+    print(f"{name}: {seconds[name]:.1f} s")
     return output
 
 
@@ -87,3 +90,16 @@ reached = {1: 28, 20: 195}
 print(f"{len(personal)} files in the last layer")
 if scale in reached:
     assert len(personal) <= reached[scale]
+
+# With each mod wrapped in a folder, --anywhere finds the same layers.
+os.mkdir("wrapped")
+for name in library:
+    os.renames(f"library/{name}", f"wrapped/{name}/v1")
+inputs = ["game", "--clean", "clean", "--mods", "wrapped", "--anywhere"]
+assert run(program, "preview", *inputs, "--all").count(": v1/ to ./\n") == len(installed)
+run(program, "apply", *inputs, "--to", "found")
+subprocess.run(["diff", "-r", "-x", "report.txt", "layers", "found"], check=True)
+
+# Only the largest game takes long enough to be timed.
+if scale >= 20:
+    assert seconds["preview --anywhere"] < 1.5 * seconds["preview"]
