@@ -1,4 +1,6 @@
 // Makes a mod's layer out of the folders of it that were copied into the game.
+part proofs/copies
+
 import unicode
 import ./layers { Entry, Tree, fits_a_disk, is_folder }
 import ./letter_case { Respelled, Spellings }
@@ -69,6 +71,15 @@ pub spec fn lays_none_twice(layer: Respelled) -> Bool {
   }
 }
 
+spec fn is_copy_of(part: Respelled, mod: Tree, leaves: [Text], from: Text, to: Text) -> Bool {
+  every path, entry in part.tree {
+    entry is :folder
+      or (leaves.has(part.old_path(path))
+        and mod.get(part.old_path(path)) == entry
+        and lands_at(part.old_path(path), from, to, path))
+  }
+}
+
 // Returns these leaves of `from` as they'd be in `to`, with the folders above them, in the game's
 // case. `old_paths` has the mod's path for all but `to` and the folders above that.
 pub fn Unpacked.copy_onto(
@@ -78,17 +89,12 @@ pub fn Unpacked.copy_onto(
   to: Text,
   spellings: Spellings,
 ) -> Respelled {
-  claim every path, entry in result.tree {
-    entry is :folder
-      or (leaves.has(result.old_path(path))
-        and @tree.get(result.old_path(path)) == entry
-        and lands_at(result.old_path(path), from, to, path))
-  }
-
-  claim lays_none_twice(result)
+  claim is_copy_of(result, @tree, leaves, from, to) and lays_none_twice(result)
 
   var moved = Tree()
   for source in leaves {
+    invariant has_moved(moved, @tree, leaves, from, to)
+
     rest = source.strip_prefix(from) else panic("the leaves are in the folder that's copied")
     path = "{to}{rest}"
     for above in layers.folders_above(path) { moved[above] = :folder }
@@ -99,15 +105,41 @@ pub fn Unpacked.copy_onto(
   respelled = spellings.respell(moved)
   var old_paths = Map<Text, Text>()
   for path, _ in respelled.tree {
+    invariant every each, _ in respelled.tree {
+      _rest.has(each)
+        or not respelled.old_path(each).starts_with(to)
+        or (old_paths.get(each) is some(source)
+          and is_moved(source, from, to, respelled.old_path(each)))
+    }
+
     before = respelled.old_paths.get(path) else path
-    if before.strip_prefix(to) is some(rest) { old_paths[path] = "{from}{rest}" }
+    if before.starts_with(to) {
+      source = "{from}{before[to.size..]}"
+      prove is_moved(source, from, to, respelled.old_path(path))
+      old_paths[path] = source
+    }
   }
 
-  Respelled { tree: respelled.tree, old_paths }
+  spec spelled = respelled
+  part = Respelled { tree: respelled.tree, old_paths }
+  proof moved_files_land(part, spelled, moved, @tree, leaves, from, to)
+  part
 }
 
 // Adds an entry of one copy, unless the layer has something else there or in place of its folder.
 fn add_if_free(edit layer: Respelled, part: Respelled, path: Text) {
+  claim if fits_a_disk(old layer.tree) { fits_a_disk(layer.tree) }
+  claim identical(layer, old layer)
+    or (not (old layer.tree).has(path)
+      and layer.tree.has(path)
+      and layer.tree.get(path) == part.tree.get(path)
+      and ((old layer.old_paths).has(path) or layer.old_path(path) == part.old_path(path))
+      and every other: Text {
+        other == path
+          or (layer.tree.get(other) == (old layer.tree).get(other)
+            and layer.old_paths.get(other) == (old layer.old_paths).get(other))
+      })
+
   is_free = not layer.tree.has(path) and every at in 0..path.size {
     path[at] != '/' or layer.tree.get(path[..at]) is some(:folder)
   }
@@ -133,13 +165,24 @@ pub spec fn is_layer_of(layer: Respelled, mod: Tree, copies: Copies) -> Bool {
 pub fn Unpacked.layer(self, copies: Copies, spellings: Spellings) -> Respelled {
   claim is_layer_of(result, @tree, copies) and fits_a_disk(result.tree)
 
-  parts = copies.map((from, to) => @copy_onto(@left_in(from, copies), from, to, spellings))
+  var parts = Map<Text, Respelled>()
+  for from, to in copies {
+    invariant every each, part in parts { is_part(part, each, @tree, copies) }
+
+    parts[from] = @copy_onto(@left_in(from, copies), from, to, spellings)
+  }
 
   // Where copies clash, what agrees with the game is kept, and otherwise the earlier copy's.
   var layer = Respelled { tree: Map(), old_paths: Map() }
   for must_agree in [true, false] {
-    for part in parts {
+    invariant is_drawn_from(layer, parts)
+
+    for _, part in parts {
+      invariant is_drawn_from(layer, parts)
+
       for path, entry in part.tree {
+        invariant is_drawn_from(layer, parts)
+
         if not must_agree or spellings.game.get(path) == entry {
           add_if_free(edit layer, part, path)
         }
@@ -147,5 +190,6 @@ pub fn Unpacked.layer(self, copies: Copies, spellings: Spellings) -> Respelled {
     }
   }
 
+  proof parts_make_a_layer(layer, parts, @tree, copies)
   layer
 }

@@ -119,6 +119,7 @@ pub fn Survey.anywhere(take game: Tree, clean: Tree, library: [Mod]) -> Survey {
 
   at_top = Survey(game, clean, library)
   spellings = Spellings.of(at_top.game)
+  proof respelling_keeps_owners(at_top, library, clean)
   traces = detection.find_traces(at_top.library, at_top.clean, at_top.game)
   laid = List.filled_by(
     library.size,
@@ -155,7 +156,9 @@ pub proof fn respelling_keeps_owners(survey: Survey, scanned: [Mod], scanned_cle
   claim every path: Text {
     every entry: Entry {
       detection.holds(survey.clean, path, entry, :same_folder)
-        == detection.holds(scanned_clean, path, entry, :same_folder)
+          == detection.holds(scanned_clean, path, entry, :same_folder)
+        and detection.holds(survey.clean, path, entry, :any_folder)
+          == detection.holds(scanned_clean, path, entry, :any_folder)
     }
   }
 

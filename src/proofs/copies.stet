@@ -1,0 +1,141 @@
+// Why a layer has only the mod's files, each where its copy puts it, and none twice.
+part of copies
+
+// `path` is where `source` goes, before its case is changed.
+spec fn is_moved(source: Text, from: Text, to: Text, path: Text) -> Bool {
+  source.starts_with(from)
+    and path.starts_with(to)
+    and source.bytes[from.size..] == path.bytes[to.size..]
+}
+
+proof fn moving_is_one_to_one(from: Text, to: Text, a: Text, a_path: Text, b: Text, b_path: Text) {
+  require is_moved(a, from, to, a_path), is_moved(b, from, to, b_path)
+  claim (a == b) == (a_path == b_path)
+}
+
+spec fn has_moved(moved: Tree, mod: Tree, leaves: [Text], from: Text, to: Text) -> Bool {
+  every path, entry in moved {
+    entry is :folder
+      or any leaf in leaves { is_moved(leaf, from, to, path) and mod.get(leaf) == entry }
+  }
+}
+
+proof fn moved_files_land(
+  part: Respelled,
+  respelled: Respelled,
+  moved: Tree,
+  mod: Tree,
+  leaves: [Text],
+  from: Text,
+  to: Text,
+) {
+  require has_moved(moved, mod, leaves, from, to), identical(part.tree, respelled.tree)
+  require lays_none_twice(respelled),
+    every path, entry in respelled.tree { respelled.is_respelled(path, entry, moved) }
+  require every path, _ in respelled.tree {
+    not respelled.old_path(path).starts_with(to)
+      or is_moved(part.old_path(path), from, to, respelled.old_path(path))
+  }
+
+  claim is_copy_of(part, mod, leaves, from, to) and lays_none_twice(part)
+
+  prove every path, entry in respelled.tree {
+    moved.get(respelled.old_path(path)) == entry
+      and unicode.folded(respelled.old_path(path)) == unicode.folded(path)
+  }
+
+  prove every path, entry in respelled.tree {
+    entry is :folder or is_moved(part.old_path(path), from, to, respelled.old_path(path))
+  }
+
+  prove every path, entry in respelled.tree {
+    every leaf in leaves {
+      if entry is not :folder and is_moved(leaf, from, to, respelled.old_path(path)) {
+        leaf == part.old_path(path)
+      }
+    }
+  } by {
+    moving_is_one_to_one(
+      from,
+      to,
+      leaf,
+      respelled.old_path(path),
+      part.old_path(path),
+      respelled.old_path(path),
+    )
+  }
+
+  prove every path, entry in respelled.tree {
+    every other, found in respelled.tree {
+      if entry is not :folder and found is not :folder and other != path {
+        part.old_path(other) != part.old_path(path)
+      }
+    }
+  } by {
+    moving_is_one_to_one(
+      from,
+      to,
+      part.old_path(other),
+      respelled.old_path(other),
+      part.old_path(path),
+      respelled.old_path(path),
+    )
+  }
+
+  prove every path, entry in respelled.tree {
+    entry is :folder
+      or respelled.old_path(path) == to.bytes + part.old_path(path).bytes[from.size..]
+  }
+}
+
+// It's the part of the layer that the copy of `from` makes.
+spec fn is_part(part: Respelled, from: Text, mod: Tree, copies: Copies) -> Bool {
+  lays_none_twice(part) and copies.get(from) is some(to) and every path, entry in part.tree {
+    entry is :folder
+      or (mod.get(part.old_path(path)) == entry
+        and is_left_in(part.old_path(path), from, copies)
+        and lands_at(part.old_path(path), from, to, path))
+  }
+}
+
+spec fn is_drawn_from(layer: Respelled, parts: Map<Text, Respelled>) -> Bool {
+  fits_a_disk(layer.tree)
+    and (every path, _ in layer.old_paths { layer.tree.has(path) })
+    and every path, entry in layer.tree {
+      any _, part in parts {
+        part.tree.get(path) == entry and part.old_path(path) == layer.old_path(path)
+      }
+    }
+}
+
+proof fn one_copy_takes_it(source: Text, a: Text, b: Text, copies: Copies) {
+  claim if copies.has(a)
+      and copies.has(b)
+      and is_left_in(source, a, copies)
+      and is_left_in(source, b, copies) {
+    a == b
+  }
+}
+
+proof fn parts_make_a_layer(
+  layer: Respelled,
+  parts: Map<Text, Respelled>,
+  mod: Tree,
+  copies: Copies,
+) {
+  require is_drawn_from(layer, parts),
+    every from, part in parts { is_part(part, from, mod, copies) }
+  claim is_layer_of(layer, mod, copies)
+
+  prove every source: Text {
+    every a, _ in parts {
+      every b, _ in parts {
+        if is_left_in(source, a, copies) and is_left_in(source, b, copies) { a == b }
+      }
+    }
+  } by {
+    one_copy_takes_it(source, a, b, copies)
+  }
+
+  prove lays_none_twice(layer)
+}
