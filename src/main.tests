@@ -1098,3 +1098,36 @@ test "files that are shared, or that the clean game has, make no copy" with scen
     expect run_command("preview {inputs} --anywhere") == CommandResult { stdout: stray_report }
   })
 }
+
+test "what the game no longer has is written from where it is in the mod" with scenarios {
+  files = """
+    clean/Data/x=0 game/Data/x=0 game/Data/Sky/a=1 game/Data/Sky/b=9 library/notes.txt
+    disk/Main/sky/a=1 disk/Main/sky/B=2 disk/Main/Docs/readme=3 disk/Spare/c=4
+    """
+
+  with_files(files, () => {
+    link("library/Sky", to: "../disk")
+    prepare(() => file_details.chmod("disk/Main/Docs", 0o710))
+    expect run_command("apply {inputs} --anywhere --to out").exit_code == 0
+    expect scan("out/mods/Sky") == tree("Data/Sky/a=1 Data/Sky/b=2 Data/Docs/readme=3")
+    expect mode_and_time("out/mods/Sky/Data/Docs") == mode_and_time("disk/Main/Docs")
+    expect run_command("rebuild out --to again").exit_code == 0
+    expect scan("again") == scan("game")
+  })
+}
+
+test "with --anywhere too, any folder is rebuilt from its layers" (
+  clean: Sketch,
+  game: Sketch,
+  mods: [Sketch; 2],
+) with scenarios {
+  with_files("game/own=1 library/0/v2/own=1", () => {
+    write_sketch("clean", clean)
+    write_sketch("game", game)
+    write_sketch("library/0/v2", mods[0])
+    write_sketch("library/1", mods[1])
+    expect run_command("apply {inputs} --anywhere --to out").exit_code == 0
+    expect run_command("rebuild out --to again").exit_code == 0
+    expect scan("again") == scan("game")
+  })
+}

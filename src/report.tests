@@ -1,4 +1,5 @@
-import ./samples { Sketch, survey }
+import ./detection { Mod }
+import ./samples { Sketch, survey, tree }
 
 const links_heading = "Links that weren't followed, so what they lead to isn't in the layers:\n"
 
@@ -32,4 +33,40 @@ test "those links are sorted, and shortened like other lists" {
   )
   expect listed_links(found, :full) == names
   expect listed_links(found, :brief) == names[..20] + ["and 2 more (--all lists them)"]
+}
+
+// The mods are called A, B and so on.
+fn report_anywhere(game: Str, mods: [Str], detail: Detail = :full) -> Text {
+  library = List.filled_by(mods.size, at => Mod { name: "ABC"[at..at + 1], tree: tree(mods[at]) })
+  found = Survey.anywhere(tree(game), Map(), library)
+  describe(found, planning.make_plan(found), [], detail)
+}
+
+test "a copy from the top to the top is listed only beside another" {
+  expect report_anywhere("a=1 b=2 c=3", ["a=1", "b=2 x/c=3"])
+    .contains("by name.\n\nWhere these mods were copied:\n  B: ./ to ./\n  B: x/ to ./\n\n")
+}
+
+test "the copies are shortened like other lists" {
+  game = List.filled_by(22, n => "f{n}=1").join(" ")
+  mod = List.filled_by(22, n => "d{n.zero_pad(2)}/f{n}=1").join(" ")
+  expect report_anywhere(game, [mod], :brief)
+    .contains("  A: d19/ to ./\n  and 2 more (--all lists them)\n")
+  expect report_anywhere(game, [mod]).contains("  A: d20/ to ./\n  A: d21/ to ./\n\n")
+}
+
+test "a mod's folder is spelled as in the library, and only the layer's names count as respelled" {
+  text = report_anywhere("Data/a=1 b=2 c=3", ["data/x/b=2 data/A=9", "v2/c=3 v2/DATA/"])
+  expect text.contains("  A: data/x/ to ./\n  B: v2/ to ./\n")
+  expect text.contains("upper and lower case:\n  B\n\n")
+}
+
+test "the remarks on a file in the last layer go by the whole mod, in the game's case" {
+  text = report_anywhere("Data/a=1 Data/b=2 c=2", ["x/Data/a=1 data/b=2", "b=2"])
+  expect text.ends_with("    Data/b  (same as in A)\n    c  (same as Data/b in A)\n")
+}
+
+test "a mod whose own file no copy puts in place is installed, with an empty layer" {
+  expect report_anywhere("Data/a=1 data/", ["data/a=1"])
+    .contains("  1  A           0            0        0        0  Data/a\n\nLast layer")
 }
