@@ -8,12 +8,15 @@ Build it with `stet release -o out/untangle`, and put `out` on your PATH.
 
 ## Using it
 
-The library has one folder for each mod, laid out as it would be copied onto the game's top folder.
-A link to such a folder will do. That mod has the link's name, and is written as a real folder.
+The library has one folder for each unpacked mod. A link to such a folder will do. That mod has the
+link's name, and is written as a real folder.
 
-    untangle preview game --clean clean --mods library              # show the plan; --all for whole lists
-    untangle apply game --clean clean --mods library --to layers    # write it to a new folder
-    untangle rebuild layers --to again                              # lay the layers: again/ equals game/
+    untangle preview game --clean clean --mods library --anywhere            # show the plan
+    untangle apply game --clean clean --mods library --anywhere --to layers  # write it to a new folder
+    untangle rebuild layers --to again                                       # again/ equals game/
+
+`--anywhere` finds mods wherever they were copied. Without it, each mod has to be laid out as it would
+be copied onto the game's top folder. `--all` shows long lists whole.
 
 A preview looks like this:
 
@@ -25,6 +28,10 @@ A preview looks like this:
       1  Weapons              1            1        0        0  Data/axe.dds
       2  Sharp Swords         1            0        0        0  Data/sword.dds
       Where the files don't decide the order, it goes by name.
+
+    Where these mods were copied:
+      Weapons: ./ to Data/
+      Sharp Swords: Sharp v2/ to ./
 
     Evidence for that order:
       Sharp Swords overwrote Weapons in 1 file
@@ -43,12 +50,20 @@ Where no order explains the files, the preview shows each contradiction, with th
 it and the side that was overruled. It also lists mods that can't be told apart, such as two copies
 of one mod. Take the spare out of the library to have the other recognized.
 
+With `--anywhere`, a mod may be meant for `Data`, be wrapped in a folder, or have option folders. It's
+installed if the game has a file with the name and bytes of one of its own, which no other mod has,
+nor the clean game. The folders of it that were copied make its layer, and the rest is left out. The
+files can't always settle where a mod went, so it's a guess, by the rules in NOTES.md. It has limits:
+- One stray file can get a mod called installed. The rest of that file's folder in the mod is then
+  shown as deleted.
+- A file that was renamed isn't found, and goes to the last layer.
+
 `apply` writes this:
 
 | In `layers/` | |
 |-|-|
 | `clean/` | the clean game, whose names may be respelled |
-| `mods/NAME/` | each detected mod, whole |
+| `mods/NAME/` | each detected mod, whole, or with `--anywhere` its layer, ready to copy onto the game's top |
 | `personal/` | the last layer: files that nothing else explains |
 | `layers.json` | `order`, the mods with the earliest first, and `deleted`, the paths that the last layer removes |
 | `report.txt` | the preview, with nothing shortened |
@@ -75,9 +90,14 @@ Files count as the same when their sizes and SHA-256 digests are.
 - Laying the respelled clean game, the mods in the plan's order and the last layer gives exactly the
   scanned folder, deletions included.
 - A mod is in the order just when it has a file in the game that the clean game doesn't have at that
-  path, and that no other mod has under that name in any folder, whatever the case. An empty file
-  counts only where the clean game has a file that isn't empty. No mod is there twice. That's with
-  all names matched to the game's, and among the mods that were scanned, linked or not.
+  path, and that no other mod has under that name in any folder, whatever the case. With
+  `--anywhere`, the mod can have that file in any folder, and the clean game mustn't have it in any.
+  An empty file counts only where the clean game has a file that isn't empty. No mod is there twice.
+  That's with all names matched to the game's, and among the mods that were scanned, linked or not.
+- With `--anywhere`, each file in a mod's layer is one of that mod's files, and none is laid twice.
+  But for its case, it's just where the copy of the innermost copied folder around it puts it. Choosing
+  the copies, and that the layer lacks nothing, are only tested. The rules below about a mod's files
+  go by its layer.
 - Matching the names in a mod or in the clean game to the game's changes only their case, which can
   make two folders one, and loses or adds nothing. It leaves alone a path that the game has exactly,
   and can't make a shared or a clean file look like a mod's own.
@@ -114,6 +134,11 @@ be anywhere.
   compared with copying up to four mods in every order.
 - That the names in a mod and in the clean game do take the game's case, however they spell their
   folders, so that case alone is no change.
+- With `--anywhere`: which copies are chosen, that a layer has all that they lay, which side of a
+  clash is kept, and which own file a mod is recognized by. Generated games are compared with a model
+  that tries each of a mod's folders on each of the game's. It leaves out mods that have a file whose
+  path differs from another only in case. On the 2,000-mod game, a preview mustn't take half as long
+  again with the option.
 - Which order is chosen where there's a choice, and that it goes by name. It needn't be the best of
   all orders, but on two large games the last layer mustn't grow: for 2,000 mods it has 195 files,
   where the true order needs at most 220. `slow/largest.sh` runs that one, outside the gate.
