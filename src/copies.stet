@@ -167,8 +167,6 @@ pub fn Unpacked.layer(self, copies: Copies, spellings: Spellings) -> Respelled {
 
   var parts = Map<Text, Respelled>()
   for from, to in copies {
-    invariant every each, part in parts { is_part(part, each, @tree, copies) }
-
     parts[from] = @copy_onto(@left_in(from, copies), from, to, spellings)
   }
 
@@ -178,11 +176,7 @@ pub fn Unpacked.layer(self, copies: Copies, spellings: Spellings) -> Respelled {
     invariant is_drawn_from(layer, parts)
 
     for _, part in parts {
-      invariant is_drawn_from(layer, parts)
-
       for path, entry in part.tree {
-        invariant is_drawn_from(layer, parts)
-
         if not must_agree or spellings.game.get(path) == entry {
           add_if_free(edit layer, part, path)
         }

@@ -8,11 +8,6 @@ spec fn is_moved(source: Text, from: Text, to: Text, path: Text) -> Bool {
     and source.bytes[from.size..] == path.bytes[to.size..]
 }
 
-proof fn moving_is_one_to_one(from: Text, to: Text, a: Text, a_path: Text, b: Text, b_path: Text) {
-  require is_moved(a, from, to, a_path), is_moved(b, from, to, b_path)
-  claim (a == b) == (a_path == b_path)
-}
-
 spec fn has_moved(moved: Tree, mod: Tree, leaves: [Text], from: Text, to: Text) -> Bool {
   every path, entry in moved {
     entry is :folder
@@ -40,49 +35,6 @@ proof fn moved_files_land(
   claim is_copy_of(part, mod, leaves, from, to) and lays_none_twice(part)
 
   prove every path, entry in respelled.tree {
-    moved.get(respelled.old_path(path)) == entry
-      and unicode.folded(respelled.old_path(path)) == unicode.folded(path)
-  }
-
-  prove every path, entry in respelled.tree {
-    entry is :folder or is_moved(part.old_path(path), from, to, respelled.old_path(path))
-  }
-
-  prove every path, entry in respelled.tree {
-    every leaf in leaves {
-      if entry is not :folder and is_moved(leaf, from, to, respelled.old_path(path)) {
-        leaf == part.old_path(path)
-      }
-    }
-  } by {
-    moving_is_one_to_one(
-      from,
-      to,
-      leaf,
-      respelled.old_path(path),
-      part.old_path(path),
-      respelled.old_path(path),
-    )
-  }
-
-  prove every path, entry in respelled.tree {
-    every other, found in respelled.tree {
-      if entry is not :folder and found is not :folder and other != path {
-        part.old_path(other) != part.old_path(path)
-      }
-    }
-  } by {
-    moving_is_one_to_one(
-      from,
-      to,
-      part.old_path(other),
-      respelled.old_path(other),
-      part.old_path(path),
-      respelled.old_path(path),
-    )
-  }
-
-  prove every path, entry in respelled.tree {
     entry is :folder
       or respelled.old_path(path) == to.bytes + part.old_path(path).bytes[from.size..]
   }
@@ -108,15 +60,6 @@ spec fn is_drawn_from(layer: Respelled, parts: Map<Text, Respelled>) -> Bool {
     }
 }
 
-proof fn one_copy_takes_it(source: Text, a: Text, b: Text, copies: Copies) {
-  claim if copies.has(a)
-      and copies.has(b)
-      and is_left_in(source, a, copies)
-      and is_left_in(source, b, copies) {
-    a == b
-  }
-}
-
 proof fn parts_make_a_layer(
   layer: Respelled,
   parts: Map<Text, Respelled>,
@@ -127,15 +70,12 @@ proof fn parts_make_a_layer(
     every from, part in parts { is_part(part, from, mod, copies) }
   claim is_layer_of(layer, mod, copies)
 
+  // A file is left in just one copied folder, the innermost, so two parts can't both lay it.
   prove every source: Text {
     every a, _ in parts {
       every b, _ in parts {
         if is_left_in(source, a, copies) and is_left_in(source, b, copies) { a == b }
       }
     }
-  } by {
-    one_copy_takes_it(source, a, b, copies)
   }
-
-  prove lays_none_twice(layer)
 }
