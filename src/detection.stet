@@ -239,14 +239,7 @@ pub fn find_traces(library: [Mod], clean: Tree, game: Tree) -> List<Traces> {
     mods = holders.get(key) else continue
     first = mods[0]
     is_own = mods.all(mod => mod == first)
-    prove game.get(path) == entry and entry is :file(_) | :link(_)
-    prove not is_merely_created(path, entry, clean)
-    prove not holds(clean, path, entry, :any_folder)
-    prove first < library.size and holds(library[first].tree, path, entry, :any_folder)
-    prove every other in 0..library.size {
-      if holds(library[other].tree, path, entry, :any_folder) { mods.has(other) }
-    }
-
+    prove every index in 0..library.size { mods.has(index) == in_mods[index].has(key) }
     prove if is_own { owns_anywhere(library, first, path, clean, game) }
     prove every index in 0..library.size {
       owns_anywhere(library, index, path, clean, game) == (is_own and index == first)
