@@ -1,15 +1,13 @@
 # Notes
 
 ## Open questions
-- With `--anywhere`, a mod can have an own file that no copy puts in place. Say that the game has both
-  `Data/a` and `data/`, and the mod has `data/a`, whose spelling is kept. If it has no other own file,
-  should it be installed? For now it is, with an empty layer, and is recognized by its first own file.
+None.
 
 ## Rules that must always hold
 1. Laying the layers over the clean game, as it's written with them, gives me my folder back, byte
    for byte, with what I deleted still deleted.
 2. A mod is never called installed solely on files that it shares with another mod, even a linked
-   one, or with the clean game.
+   one or one that I left out, or with the clean game.
 3. If some order of my mods explains which overwrote which, I get such an order. If none does, I'm
    shown the files that contradict each other, and I can't explain more files by moving one mod.
 4. My game, my clean copy, my library and the folders of its linked mods are never changed, and a
@@ -17,13 +15,15 @@
 5. What's written goes to a new location, and appears there complete or not at all.
 6. With `--anywhere`, each file in a mod's layer is one of that mod's files, just where a copy puts
    it, and none is laid twice. Without it, a mod is laid whole, at the game's top.
+7. A mod that I leave out is never in the order, and gets no folder in my layers.
 
 ## Other rules
 - Only paths, bytes and link targets are compared. Permissions and times aren't evidence.
 - Two mods share a file when they have the same bytes under the same name, whatever its case, in any
   of their folders. So of two mods that only put the same files in different folders, neither is
   called installed.
-- One file of its own makes a mod installed, and its missing files become deletions in the last layer.
+- One file of its own makes a mod installed, unless it's left out, and its missing files become
+  deletions in the last layer.
 - An empty file is a trace of a mod only where the clean game has a file that isn't empty. Once a mod
   is installed, its empty files are laid, and count for the order, like any others.
 - Copies keep their permissions, and their times to the second unless those are centuries ahead. A
@@ -60,8 +60,11 @@
 
 ## Other rules, with `--anywhere`
 - A game file is a mod's own if the mod has its name and bytes in any folder, whatever the case, and
-  neither another mod nor the clean game does. A mod with an own file is installed. One whose found
-  files are all in other mods too is listed as sharing. What the clean game has anywhere is no trace.
+  neither another mod nor the clean game does. A mod with an own file is installed, unless it's left
+  out. One whose found files are all in other mods too is listed as sharing. What the clean game has
+  anywhere is no trace.
+- A mod whose own files no copy puts in place is installed, with an empty layer, and is recognized by
+  the first of them. That happens if the game has both `Data/a` and `data/`, and the mod has `data/a`.
 - A copy lays the contents of one of a mod's folders onto one of the game's, and either may be the
   top. Two folders with the same name, whatever the case, aren't paired, but their parents are.
 - A mod's copies are chosen one at a time, until none qualifies. One qualifies if it puts more own
@@ -81,3 +84,16 @@
   go by the whole library, as without the option.
 - The report lists each mod's copies in the order chosen, unless its only one is `./` to `./`. It
   says that a mod's case was changed only if that's so of a name in its layer.
+
+## Other rules, with `--leave-out`
+- A mod that's left out has no part in the evidence or the contradictions, and its missing files
+  aren't deletions. Its files in the game go to the last layer, unless an installed mod explains them.
+- It's still one of the library's mods. So it's scanned, it's named in the "same as" remarks, and
+  leaving it out never changes whether another mod is installed, or where that one was copied.
+- A name has to be just as the library has it, even in case. A linked mod's is the link's, and what's
+  skipped in the library isn't a mod. Naming a mod twice is the same as once.
+- Other names are refused together, with exit 2, as soon as the library is listed. Nothing is printed
+  on standard output, or written. The word after `--leave-out` is a name even if it starts with a dash.
+- The report lists the mods that are left out by name, whether or not they'd have been recognized.
+  They come after the contradictions and before the other lists of mods that aren't installed, and
+  are in none of those.
