@@ -16,6 +16,7 @@ pub type Verdict =
   | installed(own_file: Text)  // The game has this file, and only this mod can have put it there.
   | uncertain                  // The game has some of its files, but other mods have those too.
   | absent                     // The game has none of its files, or only ones that are no trace.
+  | left_out                   // The player says that it isn't installed, whatever the game has.
 
 // Where a tree has to have a file, to have been able to put it in the game. The clean game is laid
 // as it is. But a mod may be unpacked a level off, and the player can have copied any of its

@@ -47,17 +47,29 @@ pub spec fn Survey.owns(self, index: Int, path: Text) -> Bool {
   }
 }
 
-fn Survey.verdicts(self) -> List<Verdict> {
+// A mod that's left out is still judged along with the rest, so the files that it shares don't
+// become another's own.
+fn Survey.verdicts(self, left_out: Set<Text>) -> List<Verdict> {
   claim result.size == @library.size
   claim every index, verdict in result {
-    if verdict is :installed(path) {
+    if left_out.has(@library[index].name) {
+      verdict is :left_out
+    } else if verdict is :installed(path) {
       @owns(index, path)
     } else {
       every path: Text { not @owns(index, path) }
     }
   }
 
-  if @search is some(found) { found.verdicts } else { detection.judge(@library, @clean, @game) }
+  judged = if @search is some(found) {
+    found.verdicts
+  } else {
+    detection.judge(@library, @clean, @game)
+  }
+
+  List.filled_by(@library.size, index => {
+    if left_out.has(@library[index].name) { Verdict.left_out } else { judged[index] }
+  })
 }
 
 // It's the scanned mod, but for the case of its paths, and knows where each entry was scanned.
@@ -204,7 +216,8 @@ pub fn Survey.modded(self, order: [Size]) -> Tree {
   tree
 }
 
-pub fn make_plan(survey: Survey) -> Plan {
+// `left_out` has the names of the mods that the player says aren't installed.
+pub fn make_plan(survey: Survey, left_out: Set<Text> = Set()) -> Plan {
   // The layers reproduce the game, whatever was detected and however it was ordered.
   claim result.personal.laid_over(survey.modded(result.order)) == survey.game
   claim every path: Text {
@@ -224,10 +237,13 @@ pub fn make_plan(survey: Survey) -> Plan {
       }
   }
 
-  // Each mod that has such a file is in the order, and no mod is there twice.
-  claim every index in 0..survey.library.size {
+  // A mod that's left out is never in the order.
+  claim every index in result.order { not left_out.has(survey.library[index].name) }
+
+  // Each other mod that has such a file is in the order, and no mod is there twice.
+  claim every index, mod in survey.library {
     every path: Text {
-      if survey.owns(index, path) { result.order.has(index) }
+      if survey.owns(index, path) and not left_out.has(mod.name) { result.order.has(index) }
     }
   }
 
@@ -252,7 +268,7 @@ pub fn make_plan(survey: Survey) -> Plan {
 
   library = survey.library
   everything = List<Size>.filled_by(library.size, index => index)
-  verdicts = survey.verdicts()
+  verdicts = survey.verdicts(left_out)
   installed = everything.filter(index => verdicts[index] is :installed(_))
   Evidence { overwrites, hints } = evidence.gather(library, installed, survey.game)
   found = ordering.find_order(library.size, overwrites, hints)

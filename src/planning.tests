@@ -33,6 +33,38 @@ test "the last layer has files that only uncertain mods explain" {
   expect plan.order.is_empty() and plan.personal == Layer { entries: tree("a=1") }
 }
 
+// In these surveys, a mod's listing is also its name.
+test "the files of a mod that's left out are the player's, and it lacks none" {
+  stray = "licence=1 city=1 tower=1"
+  plan = make_plan(survey("city=0", "city=0 licence=1 hud=2", [stray, "hud=2"]), Set.of([stray]))
+  expect plan.verdicts == [:left_out, :installed("hud")] and plan.order == [1]
+  expect plan.personal == Layer { entries: tree("licence=1") }
+}
+
+test "a mod that's left out makes no overwrite and no contradiction" {
+  found = survey("", "a=1 b=2", ["a=1 b=1", "a=2 b=2"])
+  expect make_plan(found).contradictions.size == 1
+  plan = make_plan(found, Set.of(["a=2 b=2"]))
+  expect plan.order == [0] and plan.overwrites.is_empty() and plan.contradictions.is_empty()
+  expect plan.personal == Layer { entries: tree("b=2") }
+}
+
+test "leaving a mod out doesn't make the files that it shares another's own" {
+  library = ["a=1", "a=1 b=1"].map(listing => Mod { name: listing, tree: tree(listing) })
+  found = if each(false, true) {
+    Survey.anywhere(tree("Data/a=1"), Map(), library)
+  } else {
+    Survey(tree("a=1"), Map(), library)
+  }
+
+  expect make_plan(found, Set.of(["a=1 b=1"])).verdicts == [:uncertain, :left_out]
+}
+
+test "an installed mod still explains a file that it shares with one that's left out" {
+  plan = make_plan(survey("", "a=1 own=2", ["a=1", "a=1 own=2"]), Set.of(["a=1"]))
+  expect plan.order == [1] and plan.personal == Layer { entries: Map() }
+}
+
 test "a mod is recognized whatever the case of its names" {
   plan = make_plan(survey("Data/Sword=0", "Data/Sword=1", ["data/sword=1"]))
   expect plan.order == [0] and plan.personal == Layer { entries: Map() }

@@ -174,15 +174,17 @@ fn Report.contradictions(edit self) {
 }
 
 fn Report.other_mods(edit self, skipped: [Text]) {
-  var uncertain = List<Text>(), absent = List<Text>()
+  var left_out = List<Text>(), uncertain = List<Text>(), absent = List<Text>()
   for index, mod in @survey.library {
     match @plan.verdicts[index] {
       :installed(_) => {}
+      :left_out => left_out.push(mod.name)
       :uncertain => uncertain.push(mod.name)
       :absent => absent.push(mod.name)
     }
   }
 
+  @section("Left out, as you asked:", left_out)
   @section(
     "Not called installed, since other mods have all of their files that were found:",
     uncertain,

@@ -70,3 +70,34 @@ test "a mod whose own file no copy puts in place is installed, with an empty lay
   expect report_anywhere("Data/a=1 data/", ["data/a=1"])
     .contains("  1  A           0            0        0        0  Data/a\n\nLast layer")
 }
+
+test "mods that are left out follow the contradictions, and are in no other list" {
+  found =
+    survey("", "a=1 b=2 c=3 d=4", ["a=1 b=1", "a=2 b=2", "c=3", "d=4", "d=4 e=4", "f=5", "g=6"])
+  plan = planning.make_plan(found, Set.of(["f=5", "d=4", "c=3"]))
+  expect describe(found, plan, [], :full).contains("""
+     (overruled: left to the last layer)
+          b
+
+    Left out, as you asked:
+      c=3
+      d=4
+      f=5
+
+    Not called installed, since other mods have all of their files that were found:
+      d=4 e=4
+
+    No trace of these mods:
+      g=6
+
+    Last layer
+    """)
+}
+
+test "the mods that are left out are shortened like other lists" {
+  names = List.filled_by(22, n => "f{n.zero_pad(2)}=1")
+  found = survey("", names.join(" "), names.map(name => name[..]))
+  plan = planning.make_plan(found, Set.of(names))
+  expect describe(found, plan, [], :brief).contains("  f19=1\n  and 2 more (--all lists them)\n\n")
+  expect describe(found, plan, [], :full).contains("  f19=1\n  f20=1\n  f21=1\n\n")
+}
