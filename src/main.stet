@@ -27,18 +27,20 @@ type Command =
   | rebuild(layers: cli.File, Rebuild)  // lay those layers over each other, in a new folder
 
 data Preview {
-  clean: cli.File,  // an unmodified copy of the game
-  mods: cli.File,   // the library, with a folder for each unpacked mod
-  anywhere: Bool,   // find mods wherever in the game they were copied
-  all: Bool,        // don't shorten long lists
+  clean: cli.File,               // an unmodified copy of the game
+  mods: cli.File,                // the library, with a folder for each unpacked mod
+  anywhere: Bool,                // find mods wherever in the game they were copied
+  leave_out: List<cli.AnyText>,  // don't call this mod installed. It can be given several times
+  all: Bool,                     // don't shorten long lists
 }
 
 data Apply {
-  clean: cli.File,  // an unmodified copy of the game
-  mods: cli.File,   // the library, with a folder for each unpacked mod
-  to: cli.File,     // where to write the layers. It mustn't exist yet
-  anywhere: Bool,   // find mods wherever in the game they were copied
-  all: Bool,        // don't shorten long lists
+  clean: cli.File,               // an unmodified copy of the game
+  mods: cli.File,                // the library, with a folder for each unpacked mod
+  to: cli.File,                  // where to write the layers. It mustn't exist yet
+  anywhere: Bool,                // find mods wherever in the game they were copied
+  leave_out: List<cli.AnyText>,  // don't call this mod installed. It can be given several times
+  all: Bool,                     // don't shorten long lists
 }
 
 data Rebuild {
@@ -46,10 +48,16 @@ data Rebuild {
 }
 
 Options is cli.Cli { command as "COMMAND" }
-Preview is cli.Cli { clean as "--clean FOLDER", mods as "--mods FOLDER" }
+
+Preview is cli.Cli {
+  clean as "--clean FOLDER", mods as "--mods FOLDER", leave_out as "--leave-out MOD"
+}
 
 Apply is cli.Cli {
-  clean as "--clean FOLDER", mods as "--mods FOLDER", to as "--to FOLDER"
+  clean as "--clean FOLDER",
+  mods as "--mods FOLDER",
+  to as "--to FOLDER",
+  leave_out as "--leave-out MOD"
 }
 
 Rebuild is cli.Cli { to as "--to FOLDER" }
@@ -57,7 +65,18 @@ Rebuild is cli.Cli { to as "--to FOLDER" }
 // A request that's turned down before any work is done.
 type Refusal { message: Text }
 
-data Inputs { game: Path, clean: Path, mods: Path, anywhere: Bool }
+data Inputs { game: Path, clean: Path, mods: Path, anywhere: Bool, left_out: Set<Text> }
+
+fn Inputs.list_library(self) -> Library {
+  library = scanning.list_library(@mods)
+  unknown = @left_out.keys().filter(name => not library.mods.any(mod => mod.name == name))
+  if not unknown.is_empty() {
+    names = unknown.map(name => "\"{name}\"").join(" or ")
+    fail Refusal { message: "--leave-out: the library has no mod called {names}" }
+  }
+
+  library
+}
 
 fn Inputs.survey(self, library: Library) -> Survey {
   game = io.Folder.open_to_read(@game)
@@ -78,9 +97,9 @@ fn Inputs.survey(self, library: Library) -> Survey {
 fn preview(inputs: Inputs, detail: report.Detail) {
   claim never uses files except [files.read]
 
-  library = scanning.list_library(inputs.mods)
+  library = inputs.list_library()
   survey = inputs.survey(library)
-  plan = planning.make_plan(survey)
+  plan = planning.make_plan(survey, inputs.left_out)
   Console.print(report.describe(survey, plan, library.skipped, detail).trim_end())
 }
 
@@ -120,16 +139,16 @@ fn apply(inputs: Inputs, to: Path, detail: report.Detail) {
   claim before saving.save_new_folder(destination, _, items) {
     destination == to
       and last Inputs.survey returned scanned
-      and last planning.make_plan(planned) returned plan
+      and last planning.make_plan(planned, _) returned plan
       and identical(planned, scanned)
       and arrangement.arranges(items, planned, plan)
   }
 
-  library = scanning.list_library(inputs.mods)
+  library = inputs.list_library()
   sources = arrangement.list_sources(inputs.game, inputs.clean, inputs.mods, library.paths())
   check_destination(to, sources)
   survey = inputs.survey(library)
-  plan = planning.make_plan(survey)
+  plan = planning.make_plan(survey, inputs.left_out)
   full_report = report.describe(survey, plan, library.skipped, :full)
   save(to, sources, arrangement.list_items(survey, plan, full_report))
   Console.print(report.describe(survey, plan, library.skipped, detail))
@@ -154,6 +173,7 @@ fn run(command: Command) {
         clean: options.clean.path(),
         mods: options.mods.path(),
         anywhere: options.anywhere,
+        left_out: Set.of(options.leave_out.map(name => name.text())),
       }
 
       preview(inputs, if options.all { :full } else { :brief })
@@ -164,6 +184,7 @@ fn run(command: Command) {
         clean: options.clean.path(),
         mods: options.mods.path(),
         anywhere: options.anywhere,
+        left_out: Set.of(options.leave_out.map(name => name.text())),
       }
 
       apply(inputs, options.to.path(), if options.all { :full } else { :brief })
