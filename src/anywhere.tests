@@ -175,7 +175,8 @@ fn play(edit rng: random.Rng) -> Modded {
 }
 
 fn Modded.survey(self) -> Survey {
-  library = @mods.map(mod => Mod { name: "", tree: as_tree(mod) })
+  library =
+    List.filled_by(@mods.size, index => Mod { name: "{index}", tree: as_tree(@mods[index]) })
   Survey.anywhere(as_tree(@game), as_tree(@clean), library)
 }
 
@@ -197,12 +198,15 @@ test "the verdicts, the copies and the layers agree with trying every copy" (see
   survey = modded.survey()
   plan = planning.make_plan(survey)
   (clean, game) = (as_folder(survey.clean), modded.game)
+  left_out = rng.below(modded.mods.size)
+  without_one = planning.make_plan(survey, Set.of(["{left_out}"]))
   for index, mod in modded.mods {
     found = found_files(mod, clean, game)
     own = Set.of(
       found.filter((path, entry) => not has_anywhere(modded.mods[1 - index], path, entry)).keys()
     )
     expect plan.order.has(index) == not own.is_empty()
+    expect without_one.order.has(index) == (index != left_out and not own.is_empty())
     expect (plan.verdicts[index] is :absent) == found.is_empty()
     if has_twins(mod) { continue }
 

@@ -38,7 +38,7 @@ fn History.play(self) -> Survey {
   library = List.filled_by(4, index => {
     var tree = @mods[index].tree()
     tree["readme{index}"] = file("read me")
-    Mod { name: "", tree }
+    Mod { name: "{index}", tree }
   })
 
   clean = @clean.tree()
@@ -103,6 +103,40 @@ test "whatever the player did, the plan agrees with trying every order" (history
   plan = planning.make_plan(found)
   expect history.first_installs.all(mod => plan.order.has(mod))
   expect_best_order(found, plan)
+}
+
+// Returns the names in the order, and the report's sections on its evidence and contradictions.
+fn order_by_name(found: Survey, plan: Plan) -> (List<Text>, List<Text>) {
+  sections = report.describe(found, plan, [], :full).split_text("\n\n").map(section => "{section}")
+  (
+    plan.order.map(index => copy found.library[index].name),
+    sections.filter(section => section.cut(' ').0 is "Evidence" | "Contradiction"),
+  )
+}
+
+test "leaving mods out gives the layers for a library of just the other installed ones" (
+  history: History,
+  unwanted: [OneOfFour; 2],
+) {
+  found = history.play()
+  left_out = Set.of(unwanted.map(index => "{index}"))
+  plan = planning.make_plan(found, left_out)
+  expect_best_order(found, plan)
+
+  // The verdicts on the others go by the whole library, since fewer files are shared in a smaller
+  // one.
+  with_all = planning.make_plan(found)
+  var others = List<Mod>()
+  for index, mod in found.library {
+    if left_out.has(mod.name) { continue }
+    expect plan.verdicts[index] == with_all.verdicts[index]
+    if with_all.order.has(index) { others.push(mod) }
+  }
+
+  smaller = Survey(found.game, found.clean, others)
+  expected = planning.make_plan(smaller)
+  expect order_by_name(found, plan) == order_by_name(smaller, expected)
+  expect plan.personal == expected.personal
 }
 
 test "editing and deleting files never makes a contradiction" (drawn: History) {

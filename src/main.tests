@@ -1344,3 +1344,28 @@ test "a name can start with a dash, and leaves out no mod that's spelled otherwi
     expect scan("out/mods") == tree("-Old/b=2")
   })
 }
+
+// Each mod has a file of its own in the game, so it's installed unless it's left out.
+test "just the mods that aren't left out get folders, and any game is rebuilt from them" (
+  clean: Sketch,
+  game: Sketch,
+  mods: [(Sketch, Bool); 3],
+  anywhere: Bool,
+) with scenarios {
+  with_files("", () => {
+    write_sketch("clean", clean)
+    write_sketch("game", game)
+    var options = if anywhere { "--anywhere" } else { "" }, kept = List<Text>()
+    for index, (mod, is_left_out) in mods {
+      write_sketch("library/{index}", mod)
+      write_file("library/{index}/own{index}", "1")
+      write_file("game/own{index}", "1")
+      if is_left_out { options.add(" --leave-out {index}") } else { kept.push("{index}") }
+    }
+
+    expect run_command("apply {inputs} {options} --to out").exit_code == 0
+    expect scan("out/mods").keys().filter(path => not path.has('/')).sorted() == kept
+    expect run_command("rebuild out --to again").exit_code == 0
+    expect scan("again") == scan("game")
+  })
+}
