@@ -18,7 +18,7 @@ def write(top, files):
 def run(*command):
     start = time.monotonic()
     output = subprocess.run(command, check=True, stdout=subprocess.PIPE, text=True).stdout
-    name = f"{command[1]} --anywhere" if "--anywhere" in command else command[1]
+    name = " ".join([command[1]] + [flag for flag in ("--anywhere", "--leave-out") if flag in command])
     seconds[name] = time.monotonic() - start
     print(f"{name}: {seconds[name]:.1f} s")
     return output
@@ -91,6 +91,16 @@ print(f"{len(personal)} files in the last layer")
 if scale in reached:
     assert len(personal) <= reached[scale]
 
+# Half of the library is left out. The rest of the installed mods still give the game back.
+left_out = list(library)[::2]
+leave_out = [word for name in left_out for word in ("--leave-out", name)]
+listed = "".join(f"  {name}\n" for name in sorted(left_out))
+assert f"Left out, as you asked:\n{listed}\n" in run(program, "preview", *inputs, *leave_out, "--all")
+run(program, "apply", *inputs, *leave_out, "--to", "fewer")
+assert set(os.listdir("fewer/mods")) == set(installed) - set(left_out)
+run(program, "rebuild", "fewer", "--to", "from_fewer")
+subprocess.run(["diff", "-r", "game", "from_fewer"], check=True)
+
 # With each mod wrapped in a folder, --anywhere finds the same layers.
 os.mkdir("wrapped")
 for name in library:
@@ -99,6 +109,8 @@ inputs = ["game", "--clean", "clean", "--mods", "wrapped", "--anywhere"]
 assert run(program, "preview", *inputs, "--all").count(": v1/ to ./\n") == len(installed)
 run(program, "apply", *inputs, "--to", "found")
 subprocess.run(["diff", "-r", "-x", "report.txt", "layers", "found"], check=True)
+run(program, "apply", *inputs, *leave_out, "--to", "found_fewer")
+subprocess.run(["diff", "-r", "-x", "report.txt", "fewer", "found_fewer"], check=True)
 
 # Only the largest game takes long enough to be timed.
 if scale >= 20:

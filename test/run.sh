@@ -52,6 +52,11 @@ test ! -e layers/mods/Unused
 diff -r --no-dereference game again
 test -x again/Data/axe
 
+# A mod with such a name can be left out.
+"$PROGRAM" apply game --clean clean --mods library --leave-out "mod $odd" --to fewer > applied
+test ! -e "fewer/mods/mod $odd"
+cmp "game/$odd" "fewer/personal/$odd"
+
 # There can be more linked mods than the program may have files open.
 mkdir none many links
 for n in $(seq 300); do
