@@ -68,6 +68,12 @@ type Refusal { message: Text }
 data Inputs { game: Path, clean: Path, mods: Path, anywhere: Bool, left_out: Set<Text> }
 
 fn Inputs.list_library(self) -> Library {
+  claim if succeeds {
+    every name in @left_out {
+      any mod in result.mods { mod.name == name }
+    }
+  }
+
   library = scanning.list_library(@mods)
   unknown = @left_out.keys().filter(name => not library.mods.any(mod => mod.name == name))
   if not unknown.is_empty() {
@@ -139,9 +145,18 @@ fn apply(inputs: Inputs, to: Path, detail: report.Detail) {
   claim before saving.save_new_folder(destination, _, items) {
     destination == to
       and last Inputs.survey returned scanned
-      and last planning.make_plan(planned, _) returned plan
+      and last planning.make_plan(planned, left_out) returned plan
       and identical(planned, scanned)
+      and left_out == inputs.left_out
       and arrangement.arranges(items, planned, plan)
+  }
+
+  // Each name that's left out is a mod's, and gets no folder. No mod's name has a slash.
+  claim before saving.save_new_folder(_, _, items) {
+    last Inputs.survey(_, library) returned _ and every name in inputs.left_out {
+      (any mod in library.mods { mod.name == name })
+        and if not name.bytes.has('/') { arrangement.lacks_mod(items, name) }
+    }
   }
 
   library = inputs.list_library()
@@ -150,7 +165,14 @@ fn apply(inputs: Inputs, to: Path, detail: report.Detail) {
   survey = inputs.survey(library)
   plan = planning.make_plan(survey, inputs.left_out)
   full_report = report.describe(survey, plan, library.skipped, :full)
-  save(to, sources, arrangement.list_items(survey, plan, full_report))
+  items = arrangement.list_items(survey, plan, full_report)
+  prove every name in inputs.left_out {
+    if not name.bytes.has('/') { arrangement.lacks_mod(items, name) }
+  } by {
+    arrangement.only_the_order_gets_folders(items, survey, plan, name)
+  }
+
+  save(to, sources, items)
   Console.print(report.describe(survey, plan, library.skipped, detail))
   Console.print("Wrote the layers to {to}.")
 }
