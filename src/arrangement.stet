@@ -110,39 +110,6 @@ pub proof fn only_the_order_gets_folders(items: [Item], survey: Survey, plan: Pl
   require arranges(items, survey, plan) and not name.bytes.has('/')
   require every index in plan.order { survey.library[index].name != name }
   claim lacks_mod(items, name)
-
-  spec folder = mods_folder.bytes + ['/'] + name
-  prove folder[0] == 'm' and folder.size > mods_folder.size
-  prove every at in 3..items.size { items[at].path != folder } by {
-    prove if is_in_layer(items[at], clean_folder, survey.clean) { items[at].path.bytes[0] == 'c' }
-    prove if is_in_layer(items[at], personal_folder, plan.personal.entries) {
-      items[at].path.bytes[0] == 'p'
-    }
-
-    prove every index in plan.order {
-      if is_in_layer(items[at], folder_of(survey.library[index]), survey.library[index].tree) {
-        items[at].path != folder
-      }
-    } by {
-      is_not_another_mod(items[at], survey.library[index], name)
-    }
-  }
-}
-
-proof fn is_not_another_mod(item: Item, mod: Mod, name: Text) {
-  require is_in_layer(item, folder_of(mod), mod.tree)
-    and mod.name != name
-    and not name.bytes.has('/')
-  claim item.path != mods_folder.bytes + ['/'] + name
-
-  spec start = mods_folder.size + 1
-  prove if is_folder(item, folder_of(mod)) {
-    item.path.bytes[start..] == mod.name
-  } else {
-    item.path.bytes[start + mod.name.size] == '/'
-  }
-
-  prove (mods_folder.bytes + ['/'] + name)[start..] == name
 }
 
 // A folder, without what's in it, that gets the permissions and the time of `source`.
