@@ -30,7 +30,7 @@ data Preview {
   clean: cli.File,               // an unmodified copy of the game
   mods: cli.File,                // the library, with a folder for each unpacked mod
   anywhere: Bool,                // find mods wherever in the game they were copied
-  leave_out: List<cli.AnyText>,  // don't call this mod installed. It can be given several times
+  leave_out: List<cli.AnyText>,  // don't call this mod installed
   all: Bool,                     // don't shorten long lists
 }
 
@@ -39,7 +39,7 @@ data Apply {
   mods: cli.File,                // the library, with a folder for each unpacked mod
   to: cli.File,                  // where to write the layers. It mustn't exist yet
   anywhere: Bool,                // find mods wherever in the game they were copied
-  leave_out: List<cli.AnyText>,  // don't call this mod installed. It can be given several times
+  leave_out: List<cli.AnyText>,  // don't call this mod installed
   all: Bool,                     // don't shorten long lists
 }
 
