@@ -50,12 +50,22 @@ Where no order explains the files, the preview shows each contradiction, with th
 it and the side that was overruled. It also lists mods that can't be told apart, such as two copies
 of one mod. Take the spare out of the library to have the other recognized.
 
+One stray file, such as a licence or your backup of an old version, can get a mod called installed,
+with its other files shown as deleted. If you know better, leave it out:
+
+    untangle preview game --clean clean --mods library --leave-out "Big Cities" --leave-out "Trees v1"
+
+That works for `apply` too, with or without `--anywhere`. Spell each name just as the library has it,
+or it's refused. The mod then gets no layer, and is listed under "Left out, as you asked". The game's
+files that only it explained go to the last layer. It still shares its files with other mods, so
+leaving out one of two copies doesn't get the other recognized.
+
 With `--anywhere`, a mod may be meant for `Data`, be wrapped in a folder, or have option folders. It's
 installed if the game has a file with the name and bytes of one of its own, which no other mod has,
 nor the clean game. The folders of it that were copied make its layer, and the rest is left out. The
 files can't always settle where a mod went, so it's a guess, by the rules in NOTES.md. It has limits:
 - One stray file can get a mod called installed. The rest of that file's folder in the mod is then
-  shown as deleted.
+  shown as deleted, unless you name the mod with `--leave-out`.
 - A file that was renamed isn't found, and goes to the last layer.
 
 `apply` writes this:
@@ -89,11 +99,14 @@ Files count as the same when their sizes and SHA-256 digests are.
 **Proved,** from the folders as they were scanned to the list of what's to be saved:
 - Laying the respelled clean game, the mods in the plan's order and the last layer gives exactly the
   scanned folder, deletions included.
-- A mod is in the order just when it has a file in the game that the clean game doesn't have at that
-  path, and that no other mod has under that name in any folder, whatever the case. With
-  `--anywhere`, the mod can have that file in any folder, and the clean game mustn't have it in any.
-  An empty file counts only where the clean game has a file that isn't empty. No mod is there twice.
-  That's with all names matched to the game's, and among the mods that were scanned, linked or not.
+- A mod is in the order just when it isn't left out, and has a file in the game that the clean game
+  doesn't have at that path, and that no other mod has under that name in any folder, whatever the
+  case. With `--anywhere`, the mod can have that file in any folder, and the clean game mustn't have
+  it in any. An empty file counts only where the clean game has a file that isn't empty. No mod is
+  there twice. That's with all names matched to the game's, and among the mods that were scanned,
+  even those that are linked or left out.
+- `apply` saves only if each name that's left out is one of the mods that were found in the library,
+  and then hands over no `mods/NAME` folder for it.
 - With `--anywhere`, each file in a mod's layer is one of that mod's files, and none is laid twice.
   But for its case, it's just where the copy of the innermost copied folder around it puts it. Choosing
   the copies, and that the layer lacks nothing, are only tested. The rules below about a mod's files
@@ -139,10 +152,14 @@ be anywhere.
   that tries each of a mod's folders on each of the game's. It leaves out mods that have a file whose
   path differs from another only in case. On the 2,000-mod game, a preview mustn't take half as long
   again with the option.
+- With `--leave-out`: reading the names from the command line, that `preview` follows them, and that
+  just the wrong ones are refused. For generated games, the order, the evidence and the last layer
+  are compared with those for a library of just the other installed mods.
 - Which order is chosen where there's a choice, and that it goes by name. It needn't be the best of
   all orders, but on two large games the last layer mustn't grow: for 2,000 mods it has 195 files,
   where the true order needs at most 220. `slow/largest.sh` runs that one, outside the gate.
 - That the new folder appears whole or not at all, through kills, power cuts, disk failures and two
   runs at once.
 - The report: its words and counts, that it prints each contradiction, the links that it lists, and
-  whether a mod that isn't installed is listed as sharing its files or as leaving no trace.
+  whether a mod that isn't installed is listed as left out, as sharing its files or as leaving no
+  trace.
