@@ -94,39 +94,45 @@ written, and with 2 for a wrong command line.
 
 ## How far it's checked
 
-Files count as the same when their sizes and SHA-256 digests are.
+Files count as the same when their sizes and SHA-256 digests are. The proofs cover the plan that's
+made from the scanned files, and the list of what's to be saved. Reading and writing the disk are only
+tested. What's behind a link in the game, the clean copy or a mod isn't scanned, so no rule covers it.
 
-**Proved,** from the folders as they were scanned to the list of what's to be saved:
-- Laying the respelled clean game, the mods in the plan's order and the last layer gives exactly the
-  scanned folder, deletions included.
-- A mod is in the order just when it isn't left out, and has a file in the game that the clean game
-  doesn't have at that path, and that no other mod has under that name in any folder, whatever the
-  case. With `--anywhere`, the mod can have that file in any folder, and the clean game mustn't have
-  it in any. An empty file counts only where the clean game has a file that isn't empty. No mod is
-  there twice. That's with all names matched to the game's, and among the mods that were scanned,
-  even those that are linked or left out.
-- `apply` saves only if each name that's left out is one of the mods that were found in the library,
-  and then hands over no `mods/NAME` folder for it.
+**Proved,** about your folder and which mods are installed:
+- Laying the clean game, the mods in the plan's order and the last layer gives exactly the scanned
+  folder, deletions included.
+- A mod is in the order, once, if the game has a file of its own and you didn't leave it out. No other
+  mod is. A file is a mod's own if all of these hold, with names matched to the game's case:
+  - The mod has the same bytes at the same path, and the clean game doesn't. With `--anywhere`, the
+    mod has the same name and bytes in some folder, and the clean game has them in none.
+  - No other mod, even one that's left out, has the same name and bytes in any folder, in any case.
+  - It isn't empty, or it blanks a file of the clean game's that isn't.
+- Matching a mod's or the clean game's names to your game's changes only their case. That can make two
+  folders one, but loses and adds no file. It leaves alone a path that the game has exactly, and can't
+  make a shared or a clean file look like a mod's own.
 - With `--anywhere`, each file in a mod's layer is one of that mod's files, and none is laid twice.
-  But for its case, it's just where the copy of the innermost copied folder around it puts it. Choosing
-  the copies, and that the layer lacks nothing, are only tested. The rules below about a mod's files
-  go by its layer.
-- Matching the names in a mod or in the clean game to the game's changes only their case, which can
-  make two folders one, and loses or adds nothing. It leaves alone a path that the game has exactly,
-  and can't make a shared or a clean file look like a mod's own.
-- The plan has an overwrite for each path in the game where one mod in the order has what's there
-  and another would replace or remove it, and each names just the mods on its two sides.
-- If some order explains all of those overwrites, the plan's does, and has no contradiction. If none
-  does, each that's left unexplained has a contradiction, whose overwrites no order explains together.
-- Moving any one mod to another place in the plan's order never explains more of those overwrites'
-  files.
-- A file that's in the game just as a mod in the order has it goes to the last layer only if it's
+  But for its case, it's where its folder was copied to. If one copied folder is inside another, the
+  inner one decides. The rules below go by this layer, and not by the whole mod.
+
+**Proved,** about the order:
+- The plan finds every overwrite, and the mods on its two sides. An overwrite is a path where the game
+  has what one installed mod has, and another would have replaced or removed it.
+- If some order explains all the overwrites, the plan's does, and has no contradiction. Otherwise,
+  each one that it doesn't explain is overruled in a contradiction: a set of overwrites that no order
+  explains together.
+- Moving any one mod to another place in the order never explains more of the overwritten files.
+- A file that's in the game just as an installed mod has it goes to the last layer only if it's
   overruled in a contradiction.
-- `apply` hands over for saving each of the plan's layers whole, a `layers.json` that has the plan's
+
+**Proved,** about what's saved:
+- What `apply` lists for saving is each of the plan's layers whole, a `layers.json` with the plan's
   order and deletions, a `report.txt`, and nothing else.
-- Given the layers that it has read, `rebuild` lists just what's left once they're laid.
-- Both commands save only after finding that `--to` is outside each folder that they read,
-  including each mod's that was found in the library.
+- A mod that you leave out has no `mods/NAME` folder in that list. `apply` saves nothing if a name
+  that you leave out isn't one of the mods that it found.
+- `rebuild` lists just what's left once its layers are laid. That it takes their order and the
+  deletions from `layers.json`, and saves that list, is only tested.
+- `apply` and `rebuild` save only after finding that `--to` is outside the folders that you gave them
+  to read, and outside each linked mod's.
 
 The compiler also checks that a preview writes no file, and that nothing writes but that one save.
 The proofs don't say that a run finishes, or that it never stops at an internal check.
@@ -142,6 +148,8 @@ be anywhere.
   reading the layers back. So is refusing a game that's inside the library or a linked mod.
   Generated folders go through `apply` and `rebuild`, and a large game's layers are also laid by an
   ordinary copy.
+- That the plan is made from the right scans, with every mod that was found, that `--anywhere` is
+  followed, and that `preview` shows the plan that `apply` would write.
 - That laying a layer acts as copying it does, and that the overwrites mean what a player would
   expect. Generated games, in which the player also edited, deleted and brought back files, are
   compared with copying up to four mods in every order.
