@@ -79,3 +79,92 @@ These follow the notes, or aren't ruled out by them, but could hurt a player. I 
   partly shared files, each picked at random from six of 300 mods, took 84 s.
 
 Not tried: unreadable files, since I ran as root, a full disk, and a disk that ignores case.
+
+## 2027-01-07, second review, at 51dd09c
+
+The code is as it was for the review above, whose findings aren't repeated here.
+
+### Bugs, worst first
+
+**1. Deleting one file can make a contradiction, and reverse the order.** It takes a disk that tells
+case apart, and two mods with names that differ only in case. It's the same with `--anywhere`.
+
+    mkdir -p clean game lib/Trees lib/Winter
+    echo exe > clean/game.exe; cp clean/game.exe game
+    for f in trees.dll oak.dds README.txt;  do echo trees  > lib/Trees/$f;  done
+    for f in winter.dll oak.dds readme.txt; do echo winter > lib/Winter/$f; done
+    cp lib/Trees/* game; cp lib/Winter/* game
+    rm game/readme.txt
+    untangle preview game --clean clean --mods lib
+
+- Right: Trees and then Winter, with no contradiction, as it says before the `rm`. That order and one
+  deletion explain the whole folder. NOTES.md says that a file that the player deleted "is no evidence
+  for an order, and never makes a contradiction". Its rule that names take the game's case meets that
+  one here, so if the owner wants this answer, the notes have to give the exception.
+- It did: Winter and then Trees, with a contradiction in which "Trees overwrote Winter" in
+  `README.txt`. The real overwrite is overruled, and Winter's `oak.dds` goes to the last layer as
+  edited. The layers still give the folder back.
+- A file and a folder meet in the same way. If the game and the clean copy have `Config/`, and the
+  player deleted a mod's file `config`, then that mod is taken to have replaced the folder. All of the
+  untouched `Config/` goes to the last layer, as "Put back as in the clean game".
+
+**2. With `--anywhere`, a large mod can take minutes in two more ways.** The first needs no alike
+files, and the second no backup, so mending bug 2 above may leave them. The clean game is just
+`Data/b`. Few mods are so large. The right answer takes seconds, as it does without the option.
+
+- A mod has 50,000 different files in `Data/t/d0/` to `d999/`, and 2,500 options, each with a file of
+  its own, such as `Options/o00000/o0.pak`. The game has the mod's `Data/`, a backup of that as
+  `Data_old/`, and each option's file in `Mods/`. It took 114 s, against 1.2 s without the option, and
+  1.5 s with the option but no backup. With 20,000 files and 1,000 options it took 15 s.
+- A mod has 20,000 folders, `Data/items/i00000/` and so on, each with the same `icon.png` and an
+  `item.json` of its own. The game has it at its top, with every other folder renamed, as in
+  `off_i00001/`. It took 66 s, against 1.1 s without the option. With 8,000 folders it took 6.8 s.
+
+**3. A game that's shared with one user by an ACL gives a `--to` that's open to the whole group.** Make
+`game` mode 700, let user 1234 read and enter it by an ACL, as `setfacl -m u:1234:rx game` does, and
+run `apply`. Unlike in bug 3 above, the game and `--to` have the same group.
+
+- Right: the group can't enter `--to`, since it can't enter the game. NOTES.md says that `--to` is
+  "no more open to other users than the game".
+- It did: `--to` is `drwxr-x---` with no ACL, and the saves in it are `-rw-r--r--`. I saw the modes,
+  and didn't try as another user. It matters only where users share a group.
+
+### For the owner to decide
+These follow the notes, or aren't ruled out by them, but could hurt a player. I saw each one.
+
+- **Should `--anywhere` find a mod whose folders went to different places under their own names?**
+  Copy a mod's `plugins/` into `Engine/` and its `textures/` into `Data/`, both of which the clean game
+  has. Only `./ to Data/` is found. The layer has `Data/plugins/`, which is shown as deleted, and the
+  real `Engine/plugins/` goes to the last layer. If the mod calls that folder `dlls/`, both are found.
+  It's an ordinary way to install, and README.md's limits don't mention it.
+- **Should a spare copy win where the mod's real folder isn't in the clean game?** With `--anywhere`:
+  - Two mods are in a new `Plugins/`, and the player copies that to `Backup/`. Both are then said to
+    be in `Backup/`, and all of `Plugins/` goes to the last layer.
+  - A mod's five files are in a new `Mods/A/`, and its `a.ini` is also copied to the top. The mod is
+    laid at the top, with four deletions, and all five real files go to the last layer.
+- **Should a file that's just as in the clean game count for the order?** A ships an unchanged game
+  file, and B, installed later, changes it and overwrites another of A's. The player puts the clean
+  file back, as a launcher's repair does. That's read as "A overwrote B", which made a contradiction
+  and overruled the real overwrite.
+- **Should a second `--mods` be refused?** With `--mods lib --mods lib2`, the first is dropped without
+  a word, and a mod in `lib2` is called installed solely on a file that one in `lib` has too.
+- **Should `report.txt` be as private as what it names?** In an open game with a `Saves/` of mode 700,
+  the copy of `Saves/` stays closed, but anyone can read its files' names in the report.
+- **Should a library inside the clean copy be refused?** With `--anywhere`, an installed mod is then
+  listed under "No trace", with no warning.
+
+### What I tried, and found sound
+- Unreadable input, as root without its right to ignore permissions: files and folders of the game,
+  the clean copy and the library, at modes 000, 100 and 400, and a link that can't be followed. What
+  can't be read stopped the run with exit 1, and left nothing. Read-only inputs, a `--to` below
+  folders that can't be listed, and odd umasks work.
+- A full disk, by a limit on file size and by failing system calls with `strace`, and also I/O errors
+  and too many open files, at many points of a run. `--to` was always whole or absent.
+- 3,000 random games, half with `--anywhere`, and with no clashes of case. The table's counts and the
+  last layer's lists matched my own reading of the written layers. `preview --all` matched
+  `report.txt`, and `rebuild` gave every file and folder the game's permissions and time.
+- Inputs named like the unfinished folder, which weren't removed, a 250-byte `--to`, mods with `.git`,
+  control characters in a mod's name, and `layers.json` edited by hand, even with a byte-order mark.
+- A library of 4,000 mods with 160,000 files, each mod there twice, took 6 s.
+
+Not tried: a disk that ignores case, or one that's really full, since those need a mount.
