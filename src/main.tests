@@ -1369,3 +1369,52 @@ test "just the mods that aren't left out get folders, and any game is rebuilt fr
     expect scan("again") == scan("game")
   })
 }
+
+const downloaded = """
+  clean/game.exe=exe game/game.exe=exe game/trees.dll=trees game/Downloads/Grass/grass.dll=grass
+  game/Downloads/Trees/trees.dll=trees
+  """
+
+const downloaded_report = """
+  Scanned folder: 4 files, 18 B
+  Clean game: 1 file, 3 B
+
+  Installed mods, the earliest first:
+    #  Mod    In place  Overwritten  Changed  Missing  Recognized by
+    1  Trees         1            0        0        0  trees.dll
+
+  No trace of these mods:
+    Grass
+
+  Last layer, of unexplained changes: 2 files, 10 B
+    Added:
+      Downloads/Grass/grass.dll  (same as grass.dll in Grass)
+      Downloads/Trees/trees.dll  (same as trees.dll in Trees)
+
+  """
+
+fn library_inside(folder: Str) -> CommandResult {
+  rule = "with --anywhere, the library has to be outside the game and its clean copy"
+  CommandResult { exit_code: 2, stderr: "untangle: {folder}: {rule}\n" }
+}
+
+test "a library inside the game is refused, but only with --anywhere" with scenarios {
+  with_files(downloaded, () => {
+    command = "preview game --clean clean --mods game/Downloads"
+    expect run_command("{command} --anywhere") == library_inside("game/Downloads")
+    expect run_command(command) == CommandResult { stdout: downloaded_report }
+  })
+}
+
+test "so is one inside the clean copy, and nothing is written" with scenarios {
+  files = """
+    clean/game.exe=exe clean/Downloads/Trees/trees.dll=trees game/game.exe=exe game/trees.dll=trees
+    """
+
+  with_files(files, () => {
+    before = scan(".")
+    expect run_command("apply game --clean clean --mods clean/Downloads --anywhere --to out")
+      == library_inside("clean/Downloads")
+    expect scan(".") == before
+  })
+}
