@@ -85,6 +85,16 @@ fn Inputs.list_library(self) -> Library {
 }
 
 fn Inputs.survey(self, library: Library) -> Survey {
+  // With --anywhere, none of the library is read as part of the game or of its clean copy.
+  claim if succeeds and @anywhere {
+    io.is_within(path: @mods, folder: @game) returned false
+      and io.is_within(path: @mods, folder: @clean) returned false
+      and every mod in library.mods {
+        io.is_within(path: mod.path, folder: @game) returned false
+          and io.is_within(path: mod.path, folder: @clean) returned false
+      }
+  }
+
   game = io.Folder.open_to_read(@game)
   clean = io.Folder.open_to_read(@clean)
 

@@ -1418,3 +1418,51 @@ test "so is one inside the clean copy, and nothing is written" with scenarios {
     expect scan(".") == before
   })
 }
+
+// Where a library or a linked mod may be kept. The link game/away leads out of the game.
+table Shelf    | folder: Str {
+  outside      | "disk"
+  beside_game  | "game-2"
+  behind_link  | "game/away"
+  in_game      | "game"
+  deep_in_game | "game/Data/old"
+  in_clean     | "clean"
+}
+
+// Trees is installed. Grass was only downloaded, and is linked into the library. The command names
+// each folder by a link, so that its spelling says nothing about where it is.
+test "with --anywhere, just a library that a scan would reach is refused" (
+  library: Shelf,
+  linked: Shelf,
+  is_left_out: Bool,
+  is_applied: Bool,
+) with scenarios {
+  with_files("clean/run=exe game/run=exe game/Data/trees=oak away/notes=1", () => {
+    link("game/away", to: "../away")
+    real = [library, linked].map(shelf => shelf.folder.replace("game/away", "away"))
+    write_file("{real[0]}/lib/Trees/trees", "oak")
+    write_file("{real[1]}/grass/grass", "green")
+    link("{real[0]}/lib/Grass", to: "{"../".repeat(real[0].count("/") + 2)}{linked.folder}/grass")
+    link("m", to: "{library.folder}/lib")
+    link("g", to: "game")
+    link("c", to: "clean")
+
+    before = scan(".")
+    command = if is_applied { "apply --to out" } else { "preview" }
+    leave_out = if is_left_out { "--leave-out Grass" } else { "" }
+    found = run_command("{command} g --clean c --mods m --anywhere {leave_out}")
+    if (scan("game").keys() + scan("clean").keys()).any(
+      path => layers.split(path).1 is "lib" | "grass"
+    ) {
+      expect found.exit_code == 2 and found.stdout == "" and found.stderr.contains("library")
+      expect scan(".") == before
+    } else {
+      expect found.exit_code == 0
+      expect found.stdout.contains(
+        "  Data/trees\n\nWhere these mods were copied:\n  Trees: ./ to Data/\n\n"
+      )
+    }
+
+    expect run_command("preview g --clean c --mods m {leave_out}").exit_code == 0
+  })
+}
