@@ -16,6 +16,7 @@ None.
 6. With `--anywhere`, each file in a mod's layer is one of that mod's files, just where a copy puts
    it, and none is laid twice. Without it, a mod is laid whole, at the game's top.
 7. A mod that I leave out is never in the order, and gets no folder in my layers.
+8. With `--anywhere`, no file in my library is ever taken as the game's or the clean game's.
 
 ## Other rules
 - Only paths, bytes and link targets are compared. Permissions and times aren't evidence.
@@ -59,6 +60,9 @@ None.
   that name can be previewed, but not written.
 
 ## Other rules, with `--anywhere`
+- A library or a linked mod's folder that's inside the game or its clean copy is refused with exit 2,
+  even if that mod is left out. Nothing is printed on standard output, or written. It goes by where
+  the folders really are, so a library that's behind one of the game's links is outside the game.
 - A game file is a mod's own if the mod has its name and bytes in any folder, whatever the case, and
   neither another mod nor the clean game does. A mod with an own file is installed, unless it's left
   out. One whose found files are all in other mods too is listed as sharing. What the clean game has

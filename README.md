@@ -16,7 +16,8 @@ link's name, and is written as a real folder.
     untangle rebuild layers --to again                                       # again/ equals game/
 
 `--anywhere` finds mods wherever they were copied. Without it, each mod has to be laid out as it would
-be copied onto the game's top folder. `--all` shows long lists whole.
+be copied onto the game's top folder. With it, the library and its linked mods have to be outside the
+game and the clean copy. `--all` shows long lists whole.
 
 A preview looks like this:
 
@@ -113,6 +114,8 @@ tested. What's behind a link in the game, the clean copy or a mod isn't scanned,
 - With `--anywhere`, each file in a mod's layer is one of that mod's files, and none is laid twice.
   But for its case, it's where its folder was copied to. If one copied folder is inside another, the
   inner one decides. The rules below go by this layer, and not by the whole mod.
+- With `--anywhere`, a plan is made only after finding that the library, and each linked mod's folder,
+  is outside the game and its clean copy. A folder that's mounted in two places counts as two.
 
 **Proved,** about the order:
 - The plan finds every overwrite, and the mods on its two sides. An overwrite is a path where the game

@@ -84,6 +84,20 @@ fn Inputs.list_library(self) -> Library {
   library
 }
 
+// `folder` is the library, or one of its mods.
+fn Inputs.check_apart(self, folder: Path) {
+  // The game would be taken for a mod, which shares every file of the real ones.
+  if io.is_within(@game, folder) or io.is_within(@clean, folder) {
+    fail Refusal { message: "the game and its clean copy have to be outside the library" }
+  }
+
+  // Each mod would be found in its own folder.
+  if @anywhere and (io.is_within(folder, @game) or io.is_within(folder, @clean)) {
+    rule = "with --anywhere, the library has to be outside the game and its clean copy"
+    fail Refusal { message: "{folder}: {rule}" }
+  }
+}
+
 fn Inputs.survey(self, library: Library) -> Survey {
   // With --anywhere, none of the library is read as part of the game or of its clean copy.
   claim if succeeds and @anywhere {
@@ -98,12 +112,8 @@ fn Inputs.survey(self, library: Library) -> Survey {
   game = io.Folder.open_to_read(@game)
   clean = io.Folder.open_to_read(@clean)
 
-  // The game would be taken for a mod, which shares every file of the real ones.
-  for folder in [@mods] + library.paths() {
-    if io.is_within(@game, folder) or io.is_within(@clean, folder) {
-      fail Refusal { message: "the game and its clean copy have to be outside the library" }
-    }
-  }
+  @check_apart(@mods)
+  for mod in library.mods { @check_apart(mod.path) }
 
   mods = library.mods.map(mod => mod.scan())
   (in_game, in_clean) = (scanning.scan(game), scanning.scan(clean))
