@@ -1466,3 +1466,107 @@ test "with --anywhere, just a library that a scan would reach is refused" (
     expect run_command("preview g --clean c --mods m {leave_out}").exit_code == 0
   })
 }
+
+const split_up = """
+  clean/Engine/core.dll=core clean/Data/game.esm=game game/Engine/core.dll=core
+  game/Data/game.esm=game library/Sky/plugins/sky.dll=hook library/Sky/textures/moon.dds=moon
+  library/Sky/textures/sun.dds=sun game/Engine/plugins/sky.dll=hook game/Data/textures/moon.dds=moon
+  game/Data/textures/sun.dds=sun
+  """
+
+const split_up_report = """
+  Scanned folder: 5 files, 19 B
+  Clean game: 2 files, 8 B
+
+  Installed mods, the earliest first:
+    #  Mod  In place  Overwritten  Changed  Missing  Recognized by
+    1  Sky         3            0        0        0  Data/textures/moon.dds
+
+  Where these mods were copied:
+    Sky: ./ to Data/
+    Sky: plugins/ to Engine/plugins/
+
+  There are no unexplained changes.
+
+  """
+
+test "a mod whose folders went to different places is found whole" with scenarios {
+  with_files(split_up, () => {
+    expect run_command("preview {inputs} --anywhere") == CommandResult { stdout: split_up_report }
+  })
+}
+
+const edited_config = """
+  clean/Engine/core.dll=core clean/Data/game.esm=game game/Engine/core.dll=core
+  game/Data/game.esm=game library/Sky/Data/a.dds=aa library/Sky/Data/config/sky.ini=low
+  game/Data/a.dds=aa game/Data/config/sky.ini=mine game/Backup/config/sky.ini=low
+  """
+
+const edited_config_report = """
+  Scanned folder: 5 files, 17 B
+  Clean game: 2 files, 8 B
+
+  Installed mods, the earliest first:
+    #  Mod  In place  Overwritten  Changed  Missing  Recognized by
+    1  Sky         1            0        1        0  Data/a.dds
+
+  Last layer, of unexplained changes: 2 files, 7 B
+    Edited:
+      Data/config/sky.ini  (was from Sky)
+    Added:
+      Backup/config/sky.ini  (same as Data/config/sky.ini in Sky)
+
+  """
+
+test "a file that was edited isn't traded for its backup" with scenarios {
+  with_files(edited_config, () => {
+    expect run_command("preview {inputs} --anywhere")
+      == CommandResult { stdout: edited_config_report }
+  })
+}
+
+const split_and_overwritten = """
+  clean/Engine/core.dll=core clean/Data/game.esm=game game/Engine/core.dll=core
+  game/Data/game.esm=game library/Sky/plugins/sky.dll=hook library/Sky/plugins/loader.ini=sky
+  library/Sky/a.dds=aa library/Sky/b.dds=bb library/Sky/c.dds=cc
+  library/Rain/Data/plugins/rain.esp=rain library/Rain/Engine/plugins/loader.ini=wet
+  game/Data/a.dds=aa game/Data/b.dds=bb game/Data/c.dds=cc game/Data/plugins/rain.esp=rain
+  game/Engine/plugins/sky.dll=hook game/Engine/plugins/loader.ini=wet
+  """
+
+const split_and_overwritten_applied = """
+  Scanned folder: 8 files, 25 B
+  Clean game: 2 files, 8 B
+
+  Installed mods, the earliest first:
+    #  Mod   In place  Overwritten  Changed  Missing  Recognized by
+    1  Sky          4            1        0        0  Data/a.dds
+    2  Rain         2            0        0        0  Data/plugins/rain.esp
+    Where the files don't decide the order, it goes by name.
+
+  Where these mods were copied:
+    Sky: ./ to Data/
+    Sky: plugins/ to Engine/plugins/
+
+  Evidence for that order:
+    Rain overwrote Sky in 1 file
+        Engine/plugins/loader.ini
+
+  There are no unexplained changes.
+
+  Wrote the layers to out.
+
+  """
+
+test "both halves of such a mod count for the order, and are written" with scenarios {
+  with_files(split_and_overwritten, () => {
+    expect run_command("apply {inputs} --anywhere --to out")
+      == CommandResult { stdout: split_and_overwritten_applied }
+    expect scan("out/mods/Sky") == tree("""
+      Data/a.dds=aa Data/b.dds=bb Data/c.dds=cc
+      Engine/plugins/sky.dll=hook Engine/plugins/loader.ini=sky
+      """)
+    expect run_command("rebuild out --to again").exit_code == 0
+    expect scan("again") == scan("game")
+  })
+}
