@@ -4,7 +4,7 @@ import random
 import ./detection { Mod, Verdict }
 import ./layers { Entry, Layer, Tree }
 import ./planning { Survey }
-import ./samples { file }
+import ./samples { file, tree }
 
 type Names = List<Text>
 type Folder = Map<Names, Entry>
@@ -97,6 +97,22 @@ fn in_place(layer: Folder, game: Folder) -> Set<Names> {
   Set.of(layer.filter((path, entry) => entry is not :folder and game.get(path) == entry).keys())
 }
 
+// Returns where the innermost copy that holds one of the mod's files lays it.
+fn laid_at(path: Names, moves: [Move], game: Folder) -> Names? {
+  move = try moves.filter(each => is_in(path, each.from)).max_by(each => each.from.size)
+  spelled_as_in(game, move.to + path[move.from.size..])
+}
+
+// Whether one more copy moves a file that was laid at a path that the game has.
+fn moves_from_game(mod: Folder, moves: [Move], next: Move, game: Folder) -> Bool {
+  mod.any((path, entry) => {
+    entry is not :folder
+      and laid_at(path, moves, game) is some(before)
+      and game.has(before)
+      and laid_at(path, moves + [next], game) != before
+  })
+}
+
 fn moves_of(mod: Folder, own: Set<Names>, clean: Folder, game: Folder) -> List<Move> {
   var moves = List<Move>()
   loop {
@@ -104,13 +120,16 @@ fn moves_of(mod: Folder, own: Set<Names>, clean: Folder, game: Folder) -> List<M
     var qualified = List<(Move, Size)>()
     for from in folders_of(mod) {
       for to in folders_of(game) {
-        if same_name(from, to) or moves.any(move => move.from == from) { continue }
+        if moves.any(move => move.from == from) { continue }
+        if same_name(from, to) and moves_from_game(mod, moves, Move { from, to }, game) { continue }
         after = in_place(layer_of(mod, moves + [Move { from, to }], game), game)
         gain = after.difference(before).intersection(own).size
         if gain > 0 and after.has_all(before) { qualified.push((Move { from, to }, gain)) }
       }
     }
 
+    unlike = qualified.filter(((move, _)) => not same_name(move.from, move.to))
+    if not unlike.is_empty() { qualified = unlike }
     onto_clean = qualified.filter(((move, _)) => folders_of(clean).has(move.to))
     if not onto_clean.is_empty() { qualified = onto_clean }
     (next, _) = qualified.sorted_by(((_, gain)) => -gain).first() else return moves
@@ -245,5 +264,58 @@ test "the layers give the game back, and all that's in a mod's can be found to b
 
       expect holder == mod.tree[path]
     }
+  }
+}
+
+// The clean game has the first three of these, and the player makes the others.
+table Place | path: Str {
+  top       | ""
+  base      | "Data/"
+  engine    | "Engine/"
+  added     | "Mods/"
+  deep      | "Data/More/"
+}
+
+const stock = "Data/game=0 Engine/core=0"
+
+fn survey_of(game: Str, mod: Str) -> Survey {
+  Survey.anywhere(tree("{stock} {game}"), tree(stock), [Mod { name: "", tree: tree(mod) }])
+}
+
+test "wherever each of a mod's folders was copied, nothing is put down to the player" (
+  folders: [(Place, [Bool; 3]); 4],
+) {
+  var mod = "", game = ""
+  for at, (place, nestings) in folders {
+    for n, is_nested in nestings[..1 + at % 3] {
+      listed = "d{at}/{if is_nested { "inner/" } else { "" }}f{at}-{n}=1"
+      mod.add(" {listed}")
+      game.add(" {place.path}{listed}")
+    }
+  }
+
+  expect planning.make_plan(survey_of(game, mod)).personal == Layer { entries: Map() }
+}
+
+type Fate = kept | edited | deleted
+
+test "a mod's folder stays where the game has any of its paths, whatever is in a backup" (
+  folders: [(Place, [Fate; 2]); 3],
+) {
+  // Its top has more files than any backup.
+  var mod = List.filled_by(7, n => "top{n}=1").join(" ")
+  var game = List.filled_by(7, n => "Data/top{n}=1").join(" ")
+  for at, (backup, fates) in folders {
+    for n, fate in fates {
+      path = "d{at}/f{at}-{n}"
+      mod.add(" {path}=1")
+      game.add(" {if backup is :base { "Backup/" } else { backup.path }}{path}=1")
+      if fate is not :deleted { game.add(" Data/{path}={if fate is :kept { 1 } else { 9 }}") }
+    }
+  }
+
+  layer = survey_of(game, mod).library[0].tree
+  for at, (_, fates) in folders {
+    expect layer.has("Data/d{at}") == fates.any(fate => fate is not :deleted)
   }
 }
