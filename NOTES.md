@@ -68,12 +68,16 @@ None.
   out. One whose found files are all in other mods too is listed as sharing. What the clean game has
   anywhere is no trace.
 - A mod whose own files no copy puts in place is installed, with an empty layer, and is recognized by
-  the first of them. That happens if the game has both `Data/a` and `data/`, and the mod has `data/a`.
+  the first of them. That happens if the game has both `a` and `A`, and the mod's `A` is the game's `a`.
 - A copy lays the contents of one of a mod's folders onto one of the game's, and either may be the
-  top. Two folders with the same name, whatever the case, aren't paired, but their parents are.
+  top.
 - A mod's copies are chosen one at a time, until none qualifies. One qualifies if it puts more own
   files in place, takes no file out of place, and its mod folder wasn't copied already. A file is
   taken out of place if its path in the game loses it, even if it lands in a backup that has it too.
+- Two folders with the same name, whatever the case, are paired only when no other copy qualifies, and
+  only if no file that this moves was laid at a path that the game has, whatever is there. A file that
+  lost a clash counts as laid where its copy put it. A folder of which the game has no file left can
+  still be paired with its backup.
 - A copy onto the top or a folder of the clean game is preferred, then the one that puts more own
   files in place, and then the first by the mod folder's path and the game folder's. Those are
   compared as bytes, without the last slash, so the top is first and `Main/` is before `Main 4K/`.

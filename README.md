@@ -61,10 +61,11 @@ or it's refused. The mod then gets no layer, and is listed under "Left out, as y
 files that only it explained go to the last layer. It still shares its files with other mods, so
 leaving out one of two copies doesn't get the other recognized.
 
-With `--anywhere`, a mod may be meant for `Data`, be wrapped in a folder, or have option folders. It's
-installed if the game has a file with the name and bytes of one of its own, which no other mod has,
-nor the clean game. The folders of it that were copied make its layer, and the rest is left out. The
-files can't always settle where a mod went, so it's a guess, by the rules in NOTES.md. It has limits:
+With `--anywhere`, a mod may be meant for `Data`, be wrapped in a folder, have option folders, or have
+folders that went to different places. It's installed if the game has a file with the name and bytes
+of one of its own, which no other mod has, nor the clean game. The folders of it that were copied make
+its layer, and the rest is left out. The files can't always settle where a mod went, so it's a guess,
+by the rules in NOTES.md. It has limits:
 - One stray file can get a mod called installed. The rest of that file's folder in the mod is then
   shown as deleted, unless you name the mod with `--leave-out`.
 - A file that was renamed isn't found, and goes to the last layer.

@@ -5,20 +5,20 @@ import ./layers { Entry, Tree }
 import ./letter_case { Spellings }
 
 // A copy, with how many more own files it puts in place, or an upper limit on that.
-data Candidate { from: Text, to: Text, is_onto_clean: Bool, gain: Size }
+data Candidate { from: Text, to: Text, is_same_name: Bool, is_onto_clean: Bool, gain: Size }
 
-// The smallest is preferred.
-fn Candidate.rank(self) -> (Bool, Int, Str, Str) {
-  (not @is_onto_clean, -@gain, @from.trim_suffix("/"), @to.trim_suffix("/"))
+// The smallest is preferred. Two folders with the same name come last, so that their parents are
+// paired if they can be.
+fn Candidate.rank(self) -> (Bool, Bool, Int, Str, Str) {
+  (@is_same_name, not @is_onto_clean, -@gain, @from.trim_suffix("/"), @to.trim_suffix("/"))
 }
 
 fn Candidate.beats(self, best: Candidate?) -> Bool {
   if best is some(other) { @rank() < other.rank() } else { true }
 }
 
-// Two folders with the same name aren't paired, since their parents are.
-fn starts_high(from: Str, to: Str) -> Bool {
-  from.is_empty() or to.is_empty() or folded_name(from) != folded_name(to)
+fn have_same_name(from: Str, to: Str) -> Bool {
+  not from.is_empty() and folded_name(from) == folded_name(to)
 }
 
 fn folded_name(folder: Str) -> Text { unicode.fold_simple(layers.split(folder.trim_suffix("/")).1) }
@@ -38,7 +38,7 @@ type Search {
   targets: Map<(Text, Entry), List<Target>>,
   wanted: Set<Text>,  // the own files that aren't in place yet
   copies: Copies = Map(),
-  places: Map<Text, Text> = Map(),    // the path in the game of each of the mod's files in place
+  places: Map<Text, Text> = Map(),    // where each of the mod's files is laid, if the game has that
   suppliers: Map<Text, Int> = Map(),  // how many of the mod's files are in place at each path
 }
 
@@ -53,29 +53,20 @@ fn Search.estimates(self, from: Text, leaves: [Text]) -> List<Candidate> {
     }
   }
 
-  gains.filter_map((to, gain) => {
+  gains.map((to, gain) => {
     is_onto_clean = to.is_empty() or @clean.get(to.trim_suffix("/")) is some(:folder)
-    if starts_high(from, to) { some(Candidate { from, to, is_onto_clean, gain }) } else { none }
+    Candidate { from, to, is_same_name: have_same_name(from, to), is_onto_clean, gain }
   })
 }
 
-// Returns the mod's path for each file that a copy puts in place, by its path in the game.
-fn Search.in_place(self, candidate: Candidate, leaves: [Text]) -> Map<Text, Text> {
+// Returns the mod's path for each file that a copy lays at a path that the game has, by that path.
+fn Search.laid_by(self, candidate: Candidate, leaves: [Text]) -> Map<Text, Text> {
   part = @mod.copy_onto(leaves, candidate.from, candidate.to, @spellings)
-  part.old_paths.filter(
-    (path, _) => part.tree[path] is not :folder and @spellings.game.get(path) == part.tree[path]
-  )
+  part.old_paths.filter((path, _) => part.tree[path] is not :folder and @spellings.game.has(path))
 }
 
-// Returns the paths in the game that nothing but these leaves puts in place.
-fn Search.relying_on(self, leaves: [Text]) -> List<Text> {
-  var counts = Map<Text, Int>()
-  for leaf in leaves {
-    if @places.get(leaf) is some(path) { counts.increment(path) }
-  }
-
-  counts.filter((path, count) => @suppliers[path] == count).keys()
-}
+// Whether the mod's file is in place if it's laid at this path, which the game has.
+fn Search.fits(self, leaf: Text, path: Text) -> Bool { @spellings.game[path] == @mod.tree[leaf] }
 
 // Replaces `best` if a copy of this folder qualifies and is preferred. Returns the most that a copy
 // of it can hope for from now on, since its gain can only fall.
@@ -84,14 +75,23 @@ fn Search.weigh(self, from: Text, edit best: Candidate?) -> Candidate? {
   estimates = @estimates(from, leaves)
 
   // The leaves would be taken out of the copy that has them now, so the new one has to make up for
-  // it.
-  needed = @relying_on(leaves)
-  possible = estimates.filter(estimate => needed.all(path => path.starts_with(estimate.to)))
+  // those that nothing else puts in place. One onto the same name mustn't move any that the game
+  // has a path for, since the player may have edited it.
+  held = leaves.filter(leaf => @places.has(leaf))
+  needed = held.filter(leaf => @fits(leaf, @places[leaf]) and @suppliers[@places[leaf]] == 1)
+  possible = estimates.filter(estimate => {
+    kept = if estimate.is_same_name { held[..] } else { needed[..] }
+    kept.all(leaf => @places[leaf].starts_with(estimate.to))
+  })
+
   for estimate in possible.sorted_by(each => each.rank()) {
     if not estimate.beats(best) { break }
-    found = @in_place(estimate, leaves)
+    laid = @laid_by(estimate, leaves)
+    found = laid.filter((path, leaf) => @fits(leaf, path))
     exact = Candidate { ..estimate, gain: found.count((path, _) => @wanted.has(path)) }
-    qualifies = exact.gain > 0 and needed.all(path => found.has(path))
+    qualifies = exact.gain > 0
+      and needed.all(leaf => found.has(@places[leaf]))
+      and (not exact.is_same_name or held.all(leaf => laid.get(@places[leaf]) == leaf))
     if qualifies and exact.beats(best) { best = exact }
   }
 
@@ -101,13 +101,15 @@ fn Search.weigh(self, from: Text, edit best: Candidate?) -> Candidate? {
 fn Search.add(edit self, chosen: Candidate) {
   leaves = @mod.left_in(chosen.from, @copies)
   for leaf in leaves {
-    if @places.swap_remove(leaf) is some(path) { @suppliers[path] -= 1 }
+    if @places.swap_remove(leaf) is some(path) and @fits(leaf, path) { @suppliers[path] -= 1 }
   }
 
-  for path, leaf in @in_place(chosen, leaves) {
+  for path, leaf in @laid_by(chosen, leaves) {
     @places[leaf] = path
-    @suppliers.increment(path)
-    @wanted.swap_remove(path)
+    if @fits(leaf, path) {
+      @suppliers.increment(path)
+      @wanted.swap_remove(path)
+    }
   }
 
   @copies[chosen.from] = chosen.to
@@ -135,6 +137,7 @@ pub fn choose_copies(
     mod.leaves.map((from, leaves) => Candidate {
       from,
       to: "",
+      is_same_name: false,
       is_onto_clean: true,
       gain: leaves.size,
     }),

@@ -67,7 +67,7 @@ test "the remarks on a file in the last layer go by the whole mod, in the game's
 }
 
 test "a mod whose own file no copy puts in place is installed, with an empty layer" {
-  expect report_anywhere("Data/a=1 data/", ["data/a=1"])
+  expect report_anywhere("Data/a=1 Data/A=2", ["Data/A=1"])
     .contains("  1  A           0            0        0        0  Data/a\n\nLast layer")
 }
 
