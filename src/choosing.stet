@@ -40,14 +40,20 @@ type Search {
   copies: Copies = Map(),
   places: Map<Text, Text> = Map(),    // where each of the mod's files is laid, if the game has that
   suppliers: Map<Text, Int> = Map(),  // how many of the mod's files are in place at each path
+
+  // A mod can have thousands of folders, so one is weighed only while it can hope to be chosen. If
+  // files stand in the way of all its copies, it's set aside until one of their paths is touched.
+  hopes: Heap<Candidate>,
+  set_aside: Map<Text, Candidate> = Map(),  // by the mod's folder
+  waiting: Map<Text, List<Text>> = Map(),   // those folders, by each of those paths
 }
 
 // Returns the copies of a folder that may put more own files in place. They gain less than this
 // says only where two names differ just in case.
-fn Search.estimates(self, from: Text, leaves: [Text]) -> List<Candidate> {
+fn Search.estimates(self, from: Text, keys: [(Text, Entry)]) -> List<Candidate> {
   var gains = Map<Text, Int>()
-  for leaf in leaves {
-    targets = @targets.get(key_below(from, leaf, @mod.tree[leaf])) else continue
+  for key in keys {
+    targets = @targets.get(key) else continue
     for target in targets {
       if @wanted.has(target.path) { gains.increment(target.folder) }
     }
@@ -68,21 +74,41 @@ fn Search.laid_by(self, candidate: Candidate, leaves: [Text]) -> Map<Text, Text>
 // Whether the mod's file is in place if it's laid at this path, which the game has.
 fn Search.fits(self, leaf: Text, path: Text) -> Bool { @spellings.game[path] == @mod.tree[leaf] }
 
+// Whether a copy of the `offered` files onto `to` may lay one like this leaf where it's laid now.
+fn Search.may_refill(self, leaf: Text, to: Text, offered: Set<(Text, Entry)>) -> Bool {
+  path = @places[leaf]
+  path.starts_with(to) and offered.has(key_below(to, path, @mod.tree[leaf]))
+}
+
 // Replaces `best` if a copy of this folder qualifies and is preferred. Returns the most that a copy
-// of it can hope for from now on, since its gain can only fall.
-fn Search.weigh(self, from: Text, edit best: Candidate?) -> Candidate? {
+// of it can hope for from now on, since its gain can only fall, unless it's set aside.
+fn Search.weigh(edit self, from: Text, edit best: Candidate?) -> Candidate? {
   leaves = @mod.left_in(from, @copies)
-  estimates = @estimates(from, leaves)
+  keys = leaves.map(leaf => key_below(from, leaf, @mod.tree[leaf]))
+  estimates = @estimates(from, keys)
+  hope = try estimates.min_by(each => each.rank())
 
   // The leaves would be taken out of the copy that has them now, so the new one has to make up for
   // those that nothing else puts in place. One onto the same name mustn't move any that the game
   // has a path for, since the player may have edited it.
   held = leaves.filter(leaf => @places.has(leaf))
   needed = held.filter(leaf => @fits(leaf, @places[leaf]) and @suppliers[@places[leaf]] == 1)
-  possible = estimates.filter(estimate => {
+  offered = Set.of(keys)
+  var possible = List<Candidate>(), obstacles = Set<Text>()
+  for estimate in estimates {
     kept = if estimate.is_same_name { held[..] } else { needed[..] }
-    kept.all(leaf => @places[leaf].starts_with(estimate.to))
-  })
+    if kept.first_where(leaf => not @may_refill(leaf, estimate.to, offered)) is some(leaf) {
+      obstacles.add(@places[leaf])
+    } else {
+      possible.push(estimate)
+    }
+  }
+
+  if possible.is_empty() {
+    @set_aside[from] = hope
+    for path in obstacles { @waiting.get_or_insert(path, []).push(from) }
+    return none
+  }
 
   for estimate in possible.sorted_by(each => each.rank()) {
     if not estimate.beats(best) { break }
@@ -95,17 +121,28 @@ fn Search.weigh(self, from: Text, edit best: Candidate?) -> Candidate? {
     if qualifies and exact.beats(best) { best = exact }
   }
 
-  estimates.min_by(each => each.rank())
+  hope
+}
+
+// Takes up the folders that were set aside because of this path in the game.
+fn Search.touch(edit self, path: Text) {
+  folders = @waiting.swap_remove(path) else return
+  for from in folders {
+    if @set_aside.swap_remove(from) is some(hope) { @hopes.push(hope, is_preferred) }
+  }
 }
 
 fn Search.add(edit self, chosen: Candidate) {
   leaves = @mod.left_in(chosen.from, @copies)
   for leaf in leaves {
-    if @places.swap_remove(leaf) is some(path) and @fits(leaf, path) { @suppliers[path] -= 1 }
+    path = @places.swap_remove(leaf) else continue
+    @touch(path)
+    if @fits(leaf, path) { @suppliers[path] -= 1 }
   }
 
   for path, leaf in @laid_by(chosen, leaves) {
     @places[leaf] = path
+    @touch(path)
     if @fits(leaf, path) {
       @suppliers.increment(path)
       @wanted.swap_remove(path)
@@ -130,10 +167,7 @@ pub fn choose_copies(
     }
   }
 
-  var search = Search { mod, clean, spellings, targets, wanted: own_files }
-
-  // A mod can have thousands of folders, so one is weighed only while it can hope to be chosen.
-  var hopes = Heap.of(
+  hopes = Heap.of(
     mod.leaves.map((from, leaves) => Candidate {
       from,
       to: "",
@@ -144,9 +178,10 @@ pub fn choose_copies(
     is_preferred,
   )
 
+  var search = Search { mod, clean, spellings, targets, wanted: own_files, hopes }
   while not search.wanted.is_empty() {
     var best: Candidate? = none, renewed = List<Candidate>()
-    while hopes.pop(is_preferred) is some(hope) {
+    while search.hopes.pop(is_preferred) is some(hope) {
       if not hope.beats(best) {
         renewed.push(hope)
         break
@@ -158,7 +193,7 @@ pub fn choose_copies(
     chosen = best else break
     search.add(chosen)
     for hope in renewed {
-      if hope.from != chosen.from { hopes.push(hope, is_preferred) }
+      if hope.from != chosen.from { search.hopes.push(hope, is_preferred) }
     }
   }
 
