@@ -1570,3 +1570,24 @@ test "both halves of such a mod count for the order, and are written" with scena
     expect scan("again") == scan("game")
   })
 }
+
+// Returns the lines under "Links that weren't followed", in what a command printed.
+fn listed_links(printed: Str) -> List<Text> {
+  (_, rest) = printed.cut_text("what they lead to isn't in the layers:\n")
+  (rest else "").cut_text("\n\n").0.lines().map(line => "{line.trim()}")
+}
+
+test "a link to a folder is pointed out in the game, the clean copy and a mod" with scenarios {
+  files = """
+    clean/run=exe game/run=exe disk/mods/sky=blue disk/data/rock=grey disk/trees/oak=green
+    library/Trees/readme=about
+    """
+
+  with_files(files, () => {
+    link("game/Mods", to: "../disk/mods")
+    link("clean/Data", to: "../disk/data")
+    link("library/Trees/Data", to: "../../disk/trees")
+    expect listed_links(run_command("preview {inputs}").stdout)
+      == ["Mods", "Data  (in the clean game)", "Data  (in Trees)"]
+  })
+}
