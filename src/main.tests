@@ -1591,3 +1591,71 @@ test "a link to a folder is pointed out in the game, the clean copy and a mod" w
       == ["Mods", "Data  (in the clean game)", "Data  (in Trees)"]
   })
 }
+
+// Where a link may lead, from the machine's working folder.
+table Goal  | path: Str     | is_folder: Bool {
+  folder    | "disk/folder" | true
+  relayed   | "disk/relay"  | true
+  game      | "game"        | true
+  closed    | "shut"        | true
+  file      | "disk/file"   | false
+  nothing   | "disk/gone"   | false
+  circle    | "disk/circle" | false
+  forbidden | "shut/folder" | false
+}
+
+// These are in the order of their bytes, which isn't that of a walk.
+const link_paths: [Str; 4] = ["Held", "dir-2", "dir/Sub/a", "dir/b"]
+
+type Goals = [Goal?; 4]
+
+// Makes links below `top`, and returns the paths of those that lead to folders.
+fn make_links(top: Str, goals: Goals) -> List<Text> {
+  var paths = List<Text>()
+  for at, goal in goals {
+    some(chosen) = goal else continue
+    path = "{top}/{link_paths[at]}"
+    prepare(() => io.Folder.open_to_edit(".").make_folders(path.cut_last('/').0))
+    link(path, to: "{"../".repeat(path.count("/"))}{chosen.path}")
+    if chosen.is_folder { paths.push(link_paths[at]) }
+  }
+
+  paths
+}
+
+// One is installed unless it's left out, and Two is a linked mod. The game's DIR/SUB/A makes the plan
+// respell the others' links.
+test "each link to a folder is listed as it's spelled on disk, and none is followed" (
+  goals: [Goals; 4],
+  is_left_out: Bool,
+  anywhere: Bool,
+) with scenarios {
+  files = """
+    game/own=1 game/DIR/SUB/A=0 clean/held/a=0 library/One/own=1 disk/two/a=2 disk/file=3
+    disk/folder/hidden=4 shut/folder/hidden=4
+    """
+
+  with_files(files, () => {
+    link("library/Two", to: "../disk/two")
+    link("disk/relay", to: "folder")
+    link("disk/circle", to: "circle")
+    var expected = make_links("game", goals[0])
+    if goals[0][0] is some(goal) and not goal.is_folder { expected.insert(0, "Held") }
+    for at, (top, name) in [
+      ("clean", "the clean game"),
+      ("library/One", "One"),
+      ("disk/two", "Two"),
+    ] {
+      expected += make_links(top, goals[at + 1]).map(path => "{path}  (in {name})")
+    }
+
+    prepare(() => file_details.chmod("shut", 0))
+    options = "{if anywhere { "--anywhere" } else { "" }} {if is_left_out { "--leave-out One" } else { "" }}"
+    expect listed_links(run_command("preview {inputs} {options}").stdout) == expected
+    expect listed_links(run_command("apply {inputs} {options} --to out").stdout) == expected
+    expect listed_links(read_file("out/report.txt") else "") == expected
+    expect not scan("out").any((path, _) => path.ends_with("hidden"))
+    expect run_command("rebuild out --to again").exit_code == 0
+    expect scan("again") == scan("game")
+  })
+}
