@@ -33,6 +33,11 @@ None.
   to other users than the game, or the layers, that it's made from.
 - Empty folders are reproduced. Links are copied as links, wherever they lead, and aren't followed,
   except at the library's top. A pipe, a device or anything unreadable stops the run.
+- The report lists each link to a folder in the game, then in the clean copy, and then in each mod by
+  its name, even one that isn't installed or is left out. Each group goes by path, as spelled on disk.
+  A link in place of one of the clean game's folders is listed wherever it leads. Any other that can't
+  be resolved isn't listed, and doesn't stop the run. That includes one whose path is too long for the
+  system, and one that leads away and has `..` next to a backslash in its path.
 - What doesn't lead to a folder at the library's top, such as a loop of links, is skipped and listed.
   A link there that the player may not follow stops the run, since it may be a mod. So does one with
   `..` next to a backslash in its name. A link to another of the library's mods is a second copy of it.

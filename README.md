@@ -88,8 +88,9 @@ A name in the clean game or in a mod that differs from your game's only in case 
 game has it, and the preview says so. So lay the layers over `clean/`, and not over your own copy.
 
 Only the links at the library's top are followed. If the game's `Data` is a link, what it leads to
-isn't scanned, and isn't in the layers. The preview lists each link that's in place of one of the
-clean game's folders, and reports that folder's files as deleted.
+isn't scanned, and isn't in the layers. The preview lists each link to a folder in the game, the clean
+copy or any mod, since what's behind it could change which mods are called installed. It also lists
+any link that's in place of one of the clean game's folders, and reports that folder's files as deleted.
 
 It exits with 0 on success, even if there are contradictions, with 1 if something couldn't be read or
 written, and with 2 for a wrong command line.

@@ -5,7 +5,7 @@ import ./detection { Mod }
 import ./layers { Entry, Tree }
 import ./planning { Plan, Survey }
 import ./report
-import ./samples { Sketch, Spot, every_move, every_order, file, survey }
+import ./samples { Sketch, Spot, every_move, every_order, file, survey, no_links }
 
 fn delete(edit folder: Tree, path: Str) {
   folder.retain((each, _) => each != path and not each.starts_with("{path}/"))
@@ -83,7 +83,7 @@ fn expect_best_order(found: Survey, plan: Plan) {
   expect overruled.all(path => plan.personal.entries.has(path))
   expect plan.overwrites.all(overwrite => overwrite.paths.all(path => explainable.has(path)))
 
-  printed = report.describe(found, plan, [], :full)
+  printed = report.describe(found, plan, [], no_links, :full)
     .split_text("\n\n")
     .filter(section => section.starts_with("Contradiction"))
   expect printed.size == plan.contradictions.size
@@ -107,7 +107,8 @@ test "whatever the player did, the plan agrees with trying every order" (history
 
 // Returns the names in the order, and the report's sections on its evidence and contradictions.
 fn order_by_name(found: Survey, plan: Plan) -> (List<Text>, List<Text>) {
-  sections = report.describe(found, plan, [], :full).split_text("\n\n").map(section => "{section}")
+  sections =
+    report.describe(found, plan, [], no_links, :full).split_text("\n\n").map(section => "{section}")
   (
     plan.order.map(index => copy found.library[index].name),
     sections.filter(section => section.cut(' ').0 is "Evidence" | "Contradiction"),

@@ -7,7 +7,7 @@ import system
 import ./arrangement
 import ./planning { Survey }
 import ./rebuilding
-import ./report
+import ./report { FolderLinks }
 import ./saving
 import ./scanning { Library }
 
@@ -98,7 +98,9 @@ fn Inputs.check_apart(self, folder: Path) {
   }
 }
 
-fn Inputs.survey(self, library: Library) -> Survey {
+data Scanned { survey: Survey, links: FolderLinks }
+
+fn Inputs.scan(self, library: Library) -> Scanned {
   // With --anywhere, none of the library is read as part of the game or of its clean copy.
   claim if succeeds and @anywhere {
     io.is_within(path: @mods, folder: @game) returned false
@@ -117,16 +119,31 @@ fn Inputs.survey(self, library: Library) -> Survey {
 
   mods = library.mods.map(mod => mod.scan())
   (in_game, in_clean) = (scanning.scan(game), scanning.scan(clean))
-  if @anywhere { Survey.anywhere(in_game, in_clean, mods) } else { Survey(in_game, in_clean, mods) }
+  links = FolderLinks {
+    game: scanning.folder_links(@game, in_game),
+    clean: scanning.folder_links(@clean, in_clean),
+    mods: List.filled_by(
+      mods.size,
+      at => scanning.folder_links(library.mods[at].path, mods[at].tree),
+    ),
+  }
+
+  survey = if @anywhere {
+    Survey.anywhere(in_game, in_clean, mods)
+  } else {
+    Survey(in_game, in_clean, mods)
+  }
+
+  Scanned { survey, links }
 }
 
 fn preview(inputs: Inputs, detail: report.Detail) {
   claim never uses files except [files.read]
 
   library = inputs.list_library()
-  survey = inputs.survey(library)
+  Scanned { survey, links } = inputs.scan(library)
   plan = planning.make_plan(survey, inputs.left_out)
-  Console.print(report.describe(survey, plan, library.skipped, detail).trim_end())
+  Console.print(report.describe(survey, plan, library.skipped, links, detail).trim_end())
 }
 
 // Saving would refuse a name that's taken too, but only after a scan that can take minutes.
@@ -156,7 +173,7 @@ fn apply(inputs: Inputs, to: Path, detail: report.Detail) {
       kept_clear.has(inputs.game)
         and kept_clear.has(inputs.clean)
         and kept_clear.has(inputs.mods)
-        and last Inputs.survey(_, library) returned _
+        and last Inputs.scan(_, library) returned _
         and every mod in library.mods { kept_clear.has(mod.path) }
     }
   }
@@ -164,16 +181,16 @@ fn apply(inputs: Inputs, to: Path, detail: report.Detail) {
   // What's saved is the plan for what was scanned.
   claim before saving.save_new_folder(destination, _, items) {
     destination == to
-      and last Inputs.survey returned scanned
+      and last Inputs.scan returned scanned
       and last planning.make_plan(planned, left_out) returned plan
-      and identical(planned, scanned)
+      and identical(planned, scanned.survey)
       and left_out == inputs.left_out
       and arrangement.arranges(items, planned, plan)
   }
 
   // Each name that's left out is a mod's, and gets no folder. No mod's name has a slash.
   claim before saving.save_new_folder(_, _, items) {
-    last Inputs.survey(_, library) returned _ and every name in inputs.left_out {
+    last Inputs.scan(_, library) returned _ and every name in inputs.left_out {
       (any mod in library.mods { mod.name == name })
         and if not name.bytes.has('/') { arrangement.lacks_mod(items, name) }
     }
@@ -182,9 +199,9 @@ fn apply(inputs: Inputs, to: Path, detail: report.Detail) {
   library = inputs.list_library()
   sources = arrangement.list_sources(inputs.game, inputs.clean, inputs.mods, library.paths())
   check_destination(to, sources)
-  survey = inputs.survey(library)
+  Scanned { survey, links } = inputs.scan(library)
   plan = planning.make_plan(survey, inputs.left_out)
-  full_report = report.describe(survey, plan, library.skipped, :full)
+  full_report = report.describe(survey, plan, library.skipped, links, :full)
   items = arrangement.list_items(survey, plan, full_report)
   prove every name in inputs.left_out {
     if not name.bytes.has('/') { arrangement.lacks_mod(items, name) }
@@ -193,7 +210,7 @@ fn apply(inputs: Inputs, to: Path, detail: report.Detail) {
   }
 
   save(to, sources, items)
-  Console.print(report.describe(survey, plan, library.skipped, detail))
+  Console.print(report.describe(survey, plan, library.skipped, links, detail))
   Console.print("Wrote the layers to {to}.")
 }
 

@@ -775,6 +775,7 @@ const linked_data_report = """
   Links that weren't followed, so what they lead to isn't in the layers:
     Data
     movies
+    run
 
   No mod was recognized.
 
@@ -1623,8 +1624,8 @@ fn make_links(top: Str, goals: Goals) -> List<Text> {
   paths
 }
 
-// One is installed unless it's left out, and Two is a linked mod. The game's DIR/SUB/A makes the plan
-// respell the others' links.
+// One is installed unless it's left out, and Two is a linked mod. Because of the game's DIR/SUB/A,
+// the plan respells the others' links.
 test "each link to a folder is listed as it's spelled on disk, and none is followed" (
   goals: [Goals; 4],
   is_left_out: Bool,
@@ -1640,7 +1641,12 @@ test "each link to a folder is listed as it's spelled on disk, and none is follo
     link("disk/relay", to: "folder")
     link("disk/circle", to: "circle")
     var expected = make_links("game", goals[0])
-    if goals[0][0] is some(goal) and not goal.is_folder { expected.insert(0, "Held") }
+
+    // The game's Held hides the clean game's held/, unless the clean game has a Held too.
+    if goals[0][0] is some(goal) and not goal.is_folder and goals[1][0] is none {
+      expected.insert(0, "Held")
+    }
+
     for at, (top, name) in [
       ("clean", "the clean game"),
       ("library/One", "One"),

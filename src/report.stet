@@ -13,6 +13,10 @@ pub table Detail | max_items: Size | max_examples: Size {
   full           | Size.largest()  | Size.largest()
 }
 
+// The paths of the links that lead to folders, as they're spelled on disk. `mods` has a list for
+// each mod in the library.
+pub data FolderLinks { game: List<Text>, clean: List<Text>, mods: List<List<Text>> }
+
 type Report { survey: read Survey, plan: read Plan, detail: Detail, text: Text = "" }
 
 // Names come from other people's mods, so they mustn't reach the terminal as they are.
@@ -50,14 +54,20 @@ fn size_of(tree: Tree) -> Text {
   "{files.with_noun("file")}, {printf.format_size(bytes, :decimal)}"
 }
 
-fn Report.unfollowed_links(edit self) {
-  links = @survey.game.filter(
+fn links_in(place: Str, paths: [Text]) -> List<Text> {
+  paths.sorted().map(path => "{path}  (in {place})")
+}
+
+fn Report.unfollowed_links(edit self, links: FolderLinks) {
+  // One in place of a clean folder hides that folder's files, wherever it leads.
+  hiding = @survey.game.filter(
     (path, entry) => entry is :link(_) and @survey.clean.get(path) is some(:folder)
   )
-  @section(
-    "Links that weren't followed, so what they lead to isn't in the layers:",
-    links.keys().sorted(),
-  )
+
+  var lines = Set.of(links.game + hiding.keys()).keys().sorted()
+  lines += links_in("the clean game", links.clean)
+  for index, paths in links.mods { lines += links_in(@names([index]), paths) }
+  @section("Links that weren't followed, so what they lead to isn't in the layers:", lines)
 }
 
 // What became of one of an installed mod's files.
@@ -226,7 +236,13 @@ fn Report.last_layer(edit self) {
 }
 
 // `skipped` names what the library has besides mods.
-pub fn describe(survey: Survey, plan: Plan, skipped: [Text], detail: Detail) -> Text {
+pub fn describe(
+  survey: Survey,
+  plan: Plan,
+  skipped: [Text],
+  links: FolderLinks,
+  detail: Detail,
+) -> Text {
   var report = Report { survey, plan, detail }
   report.line("Scanned folder: {size_of(survey.game)}")
   report.line("Clean game: {size_of(survey.clean)}")
@@ -234,7 +250,7 @@ pub fn describe(survey: Survey, plan: Plan, skipped: [Text], detail: Detail) -> 
     report.line("Names in the clean game were changed to the game's upper and lower case.")
   }
 
-  report.unfollowed_links()
+  report.unfollowed_links(links)
   report.installed_mods()
   report.copied_mods()
   report.respelled_mods()

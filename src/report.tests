@@ -1,11 +1,11 @@
 import ./detection { Mod }
-import ./samples { Sketch, survey, tree }
+import ./samples { Sketch, no_links, survey, tree }
 
 const links_heading = "Links that weren't followed, so what they lead to isn't in the layers:\n"
 
 // Returns the lines of the section about links, which has to come first.
-fn listed_links(found: Survey, detail: Detail) -> List<Text> {
-  text = describe(found, planning.make_plan(found), [], detail)
+fn listed_links(found: Survey, detail: Detail, links: FolderLinks = no_links) -> List<Text> {
+  text = describe(found, planning.make_plan(found), [], links, detail)
   section = text.split_text("\n\n").get(1) else panic("a report has sections")
   expect section.starts_with(links_heading) == text.contains(links_heading)
   listed = section.strip_prefix(links_heading) else return []
@@ -13,7 +13,7 @@ fn listed_links(found: Survey, detail: Detail) -> List<Text> {
   listed.lines().map(line => "{line.trim()}")
 }
 
-test "each link that hides one of the clean game's folders is listed, and no other" (
+test "of the links that lead to no folder, just those that hide a clean one are listed" (
   clean: Sketch,
   game: Sketch,
 ) {
@@ -35,11 +35,20 @@ test "those links are sorted, and shortened like other lists" {
   expect listed_links(found, :brief) == names[..20] + ["and 2 more (--all lists them)"]
 }
 
+test "the links to folders are in the same list, and each is there once" {
+  names = List.filled_by(19, n => "d{n.zero_pad(2)}")
+  links = FolderLinks { game: ["c", "b"], clean: names.reversed(), mods: [[], ["z", "a"]] }
+  found = survey("a/ b/", "a>x b>x c>x", ["one=1", "two=2"])
+  lines = ["a", "b", "c"] + names.map(name => "{name}  (in the clean game)")
+  expect listed_links(found, :full, links) == lines + ["a  (in two=2)", "z  (in two=2)"]
+  expect listed_links(found, :brief, links) == lines[..20] + ["and 4 more (--all lists them)"]
+}
+
 // The mods are called A, B and so on.
 fn report_anywhere(game: Str, mods: [Str], detail: Detail = :full) -> Text {
   library = List.filled_by(mods.size, at => Mod { name: "ABC"[at..at + 1], tree: tree(mods[at]) })
   found = Survey.anywhere(tree(game), Map(), library)
-  describe(found, planning.make_plan(found), [], detail)
+  describe(found, planning.make_plan(found), [], no_links, detail)
 }
 
 test "a copy from the top to the top is listed only beside another" {
@@ -75,7 +84,7 @@ test "mods that are left out follow the contradictions, and are in no other list
   found =
     survey("", "a=1 b=2 c=3 d=4", ["a=1 b=1", "a=2 b=2", "c=3", "d=4", "d=4 e=4", "f=5", "g=6"])
   plan = planning.make_plan(found, Set.of(["f=5", "d=4", "c=3"]))
-  expect describe(found, plan, [], :full).contains("""
+  expect describe(found, plan, [], no_links, :full).contains("""
      (overruled: left to the last layer)
           b
 
@@ -98,6 +107,7 @@ test "the mods that are left out are shortened like other lists" {
   names = List.filled_by(22, n => "f{n.zero_pad(2)}=1")
   found = survey("", names.join(" "), names.map(name => name[..]))
   plan = planning.make_plan(found, Set.of(names))
-  expect describe(found, plan, [], :brief).contains("  f19=1\n  and 2 more (--all lists them)\n\n")
-  expect describe(found, plan, [], :full).contains("  f19=1\n  f20=1\n  f21=1\n\n")
+  expect describe(found, plan, [], no_links, :brief)
+    .contains("  f19=1\n  and 2 more (--all lists them)\n\n")
+  expect describe(found, plan, [], no_links, :full).contains("  f19=1\n  f20=1\n  f21=1\n\n")
 }

@@ -2,6 +2,9 @@
 import ./detection { Mod }
 import ./layers { Contents, Entry, Tree }
 import ./planning { Survey }
+import ./report { FolderLinks }
+
+pub const no_links = FolderLinks { game: [], clean: [], mods: [] }
 
 pub fn file(text: Str) -> Entry { :file(Contents.of(text)) }
 

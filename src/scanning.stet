@@ -1,5 +1,5 @@
-// Reads folders into trees. The only links that it follows are those at the library's top. It fails
-// if anything can't be read, since a plan that left something out wouldn't reproduce the game.
+// Reads folders into trees. The only links that it reads through are those at the library's top. A
+// scan fails if anything can't be read, since a plan that left it out wouldn't reproduce the game.
 import cores
 import file_details
 import io
@@ -74,4 +74,14 @@ pub fn list_library(top: Path) -> Library {
   }
 
   library
+}
+
+// Returns the paths of the links that lead to folders, in the tree that was scanned at `top`.
+pub fn folder_links(top: Path, tree: Tree) -> List<Text> {
+  tree.filter((_, entry) => entry is :link(_)).keys().filter(path => {
+    link = top.inside(path) else panic("a scan's paths are inside its top")
+
+    // The plan doesn't depend on the answer, so a link that can't be resolved needn't stop the run.
+    leads_to_folder(link.any_links()) catch _ { false }
+  })
 }

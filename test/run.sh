@@ -37,7 +37,14 @@ put "game/new $odd" mine
 put "library/mod $odd/$odd" theirs
 put "game/$odd" theirs
 
+# A link to a folder is listed, even by an absolute path, and under such a name.
+ln -s "$PWD/disk" game/Mods
+ln -s "$PWD/disk" "library/mod $odd/$odd link"
+
 "$PROGRAM" preview game --clean clean --mods library > preview
+grep -A1 '^Links that' preview > links_listed
+expect_text links_listed '  Mods'
+expect_text preview ' link  (in mod caf'
 expect_text preview '1  Weapons'
 expect_text preview '2  Sharp Swords'
 expect_text preview 'Sharp Swords overwrote Weapons in 1 file'
