@@ -1665,3 +1665,25 @@ test "each link to a folder is listed as it's spelled on disk, and none is follo
     expect scan("again") == scan("game")
   })
 }
+
+fn given_twice(option: Str, found: CommandResult) -> Bool {
+  found.exit_code == 2 and found.stdout == "" and found.stderr.contains("{option} was given twice")
+}
+
+test "a second library is refused, and not taken in place of the first" with scenarios {
+  files = """
+    clean/game.exe=exe game/game.exe=exe game/hook.dll=hook library/Rain/hook.dll=hook
+    more/Sky/hook.dll=hook
+    """
+
+  with_files(files, () => {
+    expect given_twice("--mods", run_command("preview {inputs} --mods more"))
+  })
+}
+
+test "so is a second destination" with scenarios {
+  with_files(small, () => {
+    expect run_command("apply {inputs} --to out").exit_code == 0
+    expect given_twice("--to", run_command("rebuild out --to one --to two"))
+  })
+}
