@@ -54,6 +54,8 @@ None.
 - Where the evidence conflicts, moving several mods at once may still explain more files. Files are
   counted as the report counts them, so a folder in place of another mod's file is one. The
   overruled files go to the last layer. Where there's no evidence, mods go by name.
+- `--mods`, `--clean` or `--to` given twice is refused with exit 2, even with the same value. Nothing
+  is printed on standard output, or written.
 - `apply` scans afresh, so it writes what a preview would show at that moment.
 - `rebuild` takes the layers as it finds them, so the player can edit them. A file that's been lost or
   cut short gives a different game, with no warning.

@@ -253,7 +253,7 @@ fn run(command: Command) {
 }
 
 fn main() -> u8 {
-  options = cli.read<Options>("untangle") catch e { return cli.report(e) }
+  options = cli.read<Options>("untangle", reject_repeats: true) catch e { return cli.report(e) }
   run(options.command) catch failure {
     return match failure {
       Refusal(refusal) => io.report(2, "untangle: {system.unquoted_line(refusal.message)}")

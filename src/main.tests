@@ -1687,3 +1687,20 @@ test "so is a second destination" with scenarios {
     expect given_twice("--to", run_command("rebuild out --to one --to two"))
   })
 }
+
+test "no folder can be named twice, even alike, but a flag can be repeated" with scenarios {
+  with_files(small, () => {
+    expect run_command("apply {inputs} --all --all --anywhere --anywhere --to out").exit_code == 0
+    before = scan(".")
+    for command in ["preview {inputs}", "apply {inputs} --to new", "rebuild out --to new"] {
+      words = command.words().list()
+      for at, option in words {
+        if not option.starts_with("--") { continue }
+        expect given_twice(option, run_command("{command} {option} {words[at + 1]}"))
+        expect given_twice(option, run_command("{command} {option}=other"))
+      }
+    }
+
+    expect scan(".") == before
+  })
+}
