@@ -1704,3 +1704,17 @@ test "no folder can be named twice, even alike, but a flag can be repeated" with
     expect scan(".") == before
   })
 }
+
+test "a game that's open to a group or to all gives a --to that's open to neither" with scenarios {
+  mode = each(0o750, 0o755)
+  with_files("{small} game/Saves/secret=1", () => {
+    prepare(() => {
+      file_details.chown("game", none, 60)
+      file_details.chmod("game", mode)
+      file_details.chmod("game/Saves", 0o700)
+    })
+
+    expect run_command("apply {inputs} --to out").stdout.contains("Saves/secret")
+    expect mode_and_time("out").0 == 0o700
+  })
+}
