@@ -1718,3 +1718,39 @@ test "a game that's open to a group or to all gives a --to that's open to neithe
     expect mode_and_time("out").0 == 0o700
   })
 }
+
+type Bits = Int where 0 <= it <= 0o77
+
+test "nobody else can enter what's written, finished or not, however open its source is" (
+  source_bits: Bits,
+  umask: Bits,
+  is_rebuilt: Bool,
+  is_killed: Bool,
+) with scenarios {
+  with_files(small, () => {
+    expect run_command("apply {inputs} --to out").exit_code == 0
+    source: Path = if is_rebuilt { "out" } else { "game" }
+    prepare(() => file_details.chmod(source, 0o700 | source_bits))
+    main_host().edit_disk(disk => { disk.default_umask = umask })
+
+    before = scan(".")
+    command = if is_rebuilt { "rebuild out --to new" } else { "apply {inputs} --to new" }
+    if is_killed {
+      scenarios.set_disk_fault(:slow(100ms))
+      process = scenarios.start_command(command)
+      scenarios.wait_for(1m, () => main_host().edit_disk(disk => {
+        disk.files.any((path, _) => path.contains("-of-new/") and path.ends_with("/a"))
+      }))
+
+      process.signal(:kill)
+      _ = process.wait_for_exit(1m)
+      scenarios.set_disk_fault(:ok)
+    } else {
+      expect run_command(command).exit_code == 0
+    }
+
+    top = if is_killed { ".partial-tree-of-new" } else { "new" }
+    expect scan(".").filter((path, _) => path.cut('/').0 != top) == before
+    expect mode_and_time("./{top}").0 == 0o700
+  })
+}
