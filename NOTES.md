@@ -29,8 +29,9 @@ None.
   is installed, its empty files are laid, and count for the order, like any others.
 - Copies keep their permissions, and their times to the second unless those are centuries ahead. A
   file that's still in the game gets those that it has there, whichever layer it's in. A folder's
-  owner can always write to it, and set-ID and sticky bits are dropped. `--to` itself is no more open
-  to other users than the game, or the layers, that it's made from.
+  owner can always write to it, and set-ID and sticky bits are dropped. `--to` itself has mode 700,
+  and so has the folder that it's in while it's unfinished. `layers.json` and `report.txt` have a mode
+  that's no more open than the game's.
 - Empty folders are reproduced. Links are copied as links, wherever they lead, and aren't followed,
   except at the library's top. A pipe, a device or anything unreadable stops the run.
 - The report lists each link to a folder in the game, then in the clean copy, and then in each mod by

@@ -80,6 +80,9 @@ by the rules in NOTES.md. It has limits:
 | `layers.json` | `order`, the mods with the earliest first, and `deleted`, the paths that the last layer removes |
 | `report.txt` | the preview, with nothing shortened |
 
+Only you can enter `layers/`, or the folder that `rebuild` writes, even while it's unfinished. What's
+inside keeps its permissions, so to share it, change those of that one folder.
+
 To lay them by hand, copy `clean/`, copy each mod over it in order, remove what's in `deleted`, and
 copy `personal/` over that. Each copy has to replace what's in its way, even a folder or a link.
 `rebuild` does the same. To try the game without a mod, take it out of `order` first.
@@ -149,8 +152,9 @@ be anywhere.
 
 **Only tested:**
 - All that touches the disk: finding the library's mods, following no other link, scanning, finding
-  each file to copy, saving it with its permissions and time, refusing a `--to` that exists, and
-  reading the layers back. So is refusing a game that's inside the library or a linked mod.
+  each file to copy, saving it with its permissions and time, keeping others out of `--to`, refusing
+  one that exists, and reading the layers back. So is refusing a game that's inside the library or a
+  linked mod, or an option that's given twice.
   Generated folders go through `apply` and `rebuild`, and a large game's layers are also laid by an
   ordinary copy.
 - That the plan is made from the right scans, with every mod that was found, that `--anywhere` is

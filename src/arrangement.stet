@@ -19,8 +19,8 @@ pub Manifest is Json { is_saved = true }
 // The folders that a plan's files are copied from. A mod is given by its position in the library.
 type Source = game | clean | library | mod(Size)
 
-// Returns those folders as they're passed for saving. The game is first, so that the layers are as
-// private as it is.
+// Returns those folders as they're passed for saving. The game is first, so that the manifest and
+// the report get a mode like its own.
 pub fn list_sources(game: Path, clean: Path, library: Path, mods: [Path]) -> List<Path> {
   [game, clean, library] + mods
 }

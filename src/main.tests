@@ -460,13 +460,15 @@ test "a file that's still in the game keeps the permissions and time it has ther
   })
 }
 
-test "a private game stays private" with scenarios {
-  (mode, kept) = each((0o700, 0o700), (0o744, 0o700), (0o750, 0o750), (0o755, 0o755))
+test "--to is private, and the files that aren't copies have a mode like the game's"
+    with scenarios {
+  (mode, kept) = each((0o700, 0o600), (0o744, 0o600), (0o750, 0o640), (0o755, 0o644))
   with_files(small, () => {
     prepare(() => file_details.chmod("game", mode))
     expect run_command("apply {inputs} --to out").exit_code == 0
     expect run_command("rebuild out --to again").exit_code == 0
-    expect mode_and_time("out").0 == kept and mode_and_time("again").0 == kept
+    expect mode_and_time("out").0 == 0o700 and mode_and_time("again").0 == 0o700
+    expect mode_and_time("out/report.txt").0 == kept and mode_and_time("out/layers.json").0 == kept
   })
 }
 

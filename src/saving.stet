@@ -33,6 +33,7 @@ fn Transfer.advance(edit self, edit out: List<u8>) -> Bool {
 type Copier {
   sources: [Path],
   items: [Item],
+  has_closed_top: Bool = false,
   done: Size = 0,
   open_source: Size = 0,
   source: io.Folder,
@@ -60,6 +61,12 @@ fn Copier.start_copy(edit self, path: Str, original: Original) -> UnpackStep {
 }
 
 fn Copier.step(edit self, edit out: List<u8>) -> UnpackStep {
+  // The top has no name, and has been made already. Until it's finished, it's in a private folder.
+  if not @has_closed_top {
+    @has_closed_top = true
+    return :folder("", EntryMetadata { mode: 0o700, is_duplicate: true })
+  }
+
   if edit @transfer is some(transfer) and transfer.advance(edit out) { return :bytes }
 
   @transfer = none
@@ -74,8 +81,8 @@ fn Copier.step(edit self, edit out: List<u8>) -> UnpackStep {
   }
 }
 
-// The mode for new files, which also decides who may enter the new folder. It gives nothing to a
-// group, or to others, who can't enter `folder`.
+// The mode for files that aren't copies. It gives nothing to a group, or to others, if the mode of
+// `folder` keeps them out.
 fn mode_like(folder: io.Folder) -> Int {
   found = Int(file_details.metadata_of(folder).mode)
   group = if (found & 0o010) != 0 { found & 0o060 } else { 0 }
@@ -83,8 +90,8 @@ fn mode_like(folder: io.Folder) -> Int {
   0o600 | group | others
 }
 
-// Creates the folder `to`, which mustn't exist, and makes it as private as the first source.
-// Each folder has to come before the items inside it.
+// Creates the folder `to`, which mustn't exist, and which only its owner may enter. New files get a
+// mode like the first source's. Each folder has to come before the items inside it.
 pub fn save_new_folder(to: Path, sources: [Path], items: [Item]) {
   source = io.Folder.open_to_read(sources[0])
 

@@ -58,6 +58,9 @@ test ! -e layers/mods/Unused
 "$PROGRAM" rebuild layers --to again > rebuilt
 diff -r --no-dereference game again
 test -x again/Data/axe
+for written in layers again; do
+  test "$(ls -ld "$written" | cut -c 1-10)" = drwx------
+done
 
 # A mod with such a name can be left out.
 "$PROGRAM" apply game --clean clean --mods library --leave-out "mod $odd" --to fewer > applied
