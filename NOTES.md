@@ -50,8 +50,9 @@ None.
 - Names that differ in more than case are different, even two Unicode forms of é.
 - A mod that later ones overwrote completely leaves no trace, and isn't in the order.
 - A file that the player edited or deleted is no evidence for an order, and never makes a
-  contradiction. But if a mod's file is missing, and another mod has a file in place of its folder,
-  that one is put later wherever the evidence leaves the choice.
+  contradiction, with one exception: names that differ only in case can be taken for one, so deleting
+  one of them can look like an overwrite. If a mod's file is missing, and another mod has a file in
+  place of its folder, that one is put later wherever the evidence leaves the choice.
 - Where the evidence conflicts, moving several mods at once may still explain more files. Files are
   counted as the report counts them, so a folder in place of another mod's file is one. The
   overruled files go to the last layer. Where there's no evidence, mods go by name.

@@ -51,6 +51,11 @@ Where no order explains the files, the preview shows each contradiction, with th
 it and the side that was overruled. It also lists mods that can't be told apart, such as two copies
 of one mod. Take the spare out of the library to have the other recognized.
 
+The evidence for the order has two limits:
+- Names that differ only in case can be taken for one, so deleting one of them can look like an
+  overwrite.
+- A clean file that you put back can look like an overwrite by a mod that ships it.
+
 One stray file, such as a licence or your backup of an old version, can get a mod called installed,
 with its other files shown as deleted. If you know better, leave it out:
 
@@ -69,6 +74,8 @@ by the rules in NOTES.md. It has limits:
 - One stray file can get a mod called installed. The rest of that file's folder in the mod is then
   shown as deleted, unless you name the mod with `--leave-out`.
 - A file that was renamed isn't found, and goes to the last layer.
+- It can take a spare copy for the real one.
+- It can take minutes on a mod with tens of thousands of files and a backup or renamed folders.
 
 `apply` writes this:
 
