@@ -126,8 +126,8 @@ tested. What's behind a link in the game, the clean copy or a mod isn't scanned,
 - With `--anywhere`, each file in a mod's layer is one of that mod's files, and none is laid twice.
   But for its case, it's where its folder was copied to. If one copied folder is inside another, the
   inner one decides. The rules below go by this layer, and not by the whole mod.
-- With `--anywhere`, a plan is made only after finding that the library, and each linked mod's folder,
-  is outside the game and its clean copy. A folder that's mounted in two places counts as two.
+- With `--anywhere`, the scan succeeds only after finding that the library, and each linked mod's
+  folder, is outside the game and its clean copy. A folder that's mounted in two places counts as two.
 
 **Proved,** about the order:
 - The plan finds every overwrite, and the mods on its two sides. An overwrite is a path where the game
@@ -174,8 +174,9 @@ be anywhere.
 - With `--anywhere`: which copies are chosen, that a layer has all that they lay, which side of a
   clash is kept, and which own file a mod is recognized by. Generated games are compared with a model
   that tries each of a mod's folders on each of the game's. It leaves out mods that have a file whose
-  path differs from another only in case. On the 2,000-mod game, a preview mustn't take half as long
-  again with the option.
+  path differs from another only in case. Generated mods whose folders went to different places have
+  to be found whole, and a folder with an edited file mustn't be traded for a backup of the same name.
+  On the 2,000-mod game, a preview mustn't take half as long again with the option.
 - With `--leave-out`: reading the names from the command line, that `preview` follows them, and that
   just the wrong ones are refused. For generated games, the order, the evidence and the last layer
   are compared with those for a library of just the other installed mods.

@@ -81,7 +81,7 @@ fn Search.may_refill(self, leaf: Text, to: Text, offered: Set<(Text, Entry)>) ->
 }
 
 // Replaces `best` if a copy of this folder qualifies and is preferred. Returns the most that a copy
-// of it can hope for from now on, since its gain can only fall, unless it's set aside.
+// of it can hope for from now on, since its gain can only fall. That's none if it's set aside.
 fn Search.weigh(edit self, from: Text, edit best: Candidate?) -> Candidate? {
   leaves = @mod.left_in(from, @copies)
   keys = leaves.map(leaf => key_below(from, leaf, @mod.tree[leaf]))
@@ -89,8 +89,8 @@ fn Search.weigh(edit self, from: Text, edit best: Candidate?) -> Candidate? {
   hope = try estimates.min_by(each => each.rank())
 
   // The leaves would be taken out of the copy that has them now, so the new one has to make up for
-  // those that nothing else puts in place. One onto the same name mustn't move any that the game
-  // has a path for, since the player may have edited it.
+  // those that nothing else puts in place. One onto a folder of the same name mustn't move any from
+  // a path that the game has, since the player may have edited it there.
   held = leaves.filter(leaf => @places.has(leaf))
   needed = held.filter(leaf => @fits(leaf, @places[leaf]) and @suppliers[@places[leaf]] == 1)
   offered = Set.of(keys)
