@@ -22,7 +22,70 @@ fn with_files(listing: Str, scene: fn()) {
   })
 }
 
+// Works on the simulated machine's disk.
+fn prepare<E>(work: fn() fails E) {
+  main_host().run_function(() => work() catch _ { panic("couldn't prepare the disk") })
+}
+
+fn link(path: Str, to: Str) {
+  prepare(() => file_details.make_symlink_below(io.Folder.open_to_edit("."), path, to))
+}
+
+fn write_sketch(folder: Path, sketch: Sketch) {
+  main_host().run_function(() => {
+    {
+      top = io.Folder.open_or_create(folder)
+      for path, entry in sketch.tree() {
+        match entry {
+          :folder => top.make_folders(path)
+          :link(target) => file_details.make_symlink_below(top, path, target)
+          :file(_) => for text in ["1", "2", "3", ""] {
+            if samples.file(text) == entry { top.save(path, text) }
+          }
+        }
+      }
+    } catch e {
+      panic("couldn't write a sketch: {e}")
+    }
+  })
+}
+
+// Returns what the simulated machine has in a folder.
+fn scan(folder: Path) -> layers.Tree {
+  main_host().run_function(() => {
+    scanning.scan(io.Folder.open_to_read(folder)) catch e { panic("couldn't scan: {e}") }
+  })
+}
+
+fn mode_and_time(path: Path) -> (Int, Int) {
+  main_host().run_function(() => {
+    found = file_details.metadata(path, follow: false) catch e { panic("couldn't look: {e}") }
+    details = found else panic("it's missing")
+    (Int(details.mode), details.modified.seconds)
+  })
+}
+
+// The folders that most scenes have.
 const inputs = "game --clean clean --mods library"
+
+// Applies the plan to out/, and returns what that printed.
+fn run_apply(options: Str = "") -> ignorable Text {
+  applied = run_command("apply {inputs} {options} --to out")
+  expect applied.exit_code == 0
+  applied.stdout
+}
+
+// Rebuilds out/ as again/, and returns what's in that.
+fn run_rebuild() -> ignorable layers.Tree {
+  expect run_command("rebuild out --to again")
+    == CommandResult { stdout: "Wrote the game to again.\n" }
+  scan("again")
+}
+
+fn expect_game_back() { expect run_rebuild() == scan("game") }
+
+// One overwrote a. Then the player deleted b and added c.
+const small = "clean/a=0 clean/b=0 library/One/a=1 game/a=1 game/c=9"
 
 // Swords was copied over Armor. Then the player edited game.ini, deleted the intro and saved.
 const tangled = """
@@ -67,6 +130,28 @@ const tangled_report = """
       Movies/
 
   """
+
+// Hud and Map are installed, Fog and Fog HD are alike, and Rain and Snow left no trace.
+const assorted = """
+  clean/game.ini=easy game/game.ini=easy game/hud.dll=hud game/map.dll=map game/fog.dds=fog
+  library/Hud/hud.dll=hud library/Map/map.dll=map library/Rain/rain.dds=rain
+  library/Snow/snow.dds=snow library/Fog/fog.dds=fog library/Fog_HD/fog.dds=fog
+  library/notes.txt=mine
+  """
+
+// Grass is on another disk, and has a loader that Trees has too.
+fn with_linked_grass(scene: fn()) {
+  files = """
+    clean/run=exe game/run=exe game/loader.dll=common game/Data/grass=green
+    disk/grass-1.0/loader.dll=common disk/grass-1.0/Data/grass=green disk/grass-1.0/Data/weed=tall
+    library/Trees/loader.dll=common library/Trees/Data/oak=green
+    """
+
+  with_files(files, () => {
+    link("library/Grass", to: "../disk/grass-1.0")
+    scene()
+  })
+}
 
 test "a preview shows the plan" with scenarios {
   with_files(tangled, () => {
@@ -303,7 +388,7 @@ test "a long list is shortened unless all of it is asked for" with scenarios {
 test "apply shows whole lists if they're asked for" with scenarios {
   mods = List.filled_by(22, n => "library/mod{n.zero_pad(2)}/a").join(" ")
   with_files("clean/x game/x {mods}", () => {
-    expect run_command("apply {inputs} --to out").stdout.contains("(--all lists them)")
+    expect run_apply().contains("(--all lists them)")
     expect run_command("apply {inputs} --to whole --all").stdout.contains("  mod20\n  mod21\n\n")
   })
 }
@@ -340,12 +425,6 @@ test "folders that can't be used are reported" with scenarios {
     }
 
     expect run_command("preview game").exit_code == 2
-  })
-}
-
-fn scan(folder: Path) -> layers.Tree {
-  main_host().run_function(() => {
-    scanning.scan(io.Folder.open_to_read(folder)) catch e { panic("couldn't scan: {e}") }
   })
 }
 
@@ -393,14 +472,9 @@ test "the destination has to be new, and outside the inputs" with scenarios {
   })
 }
 
-// Works on the simulated machine's disk.
-fn prepare<E>(work: fn() fails E) {
-  main_host().run_function(() => work() catch _ { panic("couldn't prepare the disk") })
-}
-
 test "a link, an empty folder or a missing parent doesn't get past those checks" with scenarios {
   with_files(small, () => {
-    expect run_command("apply {inputs} --to out").exit_code == 0
+    run_apply()
     prepare(() => {
       io.make_folders("empty")
       file_details.make_symlink("game", "alias")
@@ -426,14 +500,6 @@ test "a link, an empty folder or a missing parent doesn't get past those checks"
   })
 }
 
-fn mode_and_time(path: Path) -> (Int, Int) {
-  main_host().run_function(() => {
-    found = file_details.metadata(path, follow: false) catch e { panic("couldn't look: {e}") }
-    details = found else panic("it's missing")
-    (Int(details.mode), details.modified.seconds)
-  })
-}
-
 test "a file that's still in the game keeps the permissions and time it has there" with scenarios {
   with_files("{small} clean/d=0 game/d=0 library/One/e=1", () => {
     prepare(
@@ -448,8 +514,8 @@ test "a file that's still in the game keeps the permissions and time it has ther
       }
     )
 
-    expect run_command("apply {inputs} --to out").exit_code == 0
-    expect run_command("rebuild out --to again").exit_code == 0
+    run_apply()
+    run_rebuild()
     from_game: List<Path> = [
       "out/mods/One/a", "out/personal/c", "out/clean/d", "again/a", "again/c", "again/d",
     ]
@@ -465,8 +531,8 @@ test "--to is private, and the files that aren't copies have a mode like the gam
   (mode, kept) = each((0o700, 0o600), (0o744, 0o600), (0o750, 0o640), (0o755, 0o644))
   with_files(small, () => {
     prepare(() => file_details.chmod("game", mode))
-    expect run_command("apply {inputs} --to out").exit_code == 0
-    expect run_command("rebuild out --to again").exit_code == 0
+    run_apply()
+    run_rebuild()
     expect mode_and_time("out").0 == 0o700 and mode_and_time("again").0 == 0o700
     expect mode_and_time("out/report.txt").0 == kept and mode_and_time("out/layers.json").0 == kept
   })
@@ -495,8 +561,8 @@ test "every copy keeps its permissions and time, and nothing new is more open th
       }
     )
 
-    expect run_command("apply {inputs} --to out").exit_code == 0
-    expect run_command("rebuild out --to again").exit_code == 0
+    run_apply()
+    run_rebuild()
     for path in files_and_folders() {
       match "{path}".trim_prefix("./") {
         "out" | "again" => expect mode_and_time(path).0 == 0o700
@@ -506,8 +572,6 @@ test "every copy keeps its permissions and time, and nothing new is more open th
     }
   })
 }
-
-const small = "clean/a=0 clean/b=0 library/One/a=1 game/a=1 game/c=9"
 
 test "whatever fails, the layers are written whole or not at all" with scenarios {
   set_time_limit(120s)
@@ -526,29 +590,8 @@ test "two runs can't mix their layers" with scenarios {
 
 test "rebuilding gives the scanned folder back" with scenarios {
   with_files(tangled, () => {
-    expect run_command("apply {inputs} --to out").exit_code == 0
-    expect run_command("rebuild out --to again")
-      == CommandResult { stdout: "Wrote the game to again.\n" }
-    expect scan("again") == scan("game")
-  })
-}
-
-fn write_sketch(folder: Path, sketch: Sketch) {
-  main_host().run_function(() => {
-    {
-      top = io.Folder.open_or_create(folder)
-      for path, entry in sketch.tree() {
-        match entry {
-          :folder => top.make_folders(path)
-          :link(target) => file_details.make_symlink_below(top, path, target)
-          :file(_) => for text in ["1", "2", "3", ""] {
-            if samples.file(text) == entry { top.save(path, text) }
-          }
-        }
-      }
-    } catch e {
-      panic("couldn't write a sketch: {e}")
-    }
+    run_apply()
+    expect_game_back()
   })
 }
 
@@ -558,9 +601,8 @@ test "any folder is rebuilt from its layers" (clean: Sketch, game: Sketch, mods:
     write_sketch("clean", clean)
     write_sketch("game", game)
     for index, mod in mods { write_sketch("library/{index}", mod) }
-    expect run_command("apply {inputs} --to out").exit_code == 0
-    expect run_command("rebuild out --to again").exit_code == 0
-    expect scan("again") == game.tree()
+    run_apply()
+    expect run_rebuild() == game.tree()
     expect scan("out/clean") == clean.tree()
     written = scan("out/mods")
     expect written == scan("library").filter((path, _) => written.has(path.cut('/').0))
@@ -571,10 +613,9 @@ test "a mod's folder is written in the game's case" with scenarios {
   second = each("data", "DATA")
   files = "clean/Data/a=0 game/Data/a=1 game/Data/b=9 library/One/data/A=1 library/One/{second}/B=1"
   with_files(files, () => {
-    expect run_command("apply {inputs} --to out").stdout.contains("upper and lower case:\n  One\n")
+    expect run_apply().contains("upper and lower case:\n  One\n")
     expect scan("out/mods/One") == tree("Data/a=1 Data/b=1")
-    expect run_command("rebuild out --to again").exit_code == 0
-    expect scan("again") == scan("game")
+    expect_game_back()
   })
 }
 
@@ -616,8 +657,7 @@ test "a clean file that a mod replaced in another case is back without the mod" 
       == CommandResult { stdout: recased_clean_report }
 
     write_file("out/layers.json", read_file("out/layers.json")?.replace(`"Swords"`, "") else "")
-    expect run_command("rebuild out --to again").exit_code == 0
-    expect scan("again") == tree("Data/sword.dds=old")
+    expect run_rebuild() == tree("Data/sword.dds=old")
   })
 }
 
@@ -650,18 +690,17 @@ test "a game in lower case shows only what the player changed" with scenarios {
 
   with_files(files, () => {
     expect run_command("preview {inputs}") == CommandResult { stdout: lowered_report }
-    expect run_command("apply {inputs} --to out").exit_code == 0
+    run_apply()
     expect scan("out/clean")
       == tree("game.exe=exe game.ini=easy data/rock.dds=rock data/Intro.bik=movie")
-    expect run_command("rebuild out --to again").exit_code == 0
-    expect scan("again") == scan("game")
+    expect_game_back()
   })
 }
 
 test "two of the clean game's folders become one, and the report says so" with scenarios {
   with_files("clean/Data/a=0 game/Data/a=0 library/One/b=1", () => {
     prepare(() => io.make_folders("clean/data"))
-    expect run_command("apply {inputs} --to out").stdout.contains("Names in the clean game were")
+    expect run_apply().contains("Names in the clean game were")
     expect scan("out/clean") == tree("Data/a=0")
   })
 }
@@ -672,24 +711,6 @@ test "layers that have the clean game's own spelling still rebuild" with scenari
     write_file("old/layers.json", `{"order": ["Swords"], "deleted": ["Data/Sword.dds"]}`)
     expect run_command("rebuild old --to again").exit_code == 0
     expect scan("again") == tree("Data/sword.dds=new")
-  })
-}
-
-fn link(path: Str, to: Str) {
-  prepare(() => file_details.make_symlink_below(io.Folder.open_to_edit("."), path, to))
-}
-
-// Grass is on another disk, and has a loader that Trees has too.
-fn with_linked_grass(scene: fn()) {
-  files = """
-    clean/run=exe game/run=exe game/loader.dll=common game/Data/grass=green
-    disk/grass-1.0/loader.dll=common disk/grass-1.0/Data/grass=green disk/grass-1.0/Data/weed=tall
-    library/Trees/loader.dll=common library/Trees/Data/oak=green
-    """
-
-  with_files(files, () => {
-    link("library/Grass", to: "../disk/grass-1.0")
-    scene()
   })
 }
 
@@ -720,7 +741,7 @@ test "a linked mod is written as a folder, with the permissions of what it leads
     with scenarios {
   with_linked_grass(() => {
     prepare(() => file_details.chmod("disk/grass-1.0", 0o710))
-    expect run_command("apply {inputs} --to out").exit_code == 0
+    run_apply()
     expect scan("out/mods")
       == tree("Grass/loader.dll=common Grass/Data/grass=green Grass/Data/weed=tall")
     expect mode_and_time("out/mods/Grass") == mode_and_time("disk/grass-1.0")
@@ -763,8 +784,7 @@ test "it makes no difference which mods are linked into the library" (
     expect run_command("apply {inputs} --to plain").exit_code == 0
     expect run_command("apply game --clean clean --mods linked --to out").exit_code == 0
     expect scan("out") == scan("plain")
-    expect run_command("rebuild out --to again").exit_code == 0
-    expect scan("again") == game.tree()
+    expect run_rebuild() == game.tree()
     expect scan(".").filter((path, _) => path.cut('/').0 is not "plain" | "out" | "again") == before
   })
 }
@@ -805,17 +825,16 @@ test "a link in place of one of the clean game's folders is pointed out" with sc
 
 test "the player can take a mod out of the order" with scenarios {
   with_files(tangled, () => {
-    expect run_command("apply {inputs} --to out").exit_code == 0
+    run_apply()
     write_file("out/layers.json", `{"order": ["Armor"], "deleted": ["Movies"]}`)
-    expect run_command("rebuild out --to again").exit_code == 0
-    expect scan("again")
+    expect run_rebuild()
       == tree("Data/sword=rusty Data/armor=steel lib=common game.ini=hard run=exe Saves/one=hero")
   })
 }
 
 test "layers that are damaged aren't rebuilt" with scenarios {
   with_files(tangled, () => {
-    expect run_command("apply {inputs} --to out").exit_code == 0
+    run_apply()
     for (manifest, message) in [
       (`{"order": ["Gone"], "deleted": []}`, `"out/mods/Gone": no such file or folder`),
       (`{"order": ["../clean"], "deleted": []}`, `"out/mods/../clean": no such file or folder`),
@@ -833,7 +852,7 @@ test "layers that are damaged aren't rebuilt" with scenarios {
 test "whatever fails, the game is rebuilt whole or not at all" with scenarios {
   set_time_limit(120s)
   with_files(small, () => {
-    expect run_command("apply {inputs} --to out").exit_code == 0
+    run_apply()
     check_all_or_nothing("rebuild out --to again")
   })
 }
@@ -967,8 +986,7 @@ test "a mod's options are written as one layer, ready for the game's top" with s
       == CommandResult { stdout: options_applied }
     expect run_command("preview game --clean clean --mods out/mods")
       == CommandResult { stdout: options_layer_report }
-    expect run_command("rebuild out --to again").exit_code == 0
-    expect scan("again") == scan("game")
+    expect_game_back()
   })
 }
 
@@ -1111,11 +1129,10 @@ test "what the game no longer has is written from where it is in the mod" with s
   with_files(files, () => {
     link("library/Sky", to: "../disk")
     prepare(() => file_details.chmod("disk/Main/Docs", 0o710))
-    expect run_command("apply {inputs} --anywhere --to out").exit_code == 0
+    run_apply("--anywhere")
     expect scan("out/mods/Sky") == tree("Data/Sky/a=1 Data/Sky/b=2 Data/Docs/readme=3")
     expect mode_and_time("out/mods/Sky/Data/Docs") == mode_and_time("disk/Main/Docs")
-    expect run_command("rebuild out --to again").exit_code == 0
-    expect scan("again") == scan("game")
+    expect_game_back()
   })
 }
 
@@ -1129,9 +1146,8 @@ test "with --anywhere too, any folder is rebuilt from its layers" (
     write_sketch("game", game)
     write_sketch("library/0/v2", mods[0])
     write_sketch("library/1", mods[1])
-    expect run_command("apply {inputs} --anywhere --to out").exit_code == 0
-    expect run_command("rebuild out --to again").exit_code == 0
-    expect scan("again") == scan("game")
+    run_apply("--anywhere")
+    expect_game_back()
   })
 }
 
@@ -1198,13 +1214,6 @@ test "a mod that's left out contradicts nothing" with scenarios {
       == CommandResult { stdout: crossed_report }
   })
 }
-
-const assorted = """
-  clean/game.ini=easy game/game.ini=easy game/hud.dll=hud game/map.dll=map game/fog.dds=fog
-  library/Hud/hud.dll=hud library/Map/map.dll=map library/Rain/rain.dds=rain
-  library/Snow/snow.dds=snow library/Fog/fog.dds=fog library/Fog_HD/fog.dds=fog
-  library/notes.txt=mine
-  """
 
 const assorted_report = """
   Scanned folder: 4 files, 13 B
@@ -1318,8 +1327,7 @@ test "with --anywhere, an old version is left out of the layers, which give the 
       == CommandResult { stdout: old_version_applied }
     expect read_file("out/report.txt")
       == old_version_applied.trim_suffix("\nWrote the layers to out.\n")
-    expect run_command("rebuild out --to again")
-      == CommandResult { stdout: "Wrote the game to again.\n" }
+    run_rebuild()
     expect run_command("preview again --clean game --mods out/mods")
       == CommandResult { stdout: old_version_rebuilt_report }
   })
@@ -1334,7 +1342,7 @@ test "a linked mod is left out by its link's name, and still counts as library" 
         stderr: "untangle: --to has to be outside the folders that are read\n",
       }
 
-    expect run_command("apply {inputs} --leave-out Grass --to out").stdout.contains(
+    expect run_apply("--leave-out Grass").contains(
       "No mod was recognized.\n\nLeft out, as you asked:\n  Grass\n\nNot called installed"
     )
     expect scan("out/mods").is_empty()
@@ -1343,7 +1351,7 @@ test "a linked mod is left out by its link's name, and still counts as library" 
 
 test "a name can start with a dash, and leaves out no mod that's spelled otherwise" with scenarios {
   with_files("clean/x game/x game/a=1 game/b=2 library/-old/a=1 library/-Old/b=2", () => {
-    expect run_command("apply {inputs} --leave-out -old --to out").exit_code == 0
+    run_apply("--leave-out -old")
     expect scan("out/mods") == tree("-Old/b=2")
   })
 }
@@ -1366,10 +1374,9 @@ test "just the mods that aren't left out get folders, and any game is rebuilt fr
       if is_left_out { options.add(" --leave-out {index}") } else { kept.push("{index}") }
     }
 
-    expect run_command("apply {inputs} {options} --to out").exit_code == 0
+    run_apply(options)
     expect scan("out/mods").keys().filter(path => not path.has('/')).sorted() == kept
-    expect run_command("rebuild out --to again").exit_code == 0
-    expect scan("again") == scan("game")
+    expect_game_back()
   })
 }
 
@@ -1569,8 +1576,7 @@ test "both halves of such a mod count for the order, and are written" with scena
       Data/a.dds=aa Data/b.dds=bb Data/c.dds=cc
       Engine/plugins/sky.dll=hook Engine/plugins/loader.ini=sky
       """)
-    expect run_command("rebuild out --to again").exit_code == 0
-    expect scan("again") == scan("game")
+    expect_game_back()
   })
 }
 
@@ -1660,11 +1666,10 @@ test "each link to a folder is listed as it's spelled on disk, and none is follo
     prepare(() => file_details.chmod("shut", 0))
     options = "{if anywhere { "--anywhere" } else { "" }} {if is_left_out { "--leave-out One" } else { "" }}"
     expect listed_links(run_command("preview {inputs} {options}").stdout) == expected
-    expect listed_links(run_command("apply {inputs} {options} --to out").stdout) == expected
+    expect listed_links(run_apply(options)) == expected
     expect listed_links(read_file("out/report.txt") else "") == expected
     expect not scan("out").any((path, _) => path.ends_with("hidden"))
-    expect run_command("rebuild out --to again").exit_code == 0
-    expect scan("again") == scan("game")
+    expect_game_back()
   })
 }
 
@@ -1685,14 +1690,14 @@ test "a second library is refused, and not taken in place of the first" with sce
 
 test "so is a second destination" with scenarios {
   with_files(small, () => {
-    expect run_command("apply {inputs} --to out").exit_code == 0
+    run_apply()
     expect given_twice("--to", run_command("rebuild out --to one --to two"))
   })
 }
 
 test "no folder can be named twice, even alike, but a flag can be repeated" with scenarios {
   with_files(small, () => {
-    expect run_command("apply {inputs} --all --all --anywhere --anywhere --to out").exit_code == 0
+    run_apply("--all --all --anywhere --anywhere")
     before = scan(".")
     for command in ["preview {inputs}", "apply {inputs} --to new", "rebuild out --to new"] {
       words = command.words().list()
@@ -1716,7 +1721,7 @@ test "a game that's open to a group or to all gives a --to that's open to neithe
       file_details.chmod("game/Saves", 0o700)
     })
 
-    expect run_command("apply {inputs} --to out").stdout.contains("Saves/secret")
+    expect run_apply().contains("Saves/secret")
     expect mode_and_time("out").0 == 0o700
   })
 }
@@ -1730,7 +1735,7 @@ test "nobody else can enter what's written, finished or not, however open its so
   is_killed: Bool,
 ) with scenarios {
   with_files(small, () => {
-    expect run_command("apply {inputs} --to out").exit_code == 0
+    run_apply()
     source: Path = if is_rebuilt { "out" } else { "game" }
     prepare(() => file_details.chmod(source, 0o700 | source_bits))
     main_host().edit_disk(disk => { disk.default_umask = umask })
