@@ -2,10 +2,7 @@
 import file_details
 import io
 import system
-import server/scenarios {
-  CommandResult, check_all_or_nothing, check_concurrent, main_host, read_file, run_command,
-  write_file,
-}
+import server/scenarios { CommandResult, main_host, read_file, run_command, write_file }
 import ./layers
 import ./samples { Sketch, tree }
 
@@ -31,7 +28,7 @@ fn link(path: Str, to: Str) {
   prepare(() => file_details.make_symlink_below(io.Folder.open_to_edit("."), path, to))
 }
 
-fn write_sketch(folder: Path, sketch: Sketch) {
+pub fn write_sketch(folder: Path, sketch: Sketch) {
   main_host().run_function(() => {
     {
       top = io.Folder.open_or_create(folder)
@@ -51,7 +48,7 @@ fn write_sketch(folder: Path, sketch: Sketch) {
 }
 
 // Returns what the simulated machine has in a folder.
-fn scan(folder: Path) -> layers.Tree {
+pub fn scan(folder: Path) -> layers.Tree {
   main_host().run_function(() => {
     scanning.scan(io.Folder.open_to_read(folder)) catch e { panic("couldn't scan: {e}") }
   })
@@ -76,16 +73,16 @@ pub fn run_apply(options: Str = "") -> ignorable Text {
 }
 
 // Rebuilds out/ as again/, and returns what's in that.
-fn run_rebuild() -> ignorable layers.Tree {
+pub fn run_rebuild() -> ignorable layers.Tree {
   expect run_command("rebuild out --to again")
     == CommandResult { stdout: "Wrote the game to again.\n" }
   scan("again")
 }
 
-fn expect_game_back() { expect run_rebuild() == scan("game") }
+pub fn expect_game_back() { expect run_rebuild() == scan("game") }
 
 // One overwrote a. Then the player deleted b and added c.
-const small = "clean/a=0 clean/b=0 library/One/a=1 game/a=1 game/c=9"
+pub const small = "clean/a=0 clean/b=0 library/One/a=1 game/a=1 game/c=9"
 
 // Swords was copied over Armor. Then the player edited game.ini, deleted the intro and saved.
 pub const tangled = """
@@ -169,33 +166,6 @@ test "folders that can't be used are reported" with scenarios {
     }
 
     expect run_command("preview game").exit_code == 2
-  })
-}
-
-test "applying writes the layers, and changes nothing else" with scenarios {
-  with_files(tangled, () => {
-    before = scan(".")
-    expect run_command("apply {inputs} --to out")
-      == CommandResult { stdout: "{tangled_report}\nWrote the layers to out.\n" }
-    expect scan("out/clean") == scan("clean")
-    expect scan("out/mods")
-      == scan("library").filter((path, _) => path.cut('/').0 is "Armor" | "Swords")
-    expect scan("out/personal") == tree("game.ini=hard Saves/one=hero")
-    expect read_file("out/report.txt") == tangled_report
-    expect read_file("out/layers.json") == """
-      \{
-        "order": [
-          "Armor",
-          "Swords"
-        ],
-        "deleted": [
-          "Movies",
-          "Movies/intro"
-        ]
-      }
-
-      """
-    expect scan(".").filter((path, _) => path.cut('/').0 != "out") == before
   })
 }
 
@@ -314,42 +284,6 @@ test "every copy keeps its permissions and time, and nothing new is more open th
         else => expect mode_and_time(path) == (0o710, 1000)
       }
     }
-  })
-}
-
-test "whatever fails, the layers are written whole or not at all" with scenarios {
-  set_time_limit(120s)
-  with_files(small, () => check_all_or_nothing("apply {inputs} --to out"))
-}
-
-test "two runs can't mix their layers" with scenarios {
-  with_files(small, () => {
-    check_concurrent(
-      "apply {inputs} --to out",
-      "apply clean --clean clean --mods library --to out",
-      busy: ["it's busy"],
-    )
-  })
-}
-
-test "rebuilding gives the scanned folder back" with scenarios {
-  with_files(tangled, () => {
-    run_apply()
-    expect_game_back()
-  })
-}
-
-test "any folder is rebuilt from its layers" (clean: Sketch, game: Sketch, mods: [Sketch; 3])
-    with scenarios {
-  with_files("", () => {
-    write_sketch("clean", clean)
-    write_sketch("game", game)
-    for index, mod in mods { write_sketch("library/{index}", mod) }
-    run_apply()
-    expect run_rebuild() == game.tree()
-    expect scan("out/clean") == clean.tree()
-    written = scan("out/mods")
-    expect written == scan("library").filter((path, _) => written.has(path.cut('/').0))
   })
 }
 
@@ -564,55 +498,6 @@ test "a link in place of one of the clean game's folders is pointed out" with sc
     prepare(() => io.make_folders("game"))
     for name in ["movies", "Data", "run"] { link("game/{name}", to: "../disk") }
     expect run_command("preview {inputs}") == CommandResult { stdout: linked_data_report }
-  })
-}
-
-test "the player can take a mod out of the order" with scenarios {
-  with_files(tangled, () => {
-    run_apply()
-    write_file("out/layers.json", `{"order": ["Armor"], "deleted": ["Movies"]}`)
-    expect run_rebuild()
-      == tree("Data/sword=rusty Data/armor=steel lib=common game.ini=hard run=exe Saves/one=hero")
-  })
-}
-
-test "layers that are damaged aren't rebuilt" with scenarios {
-  with_files(tangled, () => {
-    run_apply()
-    for (manifest, message) in [
-      (`{"order": ["Gone"], "deleted": []}`, `"out/mods/Gone": no such file or folder`),
-      (`{"order": ["../clean"], "deleted": []}`, `"out/mods/../clean": no such file or folder`),
-      (`{"order": []}`, `out/layers.json: "deleted": is needed`),
-    ] {
-      write_file("out/layers.json", manifest)
-      expect run_command("rebuild out --to again")
-        == CommandResult { exit_code: 1, stderr: "untangle: {message}\n" }
-    }
-
-    expect not scan(".").has("again")
-  })
-}
-
-test "whatever fails, the game is rebuilt whole or not at all" with scenarios {
-  set_time_limit(120s)
-  with_files(small, () => {
-    run_apply()
-    check_all_or_nothing("rebuild out --to again")
-  })
-}
-
-test "Ctrl-C leaves nothing behind" with scenarios {
-  with_files(tangled, () => {
-    before = scan(".")
-    scenarios.set_disk_fault(:slow(100ms))
-    process = scenarios.start_command("apply {inputs} --to out")
-    scenarios.wait_for(1m, () => main_host()
-      .edit_disk(disk => { disk.files.any((path, _) => path.ends_with("/report.txt")) }))
-
-    process.signal(:int)
-    expect process.wait_for_exit(1m) == 130
-    scenarios.set_disk_fault(:ok)
-    expect scan(".") == before
   })
 }
 
@@ -876,21 +761,6 @@ test "what the game no longer has is written from where it is in the mod" with s
     run_apply("--anywhere")
     expect scan("out/mods/Sky") == tree("Data/Sky/a=1 Data/Sky/b=2 Data/Docs/readme=3")
     expect mode_and_time("out/mods/Sky/Data/Docs") == mode_and_time("disk/Main/Docs")
-    expect_game_back()
-  })
-}
-
-test "with --anywhere too, any folder is rebuilt from its layers" (
-  clean: Sketch,
-  game: Sketch,
-  mods: [Sketch; 2],
-) with scenarios {
-  with_files("game/own=1 library/0/v2/own=1", () => {
-    write_sketch("clean", clean)
-    write_sketch("game", game)
-    write_sketch("library/0/v2", mods[0])
-    write_sketch("library/1", mods[1])
-    run_apply("--anywhere")
     expect_game_back()
   })
 }
