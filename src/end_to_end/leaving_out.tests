@@ -5,7 +5,7 @@ import ../main {
   write_sketch,
 }
 import ../samples { Sketch, tree }
-import ./refusals { no_mod_called }
+import ./refusals { no_mod_called, refusal, to_outside }
 
 const stray_licence = """
   clean/Data/city.esm=town clean/game.ini=easy game/Data/city.esm=town game/game.ini=easy
@@ -169,10 +169,7 @@ test "a linked mod is left out by its link's name, and still counts as library" 
   with_linked_grass(() => {
     expect run_command("preview {inputs} --leave-out grass-1.0") == no_mod_called(`"grass-1.0"`)
     expect run_command("apply {inputs} --leave-out Grass --to disk/grass-1.0/out")
-      == CommandResult {
-        exit_code: 2,
-        stderr: "untangle: --to has to be outside the folders that are read\n",
-      }
+      == refusal(to_outside)
 
     expect run_apply("--leave-out Grass").contains(
       "No mod was recognized.\n\nLeft out, as you asked:\n  Grass\n\nNot called installed"

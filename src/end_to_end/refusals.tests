@@ -7,6 +7,25 @@ import ../main {
   assorted, inputs, link, prepare, run_apply, scan, small, tangled, with_files, with_linked_grass,
 }
 
+pub fn refusal(message: Str) -> CommandResult {
+  CommandResult { exit_code: 2, stderr: "untangle: {message}\n" }
+}
+
+pub const to_outside = "--to has to be outside the folders that are read"
+const inputs_outside = "the game and its clean copy have to be outside the library"
+
+fn library_inside(folder: Str) -> CommandResult {
+  refusal("{folder}: with --anywhere, the library has to be outside the game and its clean copy")
+}
+
+pub fn no_mod_called(names: Str) -> CommandResult {
+  refusal("--leave-out: the library has no mod called {names}")
+}
+
+fn given_twice(option: Str, found: CommandResult) -> Bool {
+  found.exit_code == 2 and found.stdout == "" and found.stderr.contains("{option} was given twice")
+}
+
 test "folders that can't be used are reported" with scenarios {
   with_files(tangled, () => {
     expect run_command("preview nowhere --clean clean --mods library")
@@ -16,10 +35,7 @@ test "folders that can't be used are reported" with scenarios {
       "library/Armor --clean clean --mods library",
       "game --clean library/Armor --mods library",
     ] {
-      expect run_command("preview {overlapping}") == CommandResult {
-        exit_code: 2,
-        stderr: "untangle: the game and its clean copy have to be outside the library\n",
-      }
+      expect run_command("preview {overlapping}") == refusal(inputs_outside)
     }
 
     expect run_command("preview game").exit_code == 2
@@ -33,10 +49,7 @@ test "the destination has to be new, and outside the inputs" with scenarios {
       == CommandResult { exit_code: 1, stderr: "untangle: \"taken\": it already exists\n" }
 
     for inside in ["game/out", "clean/Data/out", "library/out", "taken/../game/out"] {
-      expect run_command("apply {inputs} --to {inside}") == CommandResult {
-        exit_code: 2,
-        stderr: "untangle: --to has to be outside the folders that are read\n",
-      }
+      expect run_command("apply {inputs} --to {inside}") == refusal(to_outside)
     }
 
     expect scan(".") == before
@@ -55,7 +68,7 @@ test "a link, an empty folder or a missing parent doesn't get past the checks on
 
     before = scan(".")
     exists = ": it already exists\n"
-    outside = "--to has to be outside the folders that are read\n"
+    outside = "{to_outside}\n"
     for (command, exit_code, ending) in [
       ("apply {inputs} --to empty", 1, exists),
       ("apply {inputs} --to dangling", 1, exists),
@@ -75,8 +88,6 @@ test "a link, an empty folder or a missing parent doesn't get past the checks on
 test "a linked mod's folder counts as library, and is never changed" with scenarios {
   with_linked_grass(() => {
     before = scan(".")
-    inputs_outside = "the game and its clean copy have to be outside the library"
-    to_outside = "--to has to be outside the folders that are read"
     for (command, message) in [
       ("apply {inputs} --to disk/grass-1.0/out", to_outside),
       ("apply {inputs} --to library/Grass/Data/out", to_outside),
@@ -84,7 +95,7 @@ test "a linked mod's folder counts as library, and is never changed" with scenar
       ("preview game --clean library/Grass/Data --mods library", inputs_outside),
       ("apply disk/grass-1.0/Data --clean clean --mods library --to out", inputs_outside),
     ] {
-      expect run_command(command) == CommandResult { exit_code: 2, stderr: "untangle: {message}\n" }
+      expect run_command(command) == refusal(message)
       expect scan(".") == before
     }
   })
@@ -112,11 +123,6 @@ const downloaded_report = """
       Downloads/Trees/trees.dll  (same as trees.dll in Trees)
 
   """
-
-fn library_inside(folder: Str) -> CommandResult {
-  rule = "with --anywhere, the library has to be outside the game and its clean copy"
-  CommandResult { exit_code: 2, stderr: "untangle: {folder}: {rule}\n" }
-}
 
 test "a library inside the game is refused, but only with --anywhere" with scenarios {
   with_files(downloaded, () => {
@@ -188,10 +194,6 @@ test "with --anywhere, just a library that a scan would reach is refused" (
   })
 }
 
-fn given_twice(option: Str, found: CommandResult) -> Bool {
-  found.exit_code == 2 and found.stdout == "" and found.stderr.contains("{option} was given twice")
-}
-
 test "a second library is refused, and not taken in place of the first" with scenarios {
   files = """
     clean/game.exe=exe game/game.exe=exe game/hook.dll=hook library/Rain/hook.dll=hook
@@ -225,13 +227,6 @@ test "no folder can be named twice, even alike, but a flag can be repeated" with
 
     expect scan(".") == before
   })
-}
-
-pub fn no_mod_called(names: Str) -> CommandResult {
-  CommandResult {
-    exit_code: 2,
-    stderr: "untangle: --leave-out: the library has no mod called {names}\n",
-  }
 }
 
 test "a name that isn't a mod's is refused, and nothing is written" with scenarios {
