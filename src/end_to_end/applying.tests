@@ -5,6 +5,7 @@ import ../main {
   write_sketch,
 }
 import ../samples { Sketch, tree }
+import ./refusals { refusal, to_outside }
 
 test "applying writes the layers, and changes nothing else" with scenarios {
   with_files(tangled, () => {
@@ -75,6 +76,43 @@ test "the player can take a mod out of the order" with scenarios {
     write_file("out/layers.json", `{"order": ["Armor"], "deleted": ["Movies"]}`)
     expect run_rebuild()
       == tree("Data/sword=rusty Data/armor=steel lib=common game.ini=hard run=exe Saves/one=hero")
+  })
+}
+
+const old_layers_report = """
+  Scanned folder: 3 files, 14 B
+  Clean game: 3 files, 12 B
+
+  Installed mods, the earliest first:
+    #  Mod    In place  Overwritten  Changed  Missing  Recognized by
+    1  Armor         2            0        0        0  Data/armor.dds
+
+  No trace of these mods:
+    Swords
+
+  Last layer, of unexplained changes: 1 file, 4 B
+    Edited:
+      game.ini
+    Deleted:
+      Movies/
+
+  """
+
+test "layers from an earlier run are rebuilt, without a mod that isn't in their order"
+    with scenarios {
+  files = """
+    old/clean/Data/sword.dds=old old/clean/Movies/intro.bik=intro old/clean/game.ini=easy
+    old/mods/Armor/Data/sword.dds=rusty old/mods/Armor/Data/armor.dds=steel
+    old/mods/Swords/Data/sword.dds=sharp old/personal/game.ini=hard
+    """
+
+  with_files(files, () => {
+    write_file("old/layers.json", `{"order": ["Armor"], "deleted": ["Movies"]}`)
+    expect run_command("rebuild old --to old/personal/again") == refusal(to_outside)
+    expect run_command("rebuild old --to again")
+      == CommandResult { stdout: "Wrote the game to again.\n" }
+    expect run_command("preview again --clean old/clean --mods old/mods")
+      == CommandResult { stdout: old_layers_report }
   })
 }
 

@@ -372,3 +372,38 @@ test "both halves of a split mod count for the order, and are written" with scen
     expect_game_back()
   })
 }
+
+const packed_music_report = """
+  Scanned folder: 3 files, 15 B
+  Clean game: 1 file, 4 B
+
+  Installed mods, the earliest first:
+    #  Mod     In place  Overwritten  Changed  Missing  Recognized by
+    1  Loose          1            0        0        1  Data/loose.esp
+    2  Bundle         1            0        0        0  Data/music
+    Where the files don't decide the order, it goes by name.
+
+  Where these mods were copied:
+    Loose: ./ to Data/
+    Bundle: v2/ to ./
+
+  Evidence for that order:
+    Bundle overwrote Loose in 1 file
+        Data/music
+
+  There are no unexplained changes.
+
+  """
+
+test "one mod's file can overwrite a folder that another's copy laid" with scenarios {
+  files = """
+    clean/Data/game.esm=game game/Data/game.esm=game library/Loose/music/theme.ogg=tune
+    library/Loose/loose.esp=loose library/Bundle/v2/Data/music=packed game/Data/loose.esp=loose
+    game/Data/music=packed
+    """
+
+  with_files(files, () => {
+    expect run_command("preview {inputs} --anywhere")
+      == CommandResult { stdout: packed_music_report }
+  })
+}
