@@ -1,10 +1,10 @@
-import ./detection { Mod }
-import ./samples { tree }
+import ./detection
+import ./samples { library_of, tree }
 
 // Returns the copies of `mod`, each as FROM>TO. What's in `other`, a second mod, isn't its own.
 fn chosen(clean: Str, game: Str, mod: Str, other: Str = "") -> List<Text> {
   game_tree = tree(game)
-  library = [Mod { name: "", tree: tree(mod) }, Mod { name: "", tree: tree(other) }]
+  library = library_of([mod, other])
   own_files = detection.find_traces(library, tree(clean), game_tree)[0].own_files
   choose_copies(Unpacked.of(library[0].tree), own_files, tree(clean), Spellings.of(game_tree))
     .map((from, to) => "{from}>{to}")
@@ -24,14 +24,14 @@ test "two folders with the same name are paired once no other copy qualifies" {
   expect chosen("d/x/", "a=1 a2=1 d/x/b=2 d/x/c=3 y/b=2", "a=1 a2=1 x/b=2 x/c=3") == [">", "x/>y/"]
 }
 
-test "such pairs have the same ties as others" {
+test "ties between pairs of the same name are settled like any others" {
   mod = "a=1 a2=1 a3=1 x/b=2 x/c=3"
   game = "a=1 a2=1 a3=1 d/x/b=2 e/x/b=2 e/x/c=3 f/x/b=2 f/x/c=3"
   expect chosen("d/x/", game, mod) == [">", "x/>d/x/"]
   expect chosen("", game, mod) == [">", "x/>e/x/"]
 }
 
-test "such a pair moves no file from a path that the game has, whatever is there" {
+test "a pair of the same name moves no file from a path that the game has, whatever is there" {
   mod = "a=1 x/b=2 x/c=3 x/e/"
   expect chosen("", "a=1 d/x/b=2 {each("x/b=9", "X/C=9", "x/c/", "x/c>b")}", mod) == [">"]
   expect chosen("", "a=1 d/x/b=2 {each("x/", "x/e/", "x/new=9")}", mod) == [">", "x/>d/x/"]
@@ -40,7 +40,7 @@ test "such a pair moves no file from a path that the game has, whatever is there
   expect chosen("", "a=1 c=3 x/b=9 d/x/b=2", "p/a=1 p/x/b=1 q/c=3 q/x/b=2") == ["p/>", "q/>"]
 }
 
-test "a file that such a pair leaves where it is doesn't stand in its way" {
+test "a file that a pair of the same name leaves where it is doesn't stand in its way" {
   expect chosen("", "Data/a=1 Data/b=3", "Data/a=2 data/a=1 data/b=3") == [">", "data/>Data/"]
 }
 
@@ -60,7 +60,7 @@ test "a copy onto the top or a clean folder is first, however few files it puts 
   expect chosen("", "Data/a=1 Old/a=1 Old/b=2", "a=1 b=2") == [">Old/"]
 }
 
-test "then the most own files, and then the paths, with the top first" {
+test "copies that are otherwise alike go by the most own files, then by path with the top first" {
   expect chosen("", "a=1 b=2 c=3 d=4", "x/a=1 x/d=4 y/b=2 y/c=3", other: "d=4") == ["y/>", "x/>"]
   expect chosen("", "a=1 b=2 c=3", "x-2/c=3 x/a=1 !/b=2") == ["!/>", "x/>", "x-2/>"]
   expect chosen("!/", "!/a=1 a=1", "a=1") == [">"]

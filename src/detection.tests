@@ -1,7 +1,7 @@
-import ./samples { Sketch, Spot, tree }
+import ./samples { Sketch, Spot, library_of, tree }
 
 fn verdicts(clean: Str, game: Str, mods: [Str]) -> List<Verdict> {
-  library = mods.map(listing => Mod { name: listing, tree: tree(listing) })
+  library = library_of(mods)
   judge(library, tree(clean), tree(game))
 }
 
@@ -91,7 +91,7 @@ test "a game that only wrote empty files, and blanked none, has no trace of any 
 }
 
 fn verdicts_anywhere(clean: Str, game: Str, mods: [Str]) -> List<Verdict> {
-  library = mods.map(listing => Mod { name: listing, tree: tree(listing) })
+  library = library_of(mods)
   find_traces(library, tree(clean), tree(game)).map(traces => traces.verdict(Map(), tree(game)))
 }
 

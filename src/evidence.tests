@@ -1,7 +1,7 @@
-import ./samples { tree }
+import ./samples { library_of, tree }
 
 fn evidence(game: Str, listings: [Str]) -> Evidence {
-  library = listings.map(listing => Mod { name: listing, tree: tree(listing) })
+  library = library_of(listings)
   gather(library, List<Size>.filled_by(library.size, index => index), tree(game))
 }
 

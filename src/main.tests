@@ -23,9 +23,7 @@ pub fn prepare<E>(work: fn() fails E) {
   main_host().run_function(() => work() catch _ { panic("couldn't prepare the disk") })
 }
 
-pub fn link(path: Str, to: Str) {
-  prepare(() => file_details.make_symlink_below(io.Folder.open_to_edit("."), path, to))
-}
+pub fn link(path: Str, to: Str) { prepare(() => samples.make_link(path, to)) }
 
 pub fn write_sketch(folder: Path, sketch: Sketch) {
   main_host().run_function(() => {
@@ -49,7 +47,7 @@ pub fn write_sketch(folder: Path, sketch: Sketch) {
 // Returns what the simulated machine has in a folder.
 pub fn scan(folder: Path) -> layers.Tree {
   main_host().run_function(() => {
-    scanning.scan(io.Folder.open_to_read(folder)) catch e { panic("couldn't scan: {e}") }
+    samples.scan_folder(folder) catch e { panic("couldn't scan: {e}") }
   })
 }
 

@@ -1,9 +1,5 @@
 import random
-import ./samples { every_move, every_order }
-
-fn overwrite(losers: List<Size>, winners: List<Size>, files: Size = 1) -> Overwrite {
-  Overwrite { winners, losers, paths: List.filled_by(files, n => "file{n}") }
-}
+import ./samples { every_move, every_order, overwrite }
 
 test "a winner comes after its loser, and other mods keep their order" {
   expect find_order(0, []) == Ordering { order: [], contradictions: [] }
@@ -72,7 +68,7 @@ type FewFiles = Int where 1 <= it <= 3
 
 data Drawn { loser: OneOfFive, winner: OneOfFive, others: List<(OneOfFive, Bool)>, files: FewFiles }
 
-test "agrees with trying every order" (drawn: List<Drawn>) {
+test "the order and its contradictions agree with trying every order" (drawn: List<Drawn>) {
   overwrites = drawn.filter(each => each.loser != each.winner).map(each => {
     var losers: List<Size> = [each.loser], winners: List<Size> = [each.winner]
     for (mod, wins) in each.others {

@@ -1,4 +1,4 @@
-import ./samples { Sketch, survey, tree }
+import ./samples { Sketch, library_of, survey, tree }
 
 test "mods, their order and the player's changes are told apart" {
   plan = make_plan(
@@ -50,7 +50,7 @@ test "a mod that's left out makes no overwrite and no contradiction" {
 }
 
 test "leaving a mod out doesn't make the files that it shares another's own" {
-  library = ["a=1", "a=1 b=1"].map(listing => Mod { name: listing, tree: tree(listing) })
+  library = library_of(["a=1", "a=1 b=1"])
   found = if each(false, true) {
     Survey.anywhere(tree("Data/a=1"), Map(), library)
   } else {
@@ -84,7 +84,7 @@ test "a change of case doesn't make a file a mod's own" {
   expect make_plan(survey("Run=0", "run=0", ["Run=0"])).verdicts == [:absent]
 }
 
-test "nor does a second spelling of its folder, in another mod or the clean game" {
+test "a folder that another mod or the clean game spells in two ways doesn't make a file a mod's own" {
   both = "Textures/a=1 textures/b=2"
   game = "Textures/a=1 Textures/b=2"
   mod = each("textures/b=2", "Textures/b=2", "TEXTURES/B=2")

@@ -1,16 +1,8 @@
 import ./detection { Mod }
 import ./samples { Sketch, no_links, survey, tree }
 
-const links_heading = "Links that weren't followed, so what they lead to isn't in the layers:\n"
-
-// Returns the lines of the section about links, which has to come first.
-fn listed_links(found: Survey, detail: Detail, links: FolderLinks = no_links) -> List<Text> {
-  text = describe(found, planning.make_plan(found), [], links, detail)
-  section = text.split_text("\n\n").get(1) else panic("a report has sections")
-  expect section.starts_with(links_heading) == text.contains(links_heading)
-  listed = section.strip_prefix(links_heading) else return []
-  expect not listed.is_empty()
-  listed.lines().map(line => "{line.trim()}")
+fn links_of(found: Survey, detail: Detail, links: FolderLinks = no_links) -> List<Text> {
+  samples.listed_links(describe(found, planning.make_plan(found), [], links, detail))
 }
 
 test "of the links that lead to no folder, just those that hide a clean one are listed" (
@@ -19,11 +11,11 @@ test "of the links that lead to no folder, just those that hide a clean one are 
 ) {
   links = game.tree().filter((_, entry) => entry is :link(_)).keys()
   folders = clean.tree().filter((_, entry) => entry is :folder).keys()
-  expect listed_links(Survey(game.tree(), clean.tree(), []), :full)
+  expect links_of(Survey(game.tree(), clean.tree(), []), :full)
     == Set.of(links).intersection(Set.of(folders)).keys().sorted()
 }
 
-test "those links are sorted, and shortened like other lists" {
+test "the links that hide a clean folder are sorted, and shortened like other lists" {
   names = List.filled_by(22, n => "d{n.zero_pad(2)}")
   backward = names.reversed()
   found = survey(
@@ -31,17 +23,17 @@ test "those links are sorted, and shortened like other lists" {
     backward.map(name => "{name}>x").join(" "),
     [],
   )
-  expect listed_links(found, :full) == names
-  expect listed_links(found, :brief) == names[..20] + ["and 2 more (--all lists them)"]
+  expect links_of(found, :full) == names
+  expect links_of(found, :brief) == names[..20] + ["and 2 more (--all lists them)"]
 }
 
-test "the links to folders are in the same list, and each is there once" {
+test "the links to folders share a list with those that hide one, and each is there once" {
   names = List.filled_by(19, n => "d{n.zero_pad(2)}")
   links = FolderLinks { game: ["c", "b"], clean: names.reversed(), mods: [[], ["z", "a"]] }
   found = survey("a/ b/", "a>x b>x c>x", ["one=1", "two=2"])
   lines = ["a", "b", "c"] + names.map(name => "{name}  (in the clean game)")
-  expect listed_links(found, :full, links) == lines + ["a  (in two=2)", "z  (in two=2)"]
-  expect listed_links(found, :brief, links) == lines[..20] + ["and 4 more (--all lists them)"]
+  expect links_of(found, :full, links) == lines + ["a  (in two=2)", "z  (in two=2)"]
+  expect links_of(found, :brief, links) == lines[..20] + ["and 4 more (--all lists them)"]
 }
 
 // The mods are called A, B and so on.

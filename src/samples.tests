@@ -1,8 +1,12 @@
-// Small trees for the tests, written by hand or generated.
+// What the tests share: small trees and libraries, written by hand or generated, and a few helpers.
+import file_details
+import io
 import ./detection { Mod }
+import ./evidence { Overwrite }
 import ./layers { Contents, Entry, Tree }
 import ./planning { Survey }
 import ./report { FolderLinks }
+import ./scanning
 
 pub const no_links = FolderLinks { game: [], clean: [], mods: [] }
 
@@ -28,8 +32,34 @@ pub fn tree(listing: Str) -> Tree {
   entries
 }
 
+// Each mod is called by its listing.
+pub fn library_of(listings: [Str]) -> List<Mod> {
+  listings.map(listing => Mod { name: listing, tree: tree(listing) })
+}
+
 pub fn survey(clean: Str, game: Str, mods: [Str]) -> Survey {
-  Survey(tree(game), tree(clean), mods.map(listing => Mod { name: listing, tree: tree(listing) }))
+  Survey(tree(game), tree(clean), library_of(mods))
+}
+
+pub fn overwrite(losers: List<Size>, winners: List<Size>, files: Size = 1) -> Overwrite {
+  Overwrite { winners, losers, paths: List.filled_by(files, n => "file{n}") }
+}
+
+pub fn scan_folder(folder: Path) -> Tree { scanning.scan(io.Folder.open_to_read(folder)) }
+
+pub fn make_link(path: Str, to: Str) {
+  file_details.make_symlink_below(io.Folder.open_to_edit("."), path, to)
+}
+
+const links_heading = "Links that weren't followed, so what they lead to isn't in the layers:\n"
+
+// Returns the lines of a report's section about links, which has to come first.
+pub fn listed_links(text: Str) -> List<Text> {
+  section = text.split_text("\n\n").get(1) else panic("a report has sections")
+  expect section.starts_with(links_heading) == text.contains(links_heading)
+  listed = section.strip_prefix(links_heading) else return []
+  expect not listed.is_empty()
+  listed.lines().map(line => "{line.trim()}")
 }
 
 // There are few paths and contents, so that generated trees overlap and their kinds clash.

@@ -1,7 +1,7 @@
 import error
 import system { FakeDisk }
 import unix
-import ./samples { file, tree }
+import ./samples { file, scan_folder, tree }
 
 with Fs, Disk, FileInfo, FileControl = FakeDisk.new(), Process = unix.FakeProcess.new()
 
@@ -11,15 +11,14 @@ fn copy_item(path: Str, entry: Entry) -> Item {
 
 fn save(items: [Item]) { save_new_folder("out", ["in"], items) }
 
-fn scan(folder: Path) -> layers.Tree { scanning.scan(io.Folder.open_to_read(folder)) }
-
 test "files, folders and links are copied, and new files are made" {
   Fs.write_file("in/d/big", List.filled_by(300_000, n => u8(n % 251)))
   Fs.write_file("in/empty", "")
   file_details.make_symlink("/elsewhere", "in/away")
-  copies = scan("in").map((path, entry) => copy_item(path, entry))
+  copies = scan_folder("in").map((path, entry) => copy_item(path, entry))
   save(copies + [Item { path: "d/new", filling: :new_file("1") }])
-  expect scan("out") == layers.Layer { entries: tree("d/new=1") }.laid_over(scan("in"))
+  expect scan_folder("out")
+    == layers.Layer { entries: tree("d/new=1") }.laid_over(scan_folder("in"))
 }
 
 test "a copy keeps its permissions and its time" {
@@ -58,5 +57,5 @@ test "a folder that's already there is left alone" {
   Fs.write_file("in/a", "1")
   Fs.write_file("out/mine", "9")
   expect save([copy_item("a", file("1"))]) fails error.Error { code: "exists", .. }
-  expect scan("out") == tree("mine=9")
+  expect scan_folder("out") == tree("mine=9")
 }

@@ -6,7 +6,7 @@ import ../main {
   expect_game_back, inputs, link, prepare, run_apply, run_rebuild, scan, with_files,
   with_linked_grass, write_sketch,
 }
-import ../samples { Sketch }
+import ../samples { Sketch, listed_links }
 
 const grass_report = """
   Scanned folder: 3 files, 14 B
@@ -86,12 +86,6 @@ test "a link in place of one of the clean game's folders is pointed out" with sc
     for name in ["movies", "Data", "run"] { link("game/{name}", to: "../disk") }
     expect run_command("preview {inputs}") == CommandResult { stdout: linked_data_report }
   })
-}
-
-// Returns the lines under "Links that weren't followed", in what a command printed.
-fn listed_links(printed: Str) -> List<Text> {
-  (_, rest) = printed.cut_text("what they lead to isn't in the layers:\n")
-  (rest else "").cut_text("\n\n").0.lines().map(line => "{line.trim()}")
 }
 
 test "a link to a folder is pointed out in the game, the clean copy and a mod" with scenarios {
