@@ -216,7 +216,7 @@ test "the verdicts, the copies and the layers agree with trying every copy" (see
   modded = play(edit rng)
   survey = modded.survey()
   plan = planning.make_plan(survey)
-  (clean, game) = (as_folder(survey.clean), modded.game)
+  (clean, game) = (as_folder(survey.clean.tree), modded.game)
   left_out = rng.below(modded.mods.size)
   without_one = planning.make_plan(survey, Set.of(["{left_out}"]))
   for index, mod in modded.mods {
@@ -249,7 +249,7 @@ test "the layers give the game back, and all that's in a mod's can be found to b
   survey = modded.survey()
   plan = planning.make_plan(survey)
   mods = plan.order.map(index => Layer { entries: survey.library[index].tree })
-  expect layers.flatten([Layer { entries: survey.clean }] + mods + [plan.personal])
+  expect layers.flatten([Layer { entries: survey.clean.tree }] + mods + [plan.personal])
     == as_tree(modded.game)
 
   for index, mod in survey.library {

@@ -79,11 +79,11 @@ pub spec fn arranges(items: [Item], survey: Survey, plan: Plan) -> Bool {
     and is_manifest_of(text, survey, plan)
     and items[1].path == report_file
     and is_folder(items[2], mods_folder)
-    and has_layer(items, clean_folder, survey.clean)
+    and has_layer(items, clean_folder, survey.clean.tree)
     and has_mods(items, survey.library, plan.order)
     and has_layer(items, personal_folder, plan.personal.entries)
     and every at in 3..items.size {
-      is_in_layer(items[at], clean_folder, survey.clean)
+      is_in_layer(items[at], clean_folder, survey.clean.tree)
         or is_in_mods(items[at], survey.library, plan.order)
         or is_in_layer(items[at], personal_folder, plan.personal.entries)
     }
@@ -117,7 +117,7 @@ fn folder_like(path: Str, source: Source) -> Item {
   Item { path, filling: :copy_of(Original { source: source.position(), path: "", entry: :folder }) }
 }
 
-// Adds `folder`, with a copy of `tree`. `old_paths` says where an entry is in `source`, if it has
+// Adds `folder`, with a copy of `tree`. `origins` says where an entry is in `source`, if it has
 // another path there. What the game still has is copied from there instead, so that it keeps the
 // permissions and the time that it had in the game.
 fn add_layer(
@@ -126,7 +126,7 @@ fn add_layer(
   tree: Tree,
   game: Tree,
   source: Source,
-  old_paths: Map<Text, Text> = Map(),
+  origins: Map<Text, Text> = Map(),
 ) {
   claim items.size > old items.size and every at, item in old items { items[at] == item }
   claim has_layer(items, folder, tree)
@@ -137,7 +137,7 @@ fn add_layer(
     original = if game.get(path) == entry {
       Original { source: Source.game.position(), path, entry }
     } else {
-      Original { source: source.position(), path: old_paths.get(path) else path, entry }
+      Original { source: source.position(), path: origins.get(path) else path, entry }
     }
 
     items.push(Item { path: "{folder}/{path}", filling: :copy_of(original) })
@@ -166,12 +166,12 @@ pub fn list_items(survey: Survey, plan: Plan, report: Str) -> List<Item> {
     folder_like(mods_folder, :library),
   ]
 
-  add_layer(edit items, clean_folder, survey.clean, survey.game, :clean, survey.clean_paths)
+  add_layer(edit items, clean_folder, survey.clean.tree, survey.game, :clean, survey.clean.origins)
   for done, index in plan.order {
-    invariant has_layer(items, clean_folder, survey.clean)
+    invariant has_layer(items, clean_folder, survey.clean.tree)
     invariant has_mods(items, survey.library, plan.order[..done])
     invariant every at in 3..items.size {
-      is_in_layer(items[at], clean_folder, survey.clean)
+      is_in_layer(items[at], clean_folder, survey.clean.tree)
         or is_in_mods(items[at], survey.library, plan.order)
     }
 

@@ -64,7 +64,7 @@ pub fn list_changes(survey: Survey, plan: Plan) -> List<Change> {
     is_folder = entry is :folder
     if parents.has(path) and modded.get(path) is none | some(:folder) { continue }
 
-    kind: Kind = if survey.clean.get(path) == entry {
+    kind: Kind = if survey.clean.tree.get(path) == entry {
       :restored
     } else if modded.has(path) {
       :edited

@@ -68,7 +68,7 @@ fn Search.estimates(self, from: Text, keys: [(Text, Entry)]) -> List<Candidate> 
 // Returns the mod's path for each file that a copy lays at a path that the game has, by that path.
 fn Search.laid_by(self, candidate: Candidate, leaves: [Text]) -> Map<Text, Text> {
   part = @mod.copy_onto(leaves, candidate.from, candidate.to, @spellings)
-  part.old_paths.filter((path, _) => part.tree[path] is not :folder and @spellings.game.has(path))
+  part.origins.filter((path, _) => part.tree[path] is not :folder and @spellings.game.has(path))
 }
 
 // Whether the mod's file is in place if it's laid at this path, which the game has.

@@ -2,8 +2,8 @@
 part proofs/copies
 
 import unicode
-import ./layers { Entry, Tree, fits_a_disk, is_folder }
-import ./letter_case { Respelled, Spellings }
+import ./layers { Entry, Tracked, Tree, fits_a_disk, is_folder }
+import ./letter_case { Spellings }
 
 // The game's folder that each of a mod's folders was copied onto, in the order that they were
 // chosen. A folder is written with its slash, and the top is empty.
@@ -60,35 +60,35 @@ pub spec fn lands_at(source: Text, from: Text, to: Text, path: Text) -> Bool {
 }
 
 // No two of its files or links are from the same path.
-pub spec fn lays_none_twice(layer: Respelled) -> Bool {
+pub spec fn lays_none_twice(layer: Tracked) -> Bool {
   every path, entry in layer.tree {
     every other, found in layer.tree {
       entry is :folder
         or found is :folder
         or other == path
-        or layer.old_path(other) != layer.old_path(path)
+        or layer.origin(other) != layer.origin(path)
     }
   }
 }
 
-spec fn is_copy_of(part: Respelled, mod: Tree, leaves: [Text], from: Text, to: Text) -> Bool {
+spec fn is_copy_of(part: Tracked, mod: Tree, leaves: [Text], from: Text, to: Text) -> Bool {
   every path, entry in part.tree {
     entry is :folder
-      or (leaves.has(part.old_path(path))
-        and mod.get(part.old_path(path)) == entry
-        and lands_at(part.old_path(path), from, to, path))
+      or (leaves.has(part.origin(path))
+        and mod.get(part.origin(path)) == entry
+        and lands_at(part.origin(path), from, to, path))
   }
 }
 
 // Returns these leaves of `from` as they'd be in `to`, with the folders above them, in the game's
-// case. `old_paths` has the mod's path for all but `to` and the folders above that.
+// case. `origins` has the mod's path for all but `to` and the folders above that.
 pub fn Unpacked.copy_onto(
   self,
   leaves: [Text],
   from: Text,
   to: Text,
   spellings: Spellings,
-) -> Respelled {
+) -> Tracked {
   claim is_copy_of(result, @tree, leaves, from, to) and lays_none_twice(result)
 
   var moved = Tree()
@@ -103,41 +103,41 @@ pub fn Unpacked.copy_onto(
 
   if not layers.is_well_formed(moved) { panic("nothing is inside a leaf") }
   respelled = spellings.respell(moved)
-  var old_paths = Map<Text, Text>()
+  var origins = Map<Text, Text>()
   for path, _ in respelled.tree {
     invariant every each, _ in respelled.tree {
       _rest.has(each)
-        or not respelled.old_path(each).starts_with(to)
-        or (old_paths.get(each) is some(source)
-          and is_moved(source, from, to, respelled.old_path(each)))
+        or not respelled.origin(each).starts_with(to)
+        or (origins.get(each) is some(source)
+          and is_moved(source, from, to, respelled.origin(each)))
     }
 
-    before = respelled.old_paths.get(path) else path
+    before = respelled.origins.get(path) else path
     if before.starts_with(to) {
       source = "{from}{before[to.size..]}"
-      prove is_moved(source, from, to, respelled.old_path(path))
-      old_paths[path] = source
+      prove is_moved(source, from, to, respelled.origin(path))
+      origins[path] = source
     }
   }
 
   spec spelled = respelled
-  part = Respelled { tree: respelled.tree, old_paths }
+  part = Tracked { tree: respelled.tree, origins }
   proof moved_files_land(part, spelled, moved, @tree, leaves, from, to)
   part
 }
 
 // Adds an entry of one copy, unless the layer has something else there or in place of its folder.
-fn add_if_free(edit layer: Respelled, part: Respelled, path: Text) {
+fn add_if_free(edit layer: Tracked, part: Tracked, path: Text) {
   claim if fits_a_disk(old layer.tree) { fits_a_disk(layer.tree) }
   claim identical(layer, old layer)
     or (not (old layer.tree).has(path)
       and layer.tree.has(path)
       and layer.tree.get(path) == part.tree.get(path)
-      and ((old layer.old_paths).has(path) or layer.old_path(path) == part.old_path(path))
+      and ((old layer.origins).has(path) or layer.origin(path) == part.origin(path))
       and every other: Text {
         other == path
           or (layer.tree.get(other) == (old layer.tree).get(other)
-            and layer.old_paths.get(other) == (old layer.old_paths).get(other))
+            and layer.origins.get(other) == (old layer.origins).get(other))
       })
 
   is_free = not layer.tree.has(path) and every at in 0..path.size {
@@ -146,32 +146,32 @@ fn add_if_free(edit layer: Respelled, part: Respelled, path: Text) {
 
   if not is_free { return }
   layer.tree[path] = part.tree[path]
-  if part.old_paths.get(path) is some(source) { layer.old_paths[path] = source }
+  if part.origins.get(path) is some(source) { layer.origins[path] = source }
 }
 
 // Each file or link in the layer is one of the mod's, just where a copy puts it, and none is there
 // twice.
-pub spec fn is_layer_of(layer: Respelled, mod: Tree, copies: Copies) -> Bool {
+pub spec fn is_layer_of(layer: Tracked, mod: Tree, copies: Copies) -> Bool {
   lays_none_twice(layer) and every path, entry in layer.tree {
     entry is :folder
-      or (mod.get(layer.old_path(path)) == entry and any from, to in copies {
-        is_left_in(layer.old_path(path), from, copies)
-          and lands_at(layer.old_path(path), from, to, path)
+      or (mod.get(layer.origin(path)) == entry and any from, to in copies {
+        is_left_in(layer.origin(path), from, copies)
+          and lands_at(layer.origin(path), from, to, path)
       })
   }
 }
 
 // Returns the one layer that the copies make. Each folder comes before what's in it.
-pub fn Unpacked.layer(self, copies: Copies, spellings: Spellings) -> Respelled {
+pub fn Unpacked.layer(self, copies: Copies, spellings: Spellings) -> Tracked {
   claim is_layer_of(result, @tree, copies) and fits_a_disk(result.tree)
 
-  var parts = Map<Text, Respelled>()
+  var parts = Map<Text, Tracked>()
   for from, to in copies {
     parts[from] = @copy_onto(@left_in(from, copies), from, to, spellings)
   }
 
   // Where copies clash, what agrees with the game is kept, and otherwise the earlier copy's.
-  var layer = Respelled { tree: Map(), old_paths: Map() }
+  var layer = Tracked { tree: Map() }
   for must_agree in [true, false] {
     invariant is_drawn_from(layer, parts)
 

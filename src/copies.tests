@@ -1,6 +1,6 @@
 import ./samples { tree }
 
-fn layer_of(game: Str, mod: Str, copies: [(Text, Text)]) -> Respelled {
+fn layer_of(game: Str, mod: Str, copies: [(Text, Text)]) -> Tracked {
   game_tree = tree(game)
   mod_tree = tree(mod)
   layer = Unpacked.of(mod_tree).layer(Map.of_pairs(copy copies), Spellings.of(game_tree))
@@ -18,8 +18,8 @@ test "a copy lays a folder's contents, and leaves out what's outside it" {
   found =
     layer_of("Data/Trees/", "readme=1 v2/a=1 v2/d/b=2 v2/empty/ v22/c=3", [("v2/", "Data/Trees/")])
   expect found.tree == tree("Data/Trees/a=1 Data/Trees/d/b=2 Data/Trees/empty/")
-  expect found.old_paths.get("Data/Trees/d/b") == "v2/d/b"
-  expect found.old_paths.get("Data/Trees/d") == "v2/d"
+  expect found.origins.get("Data/Trees/d/b") == "v2/d/b"
+  expect found.origins.get("Data/Trees/d") == "v2/d"
   expect layer_of("", "a=1", []).tree.is_empty()
 }
 
@@ -37,7 +37,7 @@ test "where copies clash, the one that agrees with the game is kept, or else the
   mod = "x/a=1 y/a=2"
   expect layer_of("a=1", mod, both).tree == tree("a=1")
   expect layer_of(each("a=2", "a=9", "a/", ""), mod, both).tree == tree("a=2")
-  expect layer_of("a=1", "x/a=1 y/a=1", both).old_paths.get("a") == "y/a"
+  expect layer_of("a=1", "x/a=1 y/a=1", both).origins.get("a") == "y/a"
 }
 
 test "a file and a folder clash too, and a folder that loses takes its contents" {
@@ -51,6 +51,6 @@ test "a file and a folder clash too, and a folder that loses takes its contents"
 test "names take the game's case, and can then clash" {
   found = layer_of("Data/Leaf=1", "x/data/LEAF=1 y/DATA/leaf=2 y/DATA/New=3", both)
   expect found.tree == tree("Data/Leaf=1 Data/New=3")
-  expect found.old_paths.get("Data/Leaf") == "x/data/LEAF"
+  expect found.origins.get("Data/Leaf") == "x/data/LEAF"
   expect layer_of("", "x/new=1 y/New=2", both).tree == tree("new=1 New=2")
 }

@@ -134,7 +134,7 @@ test "leaving mods out gives the layers for a library of just the other installe
     if with_all.order.has(index) { others.push(mod) }
   }
 
-  smaller = Survey(found.game, found.clean, others)
+  smaller = Survey(found.game, found.clean.tree, others)
   expected = planning.make_plan(smaller)
   expect order_by_name(found, plan) == order_by_name(smaller, expected)
   expect plan.personal == expected.personal

@@ -13,6 +13,12 @@ pub type Entry = folder | file(Contents) | link(target: Text)
 // Everything below a folder, by its path from there, such as Data/sword.dds.
 pub type Tree = Map<Text, Entry>
 
+// A tree that was made from another, by respelling its paths or by moving its folders. `origins`
+// has the path that each entry had there, by its new one, if the two differ.
+pub data Tracked { tree: Tree, origins: Map<Text, Text> = Map() }
+
+pub spec fn Tracked.origin(self, path: Text) -> Text { @origins.get(path) else path }
+
 pub spec fn is_inside(path: [u8], folder: [u8]) -> Bool {
   folder.size < path.size and path[folder.size] == '/' and path[..folder.size] == folder
 }

@@ -3,7 +3,7 @@
 part proofs/letter_case
 
 import unicode
-import ./layers { Entry, Tree, fits_a_disk, folder_of, is_folder, name_of, split }
+import ./layers { Entry, Tracked, Tree, fits_a_disk, folder_of, is_folder, name_of, split }
 
 // The game's names, by their folder and their case-folded form.
 pub type Spellings { pub readonly game: read Tree, names: Map<(Text, Text), Text> }
@@ -30,33 +30,35 @@ fn Spellings.name_in_game(self, folder: Str, name: Str) -> Text {
   @names.get((folder, unicode.fold_simple(name))) else name
 }
 
-// `old_paths` has the path that each entry had before, by its new one, if the two differ.
-pub data Respelled { tree: Tree, old_paths: Map<Text, Text> }
-
-pub spec fn Respelled.old_path(self, path: Text) -> Text { @old_paths.get(path) else path }
-
 // It has each of the original's files and links once, each of its folders, and nothing else, at
 // paths that differ only in case. A path that the game has is as it was.
-pub spec fn Respelled.is_from(self, original: Tree, game: Tree) -> Bool {
-  (every path, entry in @tree {
-    @is_respelled(path, entry, original) and every other, _ in @tree {
-      entry is :folder or other == path or @old_path(other) != @old_path(path)
+pub spec fn is_respelling(respelled: Tracked, original: Tree, game: Tree) -> Bool {
+  (every path, entry in respelled.tree {
+    is_respelled(respelled, path, entry, original) and every other, _ in respelled.tree {
+      entry is :folder or other == path or respelled.origin(other) != respelled.origin(path)
     }
   })
     and every before, entry in original {
-      any path, _ in @tree { @stands_for(path, before, entry, game) }
+      any path, _ in respelled.tree { stands_for(respelled, path, before, entry, game) }
     }
 }
 
-pub spec fn Respelled.is_respelled(self, path: Text, entry: Entry, original: Tree) -> Bool {
-  original.get(@old_path(path)) == entry and unicode.folded(@old_path(path)) == unicode.folded(path)
+pub spec fn is_respelled(respelled: Tracked, path: Text, entry: Entry, original: Tree) -> Bool {
+  original.get(respelled.origin(path)) == entry
+    and unicode.folded(respelled.origin(path)) == unicode.folded(path)
 }
 
 // One folder can stand for several.
-pub spec fn Respelled.stands_for(self, path: Text, before: Text, entry: Entry, game: Tree) -> Bool {
-  @tree.get(path) == entry
+pub spec fn stands_for(
+  respelled: Tracked,
+  path: Text,
+  before: Text,
+  entry: Entry,
+  game: Tree,
+) -> Bool {
+  respelled.tree.get(path) == entry
     and unicode.folded(path) == unicode.folded(before)
-    and (entry is :folder or @old_path(path) == before)
+    and (entry is :folder or respelled.origin(path) == before)
     and (path == before or not game.has(before))
 }
 
@@ -95,31 +97,31 @@ fn Spellings.place_for(
 }
 
 // Puts the entry at this path too, unless it's there already.
-fn Respelled.add(edit self, path: Text, old_path: Text, entry: Entry) {
-  claim if (old @tree).has(path) {
-    identical(self, old self)
+fn add_entry(edit respelled: Tracked, path: Text, origin: Text, entry: Entry) {
+  claim if (old respelled.tree).has(path) {
+    identical(respelled, old respelled)
   } else {
-    @extends(old self, path, old_path, entry)
+    extends(respelled, old respelled, path, origin, entry)
   }
 
-  if @tree.has(path) { return }
-  @tree[path] = entry
-  @old_paths[path] = old_path
+  if respelled.tree.has(path) { return }
+  respelled.tree[path] = entry
+  respelled.origins[path] = origin
 }
 
 // Returns the tree with its names spelled as the game spells them. Folders that then have the same
 // path become one. Of two files that would, only one does, so that neither is lost.
-pub fn Spellings.respell(self, tree: Tree) -> Respelled {
+pub fn Spellings.respell(self, tree: Tree) -> Tracked {
   proved require fits_a_disk(tree)
-  claim result.is_from(tree, @game) and fits_a_disk(result.tree)
+  claim is_respelling(result, tree, @game) and fits_a_disk(result.tree)
 
   // Each entry's old path is held for it until the end, in case there's no room at a better one.
-  var respelled = Respelled { tree, old_paths: Map() }, used = Set<Text>()
+  var respelled = Tracked { tree }, used = Set<Text>()
   var new_folders = Map<Text, Text>.of_pairs([("", "")])
   paths = tree.keys().sorted()
   prove every path: Text { paths.has(path) == tree.has(path) }
   for at, path in paths {
-    invariant respelled.is_on_track(tree, @game, used, paths[..at])
+    invariant is_on_track(respelled, tree, @game, used, paths[..at])
     invariant every from, to in new_folders {
       unicode.folded(from) == unicode.folded(to) and has_folder(respelled.tree, to)
     }
@@ -130,7 +132,7 @@ pub fn Spellings.respell(self, tree: Tree) -> Respelled {
 
     spec before = respelled
     spec used_before = used
-    respelled.add(place, path, entry)
+    add_entry(edit respelled, place, path, entry)
     used.add(place)
     used.extend(layers.folders_above(place))
     if entry is :folder { new_folders["{path}/"] = "{place}/" }

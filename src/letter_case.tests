@@ -1,6 +1,6 @@
 import ./samples { tree }
 
-fn respell(game: Str, mod: Str) -> Respelled {
+fn respell(game: Str, mod: Str) -> Tracked {
   game_tree = tree(game)
   Spellings.of(game_tree).respell(tree(mod))
 }
@@ -8,12 +8,11 @@ fn respell(game: Str, mod: Str) -> Respelled {
 test "names take the game's spelling, as far down as the game has them" {
   found = respell("Data/Épée=0", "data/éPÉE=1 data/New/File=1")
   expect found.tree == tree("Data/Épée=1 Data/New/File=1")
-  expect found.old_paths.get("Data/New/File") == "data/New/File"
+  expect found.origins.get("Data/New/File") == "data/New/File"
 }
 
 test "a name that the game has exactly is kept" {
-  expect respell("Data/a=0 data/b=0", "data/A=1")
-    == Respelled { tree: tree("data/A=1"), old_paths: Map() }
+  expect respell("Data/a=0 data/b=0", "data/A=1") == Tracked { tree: tree("data/A=1") }
 }
 
 test "two names that differ only in case stay apart" {
@@ -47,7 +46,7 @@ test "no entry is lost, and only case changes" (
   mod: List<(Spelling, Spelling)>,
 ) {
   found = respell(listing(game), listing(mod))
-  before = found.tree.map((path, entry) => (found.old_paths.get(path) else path, entry))
+  before = found.tree.map((path, entry) => (found.origins.get(path) else path, entry))
   original = tree(listing(mod))
   kept = Map.of(before, ((path, entry)) => ("{path}", entry))
   expect kept.size == before.size and kept.all((path, entry) => original.get(path) == entry)
@@ -56,7 +55,7 @@ test "no entry is lost, and only case changes" (
     expect kept.has(path) or is_merged
   }
 
-  expect found.old_paths.all((path, old_path) => path.equals_no_case_ascii(old_path))
+  expect found.origins.all((path, origin) => path.equals_no_case_ascii(origin))
   expect layers.is_well_formed(found.tree)
 }
 

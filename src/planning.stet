@@ -5,8 +5,8 @@ import ./choosing
 import ./copies { Unpacked }
 import ./detection { Mod, Verdict }
 import ./evidence { Evidence, Overwrite }
-import ./layers { Entry, Layer, Tree, fits_a_disk }
-import ./letter_case { Respelled, Spellings }
+import ./layers { Entry, Layer, Tracked, Tree, fits_a_disk }
+import ./letter_case { Spellings }
 import ./moves
 import ./ordering { Contradiction }
 
@@ -17,20 +17,17 @@ pub data Search { whole_mods: List<Mod>, verdicts: List<Verdict> }
 // What was found in the three folders that the player named. `library` has each mod as it's laid.
 pub type Survey {
   pub readonly game: Tree,
-  pub readonly clean: Tree,
+  pub readonly clean: Tracked,
   pub readonly library: List<Mod>,
-
-  // Where an entry is in the clean game's folder, if `clean` spells its path differently.
-  pub readonly clean_paths: Map<Text, Text> = Map(),
   pub readonly is_clean_respelled: Bool = false,
   pub readonly search: Search? = none,
 }
   claim fits_a_disk(@game)
-    and fits_a_disk(@clean)
+    and fits_a_disk(@clean.tree)
     and every mod in @library { fits_a_disk(mod.tree) }
   claim if @search is some(found) {
     found.verdicts.size == @library.size and every index, verdict in found.verdicts {
-      detection.is_right_anywhere(verdict, found.whole_mods, index, @clean, @game)
+      detection.is_right_anywhere(verdict, found.whole_mods, index, @clean.tree, @game)
     }
   }
 
@@ -41,9 +38,9 @@ pub fn Survey.whole_mods(self) -> [Mod] {
 // The game has a file from this mod that neither the clean game nor any other mod has.
 pub spec fn Survey.owns(self, index: Int, path: Text) -> Bool {
   if @search is some(found) {
-    detection.owns_anywhere(found.whole_mods, index, path, @clean, @game)
+    detection.owns_anywhere(found.whole_mods, index, path, @clean.tree, @game)
   } else {
-    detection.owns(@library, index, path, @clean, @game)
+    detection.owns(@library, index, path, @clean.tree, @game)
   }
 }
 
@@ -64,7 +61,7 @@ fn Survey.verdicts(self, left_out: Set<Text>) -> List<Verdict> {
   judged = if @search is some(found) {
     found.verdicts
   } else {
-    detection.judge(@library, @clean, @game)
+    detection.judge(@library, @clean.tree, @game)
   }
 
   List.filled_by(@library.size, index => {
@@ -73,14 +70,18 @@ fn Survey.verdicts(self, left_out: Set<Text>) -> List<Verdict> {
 }
 
 // It's the scanned mod, but for the case of its paths, and knows where each entry was scanned.
-pub spec fn is_respelling(mod: Mod, scanned: Mod, game: Tree) -> Bool {
+pub spec fn is_respelled_from(mod: Mod, scanned: Mod, game: Tree) -> Bool {
   mod.name == scanned.name
-    and Respelled { tree: mod.tree, old_paths: mod.library_paths }.is_from(scanned.tree, game)
+    and letter_case.is_respelling(
+      Tracked { tree: mod.tree, origins: mod.library_paths },
+      scanned.tree,
+      game,
+    )
 }
 
 // The same, for the clean game.
 pub spec fn Survey.has_respelled(self, scanned_clean: Tree) -> Bool {
-  Respelled { tree: @clean, old_paths: @clean_paths }.is_from(scanned_clean, @game)
+  letter_case.is_respelling(@clean, scanned_clean, @game)
 }
 
 // Spells the names in the clean game and in the mods as the game does.
@@ -88,28 +89,29 @@ pub fn Survey.new(take game: Tree, clean: Tree, take library: List<Mod>) -> Surv
   require layers.is_well_formed(game) and layers.is_well_formed(clean)
   require library.all(mod => layers.is_well_formed(mod.tree))
   claim result.game == old game and result.has_respelled(clean)
-  claim result.is_clean_respelled == (result.clean != clean) and result.search is none
-  claim result.library.size == old library.size
-    and every index, mod in result.library { is_respelling(mod, (old library)[index], result.game) }
+  claim result.is_clean_respelled == (result.clean.tree != clean) and result.search is none
+  claim result.library.size == old library.size and every index, mod in result.library {
+    is_respelled_from(mod, (old library)[index], result.game)
+  }
 
   spellings = Spellings.of(game)
   for edit mod in library {
     respelled = spellings.respell(mod.tree)
     mod.tree = respelled.tree
-    mod.library_paths = respelled.old_paths
+    mod.library_paths = respelled.origins
   }
 
   // A folder that only joins another has no old path, so it's the trees that are compared.
-  Respelled { tree, old_paths } = spellings.respell(clean)
-  is_clean_respelled = tree != clean
-  Survey { game, clean: tree, library, clean_paths: old_paths, is_clean_respelled }
+  respelled_clean = spellings.respell(clean)
+  is_clean_respelled = respelled_clean.tree != clean
+  Survey { game, clean: respelled_clean, library, is_clean_respelled }
 }
 
 // It's the layer that its copies make of the scanned mod.
 pub spec fn is_copied_from(mod: Mod, scanned: Mod) -> Bool {
   mod.name == scanned.name
     and copies.is_layer_of(
-      Respelled { tree: mod.tree, old_paths: mod.library_paths },
+      Tracked { tree: mod.tree, origins: mod.library_paths },
       scanned.tree,
       mod.copies,
     )
@@ -125,17 +127,17 @@ pub fn Survey.anywhere(take game: Tree, clean: Tree, library: [Mod]) -> Survey {
   claim every index in 0..library.size {
     every path: Text {
       result.owns(index, path)
-        == detection.owns_anywhere(library, index, path, result.clean, result.game)
+        == detection.owns_anywhere(library, index, path, result.clean.tree, result.game)
     }
   }
 
   at_top = Survey(game, clean, library)
   spellings = Spellings.of(at_top.game)
   proof respelling_keeps_owners(at_top, library, clean)
-  traces = detection.find_traces(at_top.library, at_top.clean, at_top.game)
+  traces = detection.find_traces(at_top.library, at_top.clean.tree, at_top.game)
   laid = List.filled_by(
     library.size,
-    index => lay_out(library[index], traces[index].own_files, at_top.clean, spellings),
+    index => lay_out(library[index], traces[index].own_files, at_top.clean.tree, spellings),
   )
   verdicts =
     List.filled_by(library.size, index => traces[index].verdict(laid[index].tree, at_top.game))
@@ -147,15 +149,15 @@ fn lay_out(mod: Mod, own_files: Set<Text>, clean: Tree, spellings: Spellings) ->
 
   unpacked = Unpacked.of(mod.tree)
   chosen = choosing.choose_copies(unpacked, own_files, clean, spellings)
-  Respelled { tree, old_paths } = unpacked.layer(chosen, spellings)
-  Mod { name: mod.name, tree, library_paths: old_paths, copies: chosen }
+  Tracked { tree, origins } = unpacked.layer(chosen, spellings)
+  Mod { name: mod.name, tree, library_paths: origins, copies: chosen }
 }
 
 // Respelling hides no file that's shared, and a mod keeps each file of its own.
 pub proof fn respelling_keeps_owners(survey: Survey, scanned: [Mod], scanned_clean: Tree) {
   require survey.has_respelled(scanned_clean)
   require survey.library.size == scanned.size
-    and every index, mod in survey.library { is_respelling(mod, scanned[index], survey.game) }
+    and every index, mod in survey.library { is_respelled_from(mod, scanned[index], survey.game) }
   claim every index, mod in survey.library {
     every path: Text {
       every entry: Entry {
@@ -167,9 +169,9 @@ pub proof fn respelling_keeps_owners(survey: Survey, scanned: [Mod], scanned_cle
 
   claim every path: Text {
     every entry: Entry {
-      detection.holds(survey.clean, path, entry, :same_folder)
+      detection.holds(survey.clean.tree, path, entry, :same_folder)
           == detection.holds(scanned_clean, path, entry, :same_folder)
-        and detection.holds(survey.clean, path, entry, :any_folder)
+        and detection.holds(survey.clean.tree, path, entry, :any_folder)
           == detection.holds(scanned_clean, path, entry, :any_folder)
     }
   }
@@ -177,7 +179,7 @@ pub proof fn respelling_keeps_owners(survey: Survey, scanned: [Mod], scanned_cle
   claim every index in 0..scanned.size {
     every path: Text {
       if detection.owns(scanned, index, path, scanned_clean, survey.game) {
-        detection.owns(survey.library, index, path, survey.clean, survey.game)
+        detection.owns(survey.library, index, path, survey.clean.tree, survey.game)
       }
     }
   }
@@ -194,18 +196,18 @@ pub data Plan {
 
 // The clean game and then these mods, as layers.
 pub spec fn Survey.stack(self, order: [Size]) -> [Layer] {
-  [Layer { entries: @clean }] + order.map(index => Layer { entries: @tree_of(index) })
+  [Layer { entries: @clean.tree }] + order.map(index => Layer { entries: @tree_of(index) })
 }
 
 spec fn Survey.tree_of(self, index: Int) -> Tree {
-  if 0 <= index < @library.size { @library[index].tree } else { @clean }
+  if 0 <= index < @library.size { @library[index].tree } else { @clean.tree }
 }
 
 // Returns the clean game with these mods laid over it in turn.
 pub fn Survey.modded(self, order: [Size]) -> Tree {
   claim every path: Text { result.get(path) == layers.laid(@stack(order), path) }
 
-  var tree = @clean
+  var tree = @clean.tree
   for at, index in order {
     invariant fits_a_disk(tree)
     invariant every path: Text { tree.get(path) == layers.laid(@stack(order[..at]), path) }
@@ -233,7 +235,7 @@ pub fn make_plan(survey: Survey, left_out: Set<Text> = Set()) -> Plan {
   claim every index in result.order {
     result.verdicts[index] is :installed(path)
       and if survey.game.get(path) is some(:file(contents)) and contents.size == 0 {
-        survey.clean.get(path) is some(:file(original)) and original.size > 0
+        survey.clean.tree.get(path) is some(:file(original)) and original.size > 0
       }
   }
 

@@ -103,7 +103,7 @@ test "a mod that spells a folder in two ways is found in both" {
 
 test "the layers reproduce any game" (clean: Sketch, game: Sketch, sketches: List<Sketch>) {
   library = sketches.map(sketch => Mod { name: "", tree: sketch.tree() })
-  plan = make_plan(Survey { game: game.tree(), clean: clean.tree(), library })
+  plan = make_plan(Survey(game.tree(), clean.tree(), library))
   mods = plan.order.map(index => Layer { entries: library[index].tree })
   expect layers.flatten([Layer { entries: clean.tree() }] + mods + [plan.personal]) == game.tree()
 }
@@ -118,7 +118,7 @@ test "a game that only had mods copied over it needs no last layer" (sketches: L
 
   turns = List<Size>.filled_by(library.size, index => index).sorted_by(index => sketches[index].1)
   game = layers.flatten(turns.map(index => Layer { entries: library[index].tree }))
-  plan = make_plan(Survey { game, clean: Map(), library })
+  plan = make_plan(Survey(game, Map(), library))
   expect plan.order.sorted() == turns.sorted() and plan.contradictions.is_empty()
   expect plan.personal == Layer { entries: Map() }
 }

@@ -61,7 +61,7 @@ fn links_in(place: Str, paths: [Text]) -> List<Text> {
 fn Report.unfollowed_links(edit self, links: FolderLinks) {
   // One in place of a clean folder hides that folder's files, wherever it leads.
   hiding = @survey.game.filter(
-    (path, entry) => entry is :link(_) and @survey.clean.get(path) is some(:folder)
+    (path, entry) => entry is :link(_) and @survey.clean.tree.get(path) is some(:folder)
   )
 
   var lines = Set.of(links.game + hiding.keys()).keys().sorted()
@@ -245,7 +245,7 @@ pub fn describe(
 ) -> Text {
   var report = Report { survey, plan, detail }
   report.line("Scanned folder: {size_of(survey.game)}")
-  report.line("Clean game: {size_of(survey.clean)}")
+  report.line("Clean game: {size_of(survey.clean.tree)}")
   if survey.is_clean_respelled {
     report.line("Names in the clean game were changed to the game's upper and lower case.")
   }

@@ -16,8 +16,8 @@ spec fn has_moved(moved: Tree, mod: Tree, leaves: [Text], from: Text, to: Text) 
 }
 
 proof fn moved_files_land(
-  part: Respelled,
-  respelled: Respelled,
+  part: Tracked,
+  respelled: Tracked,
   moved: Tree,
   mod: Tree,
   leaves: [Text],
@@ -26,46 +26,40 @@ proof fn moved_files_land(
 ) {
   require has_moved(moved, mod, leaves, from, to), identical(part.tree, respelled.tree)
   require lays_none_twice(respelled),
-    every path, entry in respelled.tree { respelled.is_respelled(path, entry, moved) }
+    every path, entry in respelled.tree { letter_case.is_respelled(respelled, path, entry, moved) }
   require every path, _ in respelled.tree {
-    not respelled.old_path(path).starts_with(to)
-      or is_moved(part.old_path(path), from, to, respelled.old_path(path))
+    not respelled.origin(path).starts_with(to)
+      or is_moved(part.origin(path), from, to, respelled.origin(path))
   }
 
   claim is_copy_of(part, mod, leaves, from, to) and lays_none_twice(part)
 
   prove every path, entry in respelled.tree {
-    entry is :folder
-      or respelled.old_path(path) == to.bytes + part.old_path(path).bytes[from.size..]
+    entry is :folder or respelled.origin(path) == to.bytes + part.origin(path).bytes[from.size..]
   }
 }
 
 // It's the part of the layer that the copy of `from` makes.
-spec fn is_part(part: Respelled, from: Text, mod: Tree, copies: Copies) -> Bool {
+spec fn is_part(part: Tracked, from: Text, mod: Tree, copies: Copies) -> Bool {
   lays_none_twice(part) and copies.get(from) is some(to) and every path, entry in part.tree {
     entry is :folder
-      or (mod.get(part.old_path(path)) == entry
-        and is_left_in(part.old_path(path), from, copies)
-        and lands_at(part.old_path(path), from, to, path))
+      or (mod.get(part.origin(path)) == entry
+        and is_left_in(part.origin(path), from, copies)
+        and lands_at(part.origin(path), from, to, path))
   }
 }
 
-spec fn is_drawn_from(layer: Respelled, parts: Map<Text, Respelled>) -> Bool {
+spec fn is_drawn_from(layer: Tracked, parts: Map<Text, Tracked>) -> Bool {
   fits_a_disk(layer.tree)
-    and (every path, _ in layer.old_paths { layer.tree.has(path) })
+    and (every path, _ in layer.origins { layer.tree.has(path) })
     and every path, entry in layer.tree {
       any _, part in parts {
-        part.tree.get(path) == entry and part.old_path(path) == layer.old_path(path)
+        part.tree.get(path) == entry and part.origin(path) == layer.origin(path)
       }
     }
 }
 
-proof fn parts_make_a_layer(
-  layer: Respelled,
-  parts: Map<Text, Respelled>,
-  mod: Tree,
-  copies: Copies,
-) {
+proof fn parts_make_a_layer(layer: Tracked, parts: Map<Text, Tracked>, mod: Tree, copies: Copies) {
   require is_drawn_from(layer, parts),
     every from, part in parts { is_part(part, from, mod, copies) }
   claim is_layer_of(layer, mod, copies)

@@ -8,17 +8,11 @@ proof fn folded_join(a: [u8], b: [u8]) {
   utf8_chars_join(a, b)
 }
 
-spec fn Respelled.extends(
-  self,
-  before: Respelled,
-  path: Text,
-  old_path: Text,
-  entry: Entry,
-) -> Bool {
-  @tree.get(path) == entry and @old_path(path) == old_path and every other: Text {
+spec fn extends(after: Tracked, before: Tracked, path: Text, origin: Text, entry: Entry) -> Bool {
+  after.tree.get(path) == entry and after.origin(path) == origin and every other: Text {
     other == path
-      or (@tree.get(other) == before.tree.get(other)
-        and @old_paths.get(other) == before.old_paths.get(other))
+      or (after.tree.get(other) == before.tree.get(other)
+        and after.origins.get(other) == before.origins.get(other))
   }
 }
 
@@ -28,32 +22,36 @@ spec fn has_folder(tree: Tree, folder: [u8]) -> Bool {
 }
 
 // It has all of the original, and a new path for some of what's done. `used` has the paths to keep.
-spec fn Respelled.is_on_track(
-  self,
+spec fn is_on_track(
+  respelled: Tracked,
   original: Tree,
   game: Tree,
   used: Set<Text>,
   done: [Text],
 ) -> Bool {
-  fits_a_disk(@tree)
-    and (every path, entry in original { @tree.get(path) == entry and @old_path(path) == path })
-    and (every path, entry in @tree { @is_respelled(path, entry, original) })
+  fits_a_disk(respelled.tree)
+    and (every path, entry in original {
+      respelled.tree.get(path) == entry and respelled.origin(path) == path
+    })
+    and (every path, entry in respelled.tree { is_respelled(respelled, path, entry, original) })
     and (every path in used {
-      @tree.has(path) and every above: Text { not layers.is_inside(path, above) or used.has(above) }
+      respelled.tree.has(path)
+        and every above: Text { not layers.is_inside(path, above) or used.has(above) }
     })
     and (every path in used {
-      @tree.get(path) is some(:folder)
-        or (done.has(@old_path(path))
-          and every other in used { other == path or @old_path(other) != @old_path(path) })
+      respelled.tree.get(path) is some(:folder)
+        or (done.has(respelled.origin(path)) and every other in used {
+          other == path or respelled.origin(other) != respelled.origin(path)
+        })
     })
     and every before, entry in original {
-      not done.has(before) or any path in used { @stands_for(path, before, entry, game) }
+      not done.has(before) or any path in used { stands_for(respelled, path, before, entry, game) }
     }
 }
 
 proof fn adding_stays_on_track(
-  before: Respelled,
-  after: Respelled,
+  before: Tracked,
+  after: Tracked,
   used_before: Set<Text>,
   used: Set<Text>,
   done: [Text],
@@ -62,7 +60,7 @@ proof fn adding_stays_on_track(
   from: Text,
   to: Text,
 ) {
-  require before.is_on_track(original, game, used_before, done), not done.has(from)
+  require is_on_track(before, original, game, used_before, done), not done.has(from)
   require unicode.folded(to) == unicode.folded(from)
   require original.get(from) is some(entry)
     and (to == from
@@ -72,46 +70,48 @@ proof fn adding_stays_on_track(
     and if before.tree.has(to) {
       identical(after, before)
     } else {
-      after.extends(before, to, from, entry)
+      extends(after, before, to, from, entry)
     }
 
   require every path: Text {
     used.has(path) == (used_before.has(path) or path == to or layers.is_inside(to, path))
   }
 
-  claim after.is_on_track(original, game, used, done + [from])
+  claim is_on_track(after, original, game, used, done + [from])
 
   prove every path, entry in before.tree {
-    after.tree.get(path) == entry and after.old_path(path) == before.old_path(path)
+    after.tree.get(path) == entry and after.origin(path) == before.origin(path)
   }
 
   prove every above: Text {
     if layers.is_inside(to, above) { before.tree.get(above) is some(:folder) }
   }
 
-  prove original.get(from) is some(entry) and after.stands_for(to, from, entry, game)
+  prove original.get(from) is some(entry) and stands_for(after, to, from, entry, game)
 }
 
 proof fn used_paths_suffice(
-  whole: Respelled,
-  kept: Respelled,
+  whole: Tracked,
+  kept: Tracked,
   used: Set<Text>,
   done: [Text],
   original: Tree,
   game: Tree,
 ) {
-  require whole.is_on_track(original, game, used, done),
+  require is_on_track(whole, original, game, used, done),
     every path, _ in original { done.has(path) }
-  require identical(kept.old_paths, whole.old_paths)
+  require identical(kept.origins, whole.origins)
   require every path: Text {
     kept.tree.get(path) == if used.has(path) { whole.tree.get(path) } else { none }
   }
 
-  claim kept.is_from(original, game) and fits_a_disk(kept.tree)
+  claim is_respelling(kept, original, game) and fits_a_disk(kept.tree)
 
   prove every before, entry in original {
     every path in used {
-      if whole.stands_for(path, before, entry, game) { kept.stands_for(path, before, entry, game) }
+      if stands_for(whole, path, before, entry, game) {
+        stands_for(kept, path, before, entry, game)
+      }
     }
   }
 }
