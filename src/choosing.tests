@@ -5,7 +5,7 @@ import ./samples { library_of, tree }
 fn chosen(clean: Str, game: Str, mod: Str, other: Str = "") -> List<Text> {
   game_tree = tree(game)
   library = library_of([mod, other])
-  own_files = detection.find_traces(library, tree(clean), game_tree)[0].own_files
+  own_files = detection.find_traces(library, tree(clean), game_tree, :anywhere)[0].own_files
   choose_copies(Unpacked.of(library[0].tree), own_files, tree(clean), Spellings.of(game_tree))
     .map((from, to) => "{from}>{to}")
 }

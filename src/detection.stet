@@ -18,9 +18,11 @@ pub type Verdict =
   | absent                     // The game has none of its files, or only ones that are no trace.
   | left_out                   // The player says that it isn't installed, whatever the game has.
 
-// Where a tree has to have a file, to have been able to put it in the game. The clean game is laid
-// as it is. But a mod may be unpacked a level off, and the player can have copied any of its
-// folders to any of the game's. With --anywhere, the clean game's files count in any folder too.
+// Where a mod may have been copied: whole onto the game's top, or with --anywhere, any of its
+// folders onto any of the game's.
+pub type Reach = at_top | anywhere
+
+// Where a tree has to have a file, to have been able to put it in the game.
 pub type Scope = same_folder | any_folder
 
 // Case is ignored. It isn't enough to compare respelled paths, since of two names in a mod that
@@ -66,14 +68,26 @@ spec fn is_merely_created(path: Text, entry: Entry, clean: Tree) -> Bool {
     and not (clean.get(path) is some(:file(original)) and original.size > 0)
 }
 
-// The game has a file from this mod that neither the clean game nor any other mod has.
-pub spec fn owns(library: [Mod], index: Int, path: Text, clean: Tree, game: Tree) -> Bool {
+// The game has a file from this mod that neither the clean game nor any other mod has. Whatever the
+// reach, another mod may be unpacked a level off, so its files count in any folder.
+pub spec fn owns(
+  library: [Mod],
+  index: Int,
+  path: Text,
+  clean: Tree,
+  game: Tree,
+  reach: Reach,
+) -> Bool {
   0 <= index < library.size
     and game.get(path) is some(entry)
     and entry is :file(_) | :link(_)
     and not is_merely_created(path, entry, clean)
-    and library[index].tree.get(path) == entry
-    and not holds(clean, path, entry, :same_folder)
+    and match reach {
+      :at_top =>
+        library[index].tree.get(path) == entry and not holds(clean, path, entry, :same_folder)
+      :anywhere => holds(library[index].tree, path, entry, :any_folder)
+        and not holds(clean, path, entry, :any_folder)
+    }
     and every other in 0..library.size {
       other == index or not holds(library[other].tree, path, entry, :any_folder)
     }
@@ -85,11 +99,12 @@ pub spec fn is_right(
   index: Int,
   clean: Tree,
   game: Tree,
+  reach: Reach,
 ) -> Bool {
   if verdict is :installed(path) {
-    owns(library, index, path, clean, game)
+    owns(library, index, path, clean, game, reach)
   } else {
-    every path: Text { not owns(library, index, path, clean, game) }
+    every path: Text { not owns(library, index, path, clean, game, reach) }
   }
 }
 
@@ -113,159 +128,120 @@ fn lookup_of(tree: Tree, scope: Scope) -> Lookup {
   lookup
 }
 
-// What can have put a file in the game.
-type Suppliers { library: [Mod], clean: read Tree, in_mods: List<Lookup>, in_clean: Lookup }
-  claim is_lookup_of(@in_clean, @clean, :same_folder)
-  claim @in_mods.size == @library.size and every index in 0..@library.size {
-    is_lookup_of(@in_mods[index], @library[index].tree, :any_folder)
-  }
-
-fn Suppliers.judge(self, index: Size, game: Tree) -> Verdict {
-  require index < @library.size
-  claim is_right(result, @library, index, @clean, game)
-
-  var verdict = Verdict.absent
-  mod = @library[index]
-  for path, entry in mod.tree {
-    if game.get(path) != entry or not can_be_trace(path, entry, @clean) { continue }
-    by_path = (Scope.same_folder.key(path), entry)
-    by_name = (Scope.any_folder.key(path), entry)
-
-    if @in_clean.has(by_path) { continue }
-    is_shared = any other in 0..@library.size { other != index and @in_mods[other].has(by_name) }
-    if not is_shared { return :installed(path) }
-    verdict = :uncertain
-  }
-
-  verdict
+proof fn lookup_finds(lookup: Lookup, tree: Tree, scope: Scope, path: Text, key: (Text, Entry)) {
+  require is_lookup_of(lookup, tree, scope), key.0 == scope.compared(path)
+  claim lookup.has(key) == holds(tree, path, key.1, scope)
 }
 
-// Returns a verdict for each mod.
-pub fn judge(library: [Mod], clean: Tree, game: Tree) -> List<Verdict> {
-  claim result.size == library.size
-  claim every index, verdict in result { is_right(verdict, library, index, clean, game) }
+// The positions of the mods that have each name and entry, in any folder.
+type Holders = Map<(Text, Entry), List<Size>>
 
-  in_mods = library.map(mod => lookup_of(mod.tree, :any_folder))
-  suppliers = Suppliers { library, clean, in_mods, in_clean: lookup_of(clean, :same_folder) }
-  List.filled_by(library.size, index => suppliers.judge(index, game))
-}
-
-// The game has a file that this mod has in some folder, and that nothing else has in any.
-pub spec fn owns_anywhere(library: [Mod], index: Int, path: Text, clean: Tree, game: Tree) -> Bool {
-  0 <= index < library.size
-    and game.get(path) is some(entry)
-    and entry is :file(_) | :link(_)
-    and not is_merely_created(path, entry, clean)
-    and holds(library[index].tree, path, entry, :any_folder)
-    and not holds(clean, path, entry, :any_folder)
-    and every other in 0..library.size {
-      other == index or not holds(library[other].tree, path, entry, :any_folder)
+spec fn are_holders_of(holders: Holders, library: [Mod]) -> Bool {
+  (every index, mod in library {
+    every path, entry in mod.tree {
+      any key, mods in holders {
+        key.0 == Scope.any_folder.compared(path) and key.1 == entry and mods.has(index)
+      }
+    }
+  })
+    and every key, mods in holders {
+      every index in mods {
+        index < library.size and any path, entry in library[index].tree {
+          key.0 == Scope.any_folder.compared(path) and key.1 == entry
+        }
+      }
     }
 }
 
-pub spec fn is_right_anywhere(
-  verdict: Verdict,
-  library: [Mod],
-  index: Int,
-  clean: Tree,
-  game: Tree,
-) -> Bool {
-  if verdict is :installed(path) {
-    owns_anywhere(library, index, path, clean, game)
-  } else {
-    every path: Text { not owns_anywhere(library, index, path, clean, game) }
-  }
-}
+fn find_holders(library: [Mod]) -> Holders {
+  claim are_holders_of(result, library)
 
-// What the game has of a mod, in any of its folders. `own_files` has paths in the game.
-pub data Traces { own_files: Set<Text> = Set(), shares_a_file: Bool = false }
-
-// Returns the positions of the mods that have each name and entry.
-fn find_holders(in_mods: [Lookup]) -> Map<(Text, Entry), List<Size>> {
-  claim every key: (Text, Entry) {
-    every index, lookup in in_mods {
-      if lookup.has(key) { result.get(key) is some(mods) and mods.has(index) }
+  var holders = Holders()
+  for index, mod in library {
+    for path, entry in mod.tree {
+      edit mods = holders.get_or_insert((Scope.any_folder.key(path), entry), [])
+      if mods.last() != index { mods.push(index) }
     }
-  }
-
-  claim every key, mods in result {
-    every index in mods { index < in_mods.size and in_mods[index].has(key) }
-  }
-
-  var holders = Map<(Text, Entry), List<Size>>()
-  for index, lookup in in_mods {
-    for key in lookup { holders.get_or_insert(key, []).push(index) }
   }
 
   holders
 }
 
-proof fn lookup_finds(lookup: Lookup, tree: Tree, path: Text, key: (Text, Entry)) {
-  require is_lookup_of(lookup, tree, :any_folder), key.0 == Scope.any_folder.compared(path)
-  claim lookup.has(key) == holds(tree, path, key.1, :any_folder)
+// These three are all that the reach changes about which files are found.
+table Reach.clean_scope(self) -> Scope {
+  :at_top   => :same_folder
+  :anywhere => :any_folder
 }
 
-// Returns each mod's traces, wherever in the game they are.
-pub fn find_traces(library: [Mod], clean: Tree, game: Tree) -> List<Traces> {
+// Whether a mod that has this name and entry in some folder can have put it at this path.
+fn Reach.allows(self, mod: Tree, path: Text, entry: Entry) -> Bool {
+  self is :anywhere or mod.get(path) == entry
+}
+
+// What a path in a mod has in common with each path in the game that it can have been copied to.
+fn Reach.key(self, path: Str) -> Text {
+  match self {
+    :at_top => path
+    :anywhere => Scope.any_folder.key(path)
+  }
+}
+
+// What the game has of a mod. `own_files` has paths in the game.
+pub data Traces { own_files: Set<Text> = Set(), only_shares: Bool = false }
+
+// Returns each mod's traces.
+pub fn find_traces(library: [Mod], clean: Tree, game: Tree, reach: Reach) -> List<Traces> {
   claim result.size == library.size
   claim every index, traces in result {
     every path: Text {
-      traces.own_files.has(path) == owns_anywhere(library, index, path, clean, game)
+      traces.own_files.has(path) == owns(library, index, path, clean, game, reach)
     }
   }
 
-  in_mods = library.map(mod => lookup_of(mod.tree, :any_folder))
-  in_clean = lookup_of(clean, :any_folder)
-  holders = find_holders(in_mods)
+  holders = find_holders(library)
+  clean_scope = reach.clean_scope()
+  in_clean = lookup_of(clean, clean_scope)
 
   var own_files = List.filled(library.size, Set<Text>()), shared_files = Lookup()
   for path, entry in game {
     invariant own_files.size == library.size and every index, paths in own_files {
       every each: Text {
-        paths.has(each)
-          == (not _rest.has(each) and owns_anywhere(library, index, each, clean, game))
+        paths.has(each) == (not _rest.has(each) and owns(library, index, each, clean, game, reach))
       }
     }
 
-    if not can_be_trace(path, entry, clean) { continue }
-    key = (Scope.any_folder.key(path), entry)
-    proof lookup_finds(in_clean, clean, path, key)
-    prove every index, mod in library {
-      in_mods[index].has(key) == holds(mod.tree, path, entry, :any_folder)
-    } by {
-      lookup_finds(in_mods[index], mod.tree, path, key)
-    }
+    // Most of the game is just as it was, and needn't have its case folded.
+    if clean.get(path) == entry or not can_be_trace(path, entry, clean) { continue }
+    mods = holders.get((Scope.any_folder.key(path), entry)) else continue
+    clean_key = (clean_scope.key(path), entry)
+    proof lookup_finds(in_clean, clean, clean_scope, path, clean_key)
+    if in_clean.has(clean_key) { continue }
 
-    if in_clean.has(key) { continue }
-    mods = holders.get(key) else continue
     first = mods[0]
-    is_own = mods.all(mod => mod == first)
-    prove every index in 0..library.size { mods.has(index) == in_mods[index].has(key) }
-    prove if is_own { owns_anywhere(library, first, path, clean, game) }
-    prove every index in 0..library.size {
-      owns_anywhere(library, index, path, clean, game) == (is_own and index == first)
+    if mods.any(mod => mod != first) {
+      shared_files.add((reach.key(path), entry))
+    } else if reach.allows(library[first].tree, path, entry) {
+      own_files[first].add(path)
     }
-
-    if is_own { own_files[first].add(path) } else { shared_files.add(key) }
   }
 
   List.filled_by(library.size, index => Traces {
     own_files: own_files[index],
-    shares_a_file: in_mods[index].any(key => shared_files.has(key)),
+    only_shares: own_files[index].is_empty()
+      and library[index].tree.any((path, entry) => shared_files.has((reach.key(path), entry))),
   })
 }
 
-// An installed mod is recognized by the first of its own files that `layer` has in place, or by
-// the first of them all if it has none in place.
-pub fn Traces.verdict(self, layer: Tree, game: Tree) -> Verdict {
+// At the top, a mod is recognized by the first of its own files in its layer. Anywhere, it's by the
+// first path that the layer has in place, or by the first of them all if it has none in place.
+pub fn Traces.verdict(self, layer: Tree, game: Tree, reach: Reach) -> Verdict {
   claim if result is :installed(path) { @own_files.has(path) } else { @own_files.is_empty() }
 
   paths = @own_files.keys()
-  if paths.min_by(path => (layer.get(path) != game.get(path), path[..])) is some(first) {
-    :installed(first)
-  } else if @shares_a_file {
-    :uncertain
-  } else {
-    :absent
+  first = match reach {
+    :at_top => paths.min_by(path => layer.position(path) else panic("it's the whole mod"))
+    :anywhere => paths.min_by(path => (layer.get(path) != game.get(path), path[..]))
   }
+
+  if first is some(path) { :installed(path) } else if @only_shares { :uncertain } else { :absent }
 }

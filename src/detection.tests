@@ -1,8 +1,12 @@
 import ./samples { Sketch, Spot, library_of, tree }
 
-fn verdicts(clean: Str, game: Str, mods: [Str]) -> List<Verdict> {
-  library = library_of(mods)
-  judge(library, tree(clean), tree(game))
+fn judge(library: [Mod], clean: Tree, game: Tree, reach: Reach) -> List<Verdict> {
+  traces = find_traces(library, clean, game, reach)
+  List.filled_by(library.size, index => traces[index].verdict(library[index].tree, game, reach))
+}
+
+fn verdicts(clean: Str, game: Str, mods: [Str], reach: Reach = :at_top) -> List<Verdict> {
+  judge(library_of(mods), tree(clean), tree(game), reach)
 }
 
 test "one file of its own shows that a mod was installed" {
@@ -65,11 +69,11 @@ test "a mod that was never copied isn't called installed" (clean: Sketch, mods: 
     }
   }
 
-  found = judge(library, clean.tree(), game)
-  traces = find_traces(library, clean.tree(), game)
-  for index, mod in mods {
-    expect mod.copied_to is not none or found[index] is not :installed(_)
-    expect mod.copied_to is not none or traces[index].own_files.is_empty()
+  for reach in Reach.all {
+    found = judge(library, clean.tree(), game, reach)
+    for index, mod in mods {
+      expect mod.copied_to is not none or found[index] is not :installed(_)
+    }
   }
 }
 
@@ -86,41 +90,42 @@ test "a game that only wrote empty files, and blanked none, has no trace of any 
   }
 
   library = mods.map(mod => Mod { name: "", tree: mod.tree() })
-  expect judge(library, clean.tree(), game).all(verdict => verdict is :absent)
-  expect find_traces(library, clean.tree(), game).all(traces => traces == Traces {})
-}
-
-fn verdicts_anywhere(clean: Str, game: Str, mods: [Str]) -> List<Verdict> {
-  library = library_of(mods)
-  find_traces(library, tree(clean), tree(game)).map(traces => traces.verdict(Map(), tree(game)))
+  for reach in Reach.all {
+    expect judge(library, clean.tree(), game, reach).all(verdict => verdict is :absent)
+    expect find_traces(library, clean.tree(), game, reach).all(traces => traces == Traces {})
+  }
 }
 
 test "anywhere, a file is a mod's own in any folder and any case, but under its name" {
-  expect verdicts_anywhere("", "Data/a=1", ["v2/A=1 v3/a=1", "b=1", "a=2"])
+  expect verdicts("", "Data/a=1", ["v2/A=1 v3/a=1", "b=1", "a=2"], :anywhere)
     == [:installed("Data/a"), :absent, :absent]
-  expect verdicts_anywhere("", "d/start>a", ["start>a", "start>b"])
+  expect verdicts("", "d/start>a", ["start>a", "start>b"], :anywhere)
     == [:installed("d/start"), :absent]
 }
 
 test "anywhere, a mod whose found files are all in other mods too is only sharing" {
-  expect verdicts_anywhere("", "d/lib=1 d/a=1", ["x/LIB=1 a=1", "lib=1 b=1", "b=1"])
+  expect verdicts("", "d/lib=1 d/a=1", ["x/LIB=1 a=1", "lib=1 b=1", "b=1"], :anywhere)
     == [:installed("d/a"), :uncertain, :absent]
 }
 
 test "anywhere, a file that the clean game has in any folder is no trace" {
-  expect verdicts_anywhere("d/A=1", each("d/A=1 a=1", "a=1"), ["a=1"]) == [:absent]
-  expect verdicts_anywhere("d/a=1", "a=1", ["a=1", "a=1"]) == [:absent, :absent]
+  expect verdicts("d/A=1", each("d/A=1 a=1", "a=1"), ["a=1"], :anywhere) == [:absent]
+  expect verdicts("d/a=1", "a=1", ["a=1", "a=1"], :anywhere) == [:absent, :absent]
 }
 
 test "anywhere, an empty file shows a mod only where it blanks a clean file" {
-  expect verdicts_anywhere("d/a=0", "a= d/a=", ["a="]) == [:installed("d/a")]
-  expect verdicts_anywhere("d/a=0", "d/a=", ["a=", "e/a="]) == [:uncertain, :uncertain]
-  expect verdicts_anywhere("d/a=0", "a= d/a=0", ["a="]) == [:absent]
+  expect verdicts("d/a=0", "a= d/a=", ["a="], :anywhere) == [:installed("d/a")]
+  expect verdicts("d/a=0", "d/a=", ["a=", "e/a="], :anywhere) == [:uncertain, :uncertain]
+  expect verdicts("d/a=0", "a= d/a=0", ["a="], :anywhere) == [:absent]
 }
 
-test "a mod is recognized by its first own file in place" {
+test "anywhere, a mod is recognized by its first own file in place" {
   traces = Traces { own_files: Set.of(["d", "c", "a", "b"]) }
   game = tree("a=1 b=1 c=1 d=1")
-  expect traces.verdict(tree("d=1 c=1 b=2"), game) == :installed("c")
-  expect traces.verdict(Map(), game) == :installed("a")
+  expect traces.verdict(tree("d=1 c=1 b=2"), game, :anywhere) == :installed("c")
+  expect traces.verdict(Map(), game, :anywhere) == :installed("a")
+}
+
+test "at the top, a mod is recognized by the first own file in its layer" {
+  expect verdicts("", "a=1 b=1 c=1", ["d=1 b=1 c=1 a=1"]) == [:installed("b")]
 }

@@ -27,7 +27,7 @@ pub type Survey {
     and every mod in @library { fits_a_disk(mod.tree) }
   claim if @search is some(found) {
     found.verdicts.size == @library.size and every index, verdict in found.verdicts {
-      detection.is_right_anywhere(verdict, found.whole_mods, index, @clean.tree, @game)
+      detection.is_right(verdict, found.whole_mods, index, @clean.tree, @game, :anywhere)
     }
   }
 
@@ -38,9 +38,9 @@ pub fn Survey.whole_mods(self) -> [Mod] {
 // The game has a file from this mod that neither the clean game nor any other mod has.
 pub spec fn Survey.owns(self, index: Int, path: Text) -> Bool {
   if @search is some(found) {
-    detection.owns_anywhere(found.whole_mods, index, path, @clean.tree, @game)
+    detection.owns(found.whole_mods, index, path, @clean.tree, @game, :anywhere)
   } else {
-    detection.owns(@library, index, path, @clean.tree, @game)
+    detection.owns(@library, index, path, @clean.tree, @game, :at_top)
   }
 }
 
@@ -61,7 +61,11 @@ fn Survey.verdicts(self, left_out: Set<Text>) -> List<Verdict> {
   judged = if @search is some(found) {
     found.verdicts
   } else {
-    detection.judge(@library, @clean.tree, @game)
+    traces = detection.find_traces(@library, @clean.tree, @game, :at_top)
+    List.filled_by(
+      @library.size,
+      index => traces[index].verdict(@library[index].tree, @game, :at_top),
+    )
   }
 
   List.filled_by(@library.size, index => {
@@ -127,20 +131,22 @@ pub fn Survey.anywhere(take game: Tree, clean: Tree, library: [Mod]) -> Survey {
   claim every index in 0..library.size {
     every path: Text {
       result.owns(index, path)
-        == detection.owns_anywhere(library, index, path, result.clean.tree, result.game)
+        == detection.owns(library, index, path, result.clean.tree, result.game, :anywhere)
     }
   }
 
   at_top = Survey(game, clean, library)
   spellings = Spellings.of(at_top.game)
   proof respelling_keeps_owners(at_top, library, clean)
-  traces = detection.find_traces(at_top.library, at_top.clean.tree, at_top.game)
+  traces = detection.find_traces(at_top.library, at_top.clean.tree, at_top.game, :anywhere)
   laid = List.filled_by(
     library.size,
     index => lay_out(library[index], traces[index].own_files, at_top.clean.tree, spellings),
   )
-  verdicts =
-    List.filled_by(library.size, index => traces[index].verdict(laid[index].tree, at_top.game))
+  verdicts = List.filled_by(
+    library.size,
+    index => traces[index].verdict(laid[index].tree, at_top.game, :anywhere),
+  )
   Survey { ..at_top, library: laid, search: Search { whole_mods: at_top.library, verdicts } }
 }
 
@@ -178,8 +184,8 @@ pub proof fn respelling_keeps_owners(survey: Survey, scanned: [Mod], scanned_cle
 
   claim every index in 0..scanned.size {
     every path: Text {
-      if detection.owns(scanned, index, path, scanned_clean, survey.game) {
-        detection.owns(survey.library, index, path, survey.clean.tree, survey.game)
+      if detection.owns(scanned, index, path, scanned_clean, survey.game, :at_top) {
+        detection.owns(survey.library, index, path, survey.clean.tree, survey.game, :at_top)
       }
     }
   }
