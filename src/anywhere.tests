@@ -3,8 +3,9 @@
 import random
 import ./detection { Mod, Verdict }
 import ./layers { Entry, Layer, Tree }
-import ./planning { Survey }
+import ./planning
 import ./samples { file, tree }
+import ./surveying { Survey }
 
 type Names = List<Text>
 type Folder = Map<Names, Entry>

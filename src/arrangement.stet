@@ -2,8 +2,9 @@
 import json { Json }
 import ./detection { Mod }
 import ./layers { Entry, Tree }
-import ./planning { Plan, Survey }
+import ./planning { Plan }
 import ./saving { Item, Original }
+import ./surveying { Survey }
 
 pub const clean_folder = "clean"
 pub const mods_folder = "mods"

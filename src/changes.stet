@@ -1,6 +1,7 @@
 // Says what the last layer does, with whatever is known about where its files came from.
 import ./layers { Contents, Entry }
-import ./planning { Plan, Survey }
+import ./planning { Plan }
+import ./surveying { Survey }
 
 pub type Kind =
   | edited

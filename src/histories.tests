@@ -3,9 +3,10 @@
 // overwrites.
 import ./detection { Mod }
 import ./layers { Entry, Tree }
-import ./planning { Plan, Survey }
+import ./planning { Plan }
 import ./report
 import ./samples { Sketch, Spot, every_move, every_order, file, survey, no_links }
+import ./surveying { Survey }
 
 fn delete(edit folder: Tree, path: Str) {
   folder.retain((each, _) => each != path and not each.starts_with("{path}/"))

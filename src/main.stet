@@ -5,11 +5,12 @@ import io
 import sockets
 import system
 import ./arrangement
-import ./planning { Survey }
+import ./planning
 import ./rebuilding
 import ./report { FolderLinks }
 import ./saving
 import ./scanning { Library }
+import ./surveying { Survey }
 
 // Nothing is written but a new folder, at a place that's outside each folder that it's made from.
 claim never uses files except [files.read, saving.save_new_folder]

@@ -1,3 +1,4 @@
+import ./detection { Mod }
 import ./samples { Sketch, library_of, survey, tree }
 
 test "mods, their order and the player's changes are told apart" {
@@ -127,7 +128,7 @@ test "a game that only had mods copied over it needs no last layer" (sketches: L
 // them.
 data Casing { is_upper: [Bool; 3] }
 
-fn Casing.spell(self, original: Tree) -> Tree {
+fn Casing.spell(self, original: layers.Tree) -> layers.Tree {
   Map.of_pairs(original.map((path, entry) => {
     var spelled = "{path}"
     for at, letter in ["a", "b", "c"] {

@@ -5,7 +5,8 @@ import ./changes { Change }
 import ./copies
 import ./evidence { Overwrite }
 import ./layers { Entry, Tree }
-import ./planning { Plan, Survey }
+import ./planning { Plan }
+import ./surveying { Survey }
 
 // How much of a long list is shown. Installed mods and contradictions are never left out.
 pub table Detail | max_items: Size | max_examples: Size {

@@ -1,5 +1,6 @@
 import ./detection { Mod }
 import ./samples { Sketch, no_links, survey, tree }
+import ./surveying { Survey }
 
 fn links_of(found: Survey, detail: Detail, links: FolderLinks = no_links) -> List<Text> {
   samples.listed_links(describe(found, planning.make_plan(found), [], links, detail))

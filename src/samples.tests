@@ -4,9 +4,9 @@ import io
 import ./detection { Mod }
 import ./evidence { Overwrite }
 import ./layers { Contents, Entry, Tree }
-import ./planning { Survey }
 import ./report { FolderLinks }
 import ./scanning
+import ./surveying { Survey }
 
 pub const no_links = FolderLinks { game: [], clean: [], mods: [] }
 
