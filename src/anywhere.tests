@@ -1,10 +1,10 @@
 // Compares --anywhere with a model that tries each of a mod's folders on each of the game's, and
 // makes the whole layer every time. It writes a path as a list of names.
 import random
-import ./detection { Mod, Verdict }
 import ./layers { Entry, Layer, Tree }
 import ./planning
-import ./samples { file, tree }
+import ./samples { file }
+import ./scanning { Scan, ScannedMod }
 import ./surveying { Survey }
 
 type Names = List<Text>
@@ -196,8 +196,8 @@ fn play(edit rng: random.Rng) -> Modded {
 
 fn Modded.survey(self) -> Survey {
   library =
-    List.filled_by(@mods.size, index => Mod { name: "{index}", tree: as_tree(@mods[index]) })
-  Survey.anywhere(as_tree(@game), as_tree(@clean), library)
+    List.filled_by(@mods.size, index => ScannedMod { name: "{index}", tree: as_tree(@mods[index]) })
+  Survey(Scan { game: as_tree(@game), clean: as_tree(@clean), library }, :anywhere)
 }
 
 // The model doesn't say which of two such files takes the game's spelling. letter_case.tests does.
@@ -234,7 +234,7 @@ test "the verdicts, the copies and the layers agree with trying every copy" (see
     layer = layer_of(mod, moves, game)
     expect survey.library[index].copies.map((from, to) => "{from}>{to}")
       == moves.map(move => "{slashed(move.from)}>{slashed(move.to)}")
-    expect survey.library[index].tree == as_tree(layer)
+    expect survey.library[index].layer.tree == as_tree(layer)
     if in_place(layer, game).intersection(own).keys().map(path => path.join("/")).min()
         is some(first) {
       expect plan.verdicts[index] == :installed(first)
@@ -249,21 +249,21 @@ test "the layers give the game back, and all that's in a mod's can be found to b
   modded = play(edit rng)
   survey = modded.survey()
   plan = planning.make_plan(survey)
-  mods = plan.order.map(index => Layer { entries: survey.library[index].tree })
+  mods = plan.order.map(index => Layer { entries: survey.library[index].layer.tree })
   expect layers.flatten([Layer { entries: survey.clean.tree }] + mods + [plan.personal])
     == as_tree(modded.game)
 
   for index, mod in survey.library {
-    paths = mod.tree.keys()
+    paths = mod.layer.tree.keys()
     for at, path in paths {
       expect layers.folders_above(path).all(above => paths[..at].has(above))
-      holder = if mod.library_paths.get(path) is some(source) {
+      holder = if mod.layer.origins.get(path) is some(source) {
         as_tree(modded.mods[index]).get(source)
       } else {
         survey.game.get(path)
       }
 
-      expect holder == mod.tree[path]
+      expect holder == mod.layer.tree[path]
     }
   }
 }
@@ -280,7 +280,7 @@ table Place | path: Str {
 const stock = "Data/game=0 Engine/core=0"
 
 fn survey_of(game: Str, mod: Str) -> Survey {
-  Survey.anywhere(tree("{stock} {game}"), tree(stock), [Mod { name: "", tree: tree(mod) }])
+  samples.survey(stock, "{stock} {game}", [mod], :anywhere)
 }
 
 test "wherever each of a mod's folders was copied, nothing is put down to the player" (
@@ -315,7 +315,7 @@ test "a mod's folder stays where the game has any of its paths, whatever is in a
     }
   }
 
-  layer = survey_of(game, mod).library[0].tree
+  layer = survey_of(game, mod).library[0].layer.tree
   for at, (_, fates) in folders {
     expect layer.has("Data/d{at}") == fates.any(fate => fate is not :deleted)
   }

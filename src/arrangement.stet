@@ -1,10 +1,9 @@
 // The layout of the folder that applying a plan writes.
 import json { Json }
-import ./detection { Mod }
-import ./layers { Entry, Tree }
+import ./layers { Entry, Tracked, Tree }
 import ./planning { Plan }
 import ./saving { Item, Original }
-import ./surveying { Survey }
+import ./surveying { LaidMod, Survey }
 
 pub const clean_folder = "clean"
 pub const mods_folder = "mods"
@@ -56,7 +55,7 @@ spec fn is_in_layer(item: Item, folder: [u8], tree: Tree) -> Bool {
   is_folder(item, folder) or any path, entry in tree { is_copy(item, folder, path, entry) }
 }
 
-spec fn folder_of(mod: Mod) -> [u8] { mods_folder.bytes + ['/'] + mod.name }
+spec fn folder_of(mod: LaidMod) -> [u8] { mods_folder.bytes + ['/'] + mod.name }
 
 // The text is JSON for the names of the plan's mods, in its order, and for just its deletions.
 spec fn is_manifest_of(text: [u8], survey: Survey, plan: Plan) -> Bool {
@@ -95,15 +94,15 @@ pub spec fn lacks_mod(items: [Item], name: Text) -> Bool {
   every item in items { item.path != mods_folder.bytes + ['/'] + name }
 }
 
-spec fn has_mods(items: [Item], library: [Mod], order: [Size]) -> Bool {
+spec fn has_mods(items: [Item], library: [LaidMod], order: [Size]) -> Bool {
   every index in order {
-    index < library.size and has_layer(items, folder_of(library[index]), library[index].tree)
+    index < library.size and has_layer(items, folder_of(library[index]), library[index].layer.tree)
   }
 }
 
-spec fn is_in_mods(item: Item, library: [Mod], order: [Size]) -> Bool {
+spec fn is_in_mods(item: Item, library: [LaidMod], order: [Size]) -> Bool {
   any index in order {
-    index < library.size and is_in_layer(item, folder_of(library[index]), library[index].tree)
+    index < library.size and is_in_layer(item, folder_of(library[index]), library[index].layer.tree)
   }
 }
 
@@ -118,27 +117,19 @@ fn folder_like(path: Str, source: Source) -> Item {
   Item { path, filling: :copy_of(Original { source: source.position(), path: "", entry: :folder }) }
 }
 
-// Adds `folder`, with a copy of `tree`. `origins` says where an entry is in `source`, if it has
-// another path there. What the game still has is copied from there instead, so that it keeps the
-// permissions and the time that it had in the game.
-fn add_layer(
-  edit items: List<Item>,
-  folder: Str,
-  tree: Tree,
-  game: Tree,
-  source: Source,
-  origins: Map<Text, Text> = Map(),
-) {
+// Adds `folder`, with a copy of a layer whose origins are in `source`. What the game still has is
+// copied from there instead, so that it keeps the permissions and the time that it had in the game.
+fn add_layer(edit items: List<Item>, folder: Str, layer: Tracked, game: Tree, source: Source) {
   claim items.size > old items.size and every at, item in old items { items[at] == item }
-  claim has_layer(items, folder, tree)
-  claim every at in old items.size..items.size { is_in_layer(items[at], folder, tree) }
+  claim has_layer(items, folder, layer.tree)
+  claim every at in old items.size..items.size { is_in_layer(items[at], folder, layer.tree) }
 
   items.push(folder_like(folder, source))
-  for path, entry in tree {
+  for path, entry in layer.tree {
     original = if game.get(path) == entry {
       Original { source: Source.game.position(), path, entry }
     } else {
-      Original { source: source.position(), path: origins.get(path) else path, entry }
+      Original { source: source.position(), path: layer.origins.get(path) else path, entry }
     }
 
     items.push(Item { path: "{folder}/{path}", filling: :copy_of(original) })
@@ -167,7 +158,7 @@ pub fn list_items(survey: Survey, plan: Plan, report: Str) -> List<Item> {
     folder_like(mods_folder, :library),
   ]
 
-  add_layer(edit items, clean_folder, survey.clean.tree, survey.game, :clean, survey.clean.origins)
+  add_layer(edit items, clean_folder, survey.clean, survey.game, :clean)
   for done, index in plan.order {
     invariant has_layer(items, clean_folder, survey.clean.tree)
     invariant has_mods(items, survey.library, plan.order[..done])
@@ -178,9 +169,10 @@ pub fn list_items(survey: Survey, plan: Plan, report: Str) -> List<Item> {
 
     mod = survey.library[index]
     folder = "{mods_folder}/{mod.name}"
-    add_layer(edit items, folder, mod.tree, survey.game, :mod(index), mod.library_paths)
+    add_layer(edit items, folder, mod.layer, survey.game, :mod(index))
   }
 
-  add_layer(edit items, personal_folder, plan.personal.entries, survey.game, :game)
+  personal = Tracked { tree: plan.personal.entries }
+  add_layer(edit items, personal_folder, personal, survey.game, :game)
   items
 }

@@ -29,8 +29,8 @@ fn find_twins(survey: Survey, plan: Plan) -> Map<Contents, List<Twin>> {
     if entry is :file(contents) and contents.size > 0 { twins[contents] = [] }
   }
 
-  for index, mod in survey.whole_mods() {
-    for path, entry in mod.tree {
+  for index, whole in survey.whole_mods {
+    for path, entry in whole {
       :file(contents) = entry else continue
       if edit twins.get(contents) is some(found) { found.push(Twin { mod: index, path }) }
     }
@@ -43,7 +43,7 @@ fn find_twins(survey: Survey, plan: Plan) -> Map<Contents, List<Twin>> {
 fn find_suppliers(survey: Survey, plan: Plan) -> Map<Text, Size> {
   var suppliers = Map<Text, Size>()
   for index in plan.order {
-    for path, entry in survey.library[index].tree {
+    for path, entry in survey.library[index].layer.tree {
       is_changed = plan.personal.entries.has(path) or plan.personal.deleted.has(path)
       if is_changed and entry is not :folder { suppliers[path] = index }
     }

@@ -1,12 +1,12 @@
 import ./detection
-import ./samples { library_of, tree }
+import ./samples { tree }
 
 // Returns the copies of `mod`, each as FROM>TO. What's in `other`, a second mod, isn't its own.
 fn chosen(clean: Str, game: Str, mod: Str, other: Str = "") -> List<Text> {
   game_tree = tree(game)
-  library = library_of([mod, other])
+  library = [tree(mod), tree(other)]
   own_files = detection.find_traces(library, tree(clean), game_tree, :anywhere)[0].own_files
-  choose_copies(Unpacked.of(library[0].tree), own_files, tree(clean), Spellings.of(game_tree))
+  choose_copies(Unpacked.of(library[0]), own_files, tree(clean), Spellings.of(game_tree))
     .map((from, to) => "{from}>{to}")
 }
 

@@ -1,16 +1,6 @@
-// Decides which of the library's mods were installed.
+// Decides which of the library's mods were installed. Each mod is given as its whole tree.
 import unicode
-import ./copies { Copies }
 import ./layers { Entry, Tree }
-
-// `library_paths` says where an entry is in the mod's folder, if `tree` has it at another path.
-// That's so if it was respelled, or if `copies` took it elsewhere.
-pub data Mod {
-  name: Text,
-  tree: Tree,
-  library_paths: Map<Text, Text> = Map(),
-  copies: Copies = copies.top_to_top(),
-}
 
 pub type Verdict =
   | installed(own_file: Text)  // The game has this file, and only this mod can have put it there.
@@ -71,7 +61,7 @@ spec fn is_merely_created(path: Text, entry: Entry, clean: Tree) -> Bool {
 // The game has a file from this mod that neither the clean game nor any other mod has. Whatever the
 // reach, another mod may be unpacked a level off, so its files count in any folder.
 pub spec fn owns(
-  library: [Mod],
+  library: [Tree],
   index: Int,
   path: Text,
   clean: Tree,
@@ -83,19 +73,18 @@ pub spec fn owns(
     and entry is :file(_) | :link(_)
     and not is_merely_created(path, entry, clean)
     and match reach {
-      :at_top =>
-        library[index].tree.get(path) == entry and not holds(clean, path, entry, :same_folder)
-      :anywhere => holds(library[index].tree, path, entry, :any_folder)
+      :at_top => library[index].get(path) == entry and not holds(clean, path, entry, :same_folder)
+      :anywhere => holds(library[index], path, entry, :any_folder)
         and not holds(clean, path, entry, :any_folder)
     }
     and every other in 0..library.size {
-      other == index or not holds(library[other].tree, path, entry, :any_folder)
+      other == index or not holds(library[other], path, entry, :any_folder)
     }
 }
 
 pub spec fn is_right(
   verdict: Verdict,
-  library: [Mod],
+  library: [Tree],
   index: Int,
   clean: Tree,
   game: Tree,
@@ -136,9 +125,9 @@ proof fn lookup_finds(lookup: Lookup, tree: Tree, scope: Scope, path: Text, key:
 // The positions of the mods that have each name and entry, in any folder.
 type Holders = Map<(Text, Entry), List<Size>>
 
-spec fn are_holders_of(holders: Holders, library: [Mod]) -> Bool {
+spec fn are_holders_of(holders: Holders, library: [Tree]) -> Bool {
   (every index, mod in library {
-    every path, entry in mod.tree {
+    every path, entry in mod {
       any key, mods in holders {
         key.0 == Scope.any_folder.compared(path) and key.1 == entry and mods.has(index)
       }
@@ -146,19 +135,19 @@ spec fn are_holders_of(holders: Holders, library: [Mod]) -> Bool {
   })
     and every key, mods in holders {
       every index in mods {
-        index < library.size and any path, entry in library[index].tree {
+        index < library.size and any path, entry in library[index] {
           key.0 == Scope.any_folder.compared(path) and key.1 == entry
         }
       }
     }
 }
 
-fn find_holders(library: [Mod]) -> Holders {
+fn find_holders(library: [Tree]) -> Holders {
   claim are_holders_of(result, library)
 
   var holders = Holders()
   for index, mod in library {
-    for path, entry in mod.tree {
+    for path, entry in mod {
       edit mods = holders.get_or_insert((Scope.any_folder.key(path), entry), [])
       if mods.last() != index { mods.push(index) }
     }
@@ -190,7 +179,7 @@ fn Reach.key(self, path: Str) -> Text {
 pub data Traces { own_files: Set<Text> = Set(), only_shares: Bool = false }
 
 // Returns each mod's traces.
-pub fn find_traces(library: [Mod], clean: Tree, game: Tree, reach: Reach) -> List<Traces> {
+pub fn find_traces(library: [Tree], clean: Tree, game: Tree, reach: Reach) -> List<Traces> {
   claim result.size == library.size
   claim every index, traces in result {
     every path: Text {
@@ -220,7 +209,7 @@ pub fn find_traces(library: [Mod], clean: Tree, game: Tree, reach: Reach) -> Lis
     first = mods[0]
     if mods.any(mod => mod != first) {
       shared_files.add((reach.key(path), entry))
-    } else if reach.allows(library[first].tree, path, entry) {
+    } else if reach.allows(library[first], path, entry) {
       own_files[first].add(path)
     }
   }
@@ -228,7 +217,7 @@ pub fn find_traces(library: [Mod], clean: Tree, game: Tree, reach: Reach) -> Lis
   List.filled_by(library.size, index => Traces {
     own_files: own_files[index],
     only_shares: own_files[index].is_empty()
-      and library[index].tree.any((path, entry) => shared_files.has((reach.key(path), entry))),
+      and library[index].any((path, entry) => shared_files.has((reach.key(path), entry))),
   })
 }
 

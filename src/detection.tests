@@ -1,12 +1,12 @@
-import ./samples { Sketch, Spot, library_of, tree }
+import ./samples { Sketch, Spot, tree }
 
-fn judge(library: [Mod], clean: Tree, game: Tree, reach: Reach) -> List<Verdict> {
+fn judge(library: [Tree], clean: Tree, game: Tree, reach: Reach) -> List<Verdict> {
   traces = find_traces(library, clean, game, reach)
-  List.filled_by(library.size, index => traces[index].verdict(library[index].tree, game, reach))
+  List.filled_by(library.size, index => traces[index].verdict(library[index], game, reach))
 }
 
 fn verdicts(clean: Str, game: Str, mods: [Str], reach: Reach = :at_top) -> List<Verdict> {
-  judge(library_of(mods), tree(clean), tree(game), reach)
+  judge(mods.map(tree), tree(clean), tree(game), reach)
 }
 
 test "one file of its own shows that a mod was installed" {
@@ -61,7 +61,7 @@ fn below(folder: Folder, files: Tree) -> Tree {
 data Download { files: Sketch, unpacked_in: Folder, copied_to: Folder? }
 
 test "a mod that was never copied isn't called installed" (clean: Sketch, mods: List<Download>) {
-  library = mods.map(mod => Mod { name: "", tree: below(mod.unpacked_in, mod.files.tree()) })
+  library = mods.map(mod => below(mod.unpacked_in, mod.files.tree()))
   var game = clean.tree()
   for mod in mods {
     if mod.copied_to is some(folder) {
@@ -89,7 +89,7 @@ test "a game that only wrote empty files, and blanked none, has no trace of any 
     }
   }
 
-  library = mods.map(mod => Mod { name: "", tree: mod.tree() })
+  library = mods.map(mod => mod.tree())
   for reach in Reach.all {
     expect judge(library, clean.tree(), game, reach).all(verdict => verdict is :absent)
     expect find_traces(library, clean.tree(), game, reach).all(traces => traces == Traces {})

@@ -1,8 +1,8 @@
 // Finds what the game's files say about which mod overwrote which.
 part proofs/evidence
 
-import ./detection { Mod }
 import ./layers { Entry, Tree }
+import ./surveying { LaidMod }
 
 // At each of these paths the winners would have left just what the game has, and the losers
 // something else. So a winner came after all of the losers. There are several winners only if they
@@ -38,14 +38,14 @@ pub spec fn are_sides(
   winners: [Size],
   losers: [Size],
   path: Text,
-  library: [Mod],
+  library: [LaidMod],
   installed: [Size],
   game: Tree,
 ) -> Bool {
   every mod: Size {
     if installed.has(mod) and mod < library.size {
-      winners.has(mod) == wins(library[mod].tree, path, game)
-        and losers.has(mod) == loses(library[mod].tree, path, game)
+      winners.has(mod) == wins(library[mod].layer.tree, path, game)
+        and losers.has(mod) == loses(library[mod].layer.tree, path, game)
     } else {
       not winners.has(mod) and not losers.has(mod)
     }
@@ -55,7 +55,7 @@ pub spec fn are_sides(
 // Each overwrite is true of each of its paths, and no path with a winner and a loser is left out.
 pub spec fn are_the_overwrites(
   overwrites: [Overwrite],
-  library: [Mod],
+  library: [LaidMod],
   installed: [Size],
   game: Tree,
 ) -> Bool {
@@ -65,8 +65,12 @@ pub spec fn are_the_overwrites(
     }
   })
     and every path: Text {
-      if (any mod in installed { mod < library.size and wins(library[mod].tree, path, game) })
-          and any mod in installed { mod < library.size and loses(library[mod].tree, path, game) } {
+      if (any mod in installed {
+        mod < library.size and wins(library[mod].layer.tree, path, game)
+      })
+          and any mod in installed {
+            mod < library.size and loses(library[mod].layer.tree, path, game)
+          } {
         any overwrite in overwrites { overwrite.paths.has(path) }
       }
     }
@@ -79,13 +83,13 @@ fn Contest.enter(edit self, mod: Size, is_winner: Bool) {
   if is_winner { @winners.push(mod) } else { @losers.push(mod) }
 }
 
-fn find_contests(library: [Mod], installed: [Size], game: Tree) -> Map<Text, Contest> {
+fn find_contests(library: [LaidMod], installed: [Size], game: Tree) -> Map<Text, Contest> {
   claim every path, contest in result {
     not game.has(path) or are_sides(contest.winners, contest.losers, path, library, installed, game)
   }
 
   claim every index in installed {
-    index < library.size and every path, _ in library[index].tree { result.has(path) }
+    index < library.size and every path, _ in library[index].layer.tree { result.has(path) }
   }
 
   var contests = Map<Text, Contest>(), blockers = Map<Text, List<Size>>()
@@ -99,12 +103,12 @@ fn find_contests(library: [Mod], installed: [Size], game: Tree) -> Map<Text, Con
           path,
           mod,
           game,
-          if installed[..at].has(mod) { library[mod].tree.get(path) } else { none },
+          if installed[..at].has(mod) { library[mod].layer.tree.get(path) } else { none },
         )
       }
     }
 
-    tree = library[index].tree
+    tree = library[index].layer.tree
     for own_path, entry in tree {
       invariant every path: Text {
         every mod: Size {
@@ -115,7 +119,7 @@ fn find_contests(library: [Mod], installed: [Size], game: Tree) -> Map<Text, Con
             mod,
             game,
             if installed[..at].has(mod) or (mod == index and not _rest.has(path)) {
-              library[mod].tree.get(path)
+              library[mod].layer.tree.get(path)
             } else {
               none
             },
@@ -130,7 +134,8 @@ fn find_contests(library: [Mod], installed: [Size], game: Tree) -> Map<Text, Con
 
   prove every path: Text {
     every mod: Size {
-      is_blocked_by(blockers, path, mod) == (installed.has(mod) and blocks(library[mod].tree, path))
+      is_blocked_by(blockers, path, mod)
+        == (installed.has(mod) and blocks(library[mod].layer.tree, path))
     }
   }
 
@@ -231,7 +236,7 @@ fn group(contests: Map<Text, Contest>, game: Tree, is_in_game: Bool) -> List<Ove
 // have replaced their folder with a file, but the player may just as well have deleted them.
 pub data Evidence { overwrites: List<Overwrite>, hints: List<Overwrite> = [] }
 
-pub fn gather(library: [Mod], installed: [Size], game: Tree) -> Evidence {
+pub fn gather(library: [LaidMod], installed: [Size], game: Tree) -> Evidence {
   claim are_the_overwrites(result.overwrites, library, installed, game)
 
   contests = find_contests(library, installed, game)

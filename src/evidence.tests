@@ -1,8 +1,8 @@
-import ./samples { library_of, tree }
+import ./samples { survey }
 
 fn evidence(game: Str, listings: [Str]) -> Evidence {
-  library = library_of(listings)
-  gather(library, List<Size>.filled_by(library.size, index => index), tree(game))
+  found = survey("", game, listings)
+  gather(found.library, List<Size>.filled_by(listings.size, index => index), found.game)
 }
 
 fn overwrites(game: Str, listings: [Str]) -> List<Overwrite> {

@@ -1,11 +1,11 @@
 // Plays out what a player might have done to a game, and compares the plan for the resulting folder
 // with trying every order of the mods. The model copies files in its own way, and knows nothing of
 // overwrites.
-import ./detection { Mod }
 import ./layers { Entry, Tree }
 import ./planning { Plan }
 import ./report
 import ./samples { Sketch, Spot, every_move, every_order, file, survey, no_links }
+import ./scanning { Scan, ScannedMod }
 import ./surveying { Survey }
 
 fn delete(edit folder: Tree, path: Str) {
@@ -39,7 +39,7 @@ fn History.play(self) -> Survey {
   library = List.filled_by(4, index => {
     var tree = @mods[index].tree()
     tree["readme{index}"] = file("read me")
-    Mod { name: "{index}", tree }
+    ScannedMod { name: "{index}", tree }
   })
 
   clean = @clean.tree()
@@ -56,13 +56,13 @@ fn History.play(self) -> Survey {
     }
   }
 
-  Survey(game, clean, library)
+  Survey(Scan { game, clean, library }, :at_top)
 }
 
 // Returns the paths at which copying the mods in this order leaves what the game has.
 fn explained_by(order: [Size], found: Survey) -> Set<Text> {
   var folder = Map<Text, Entry>()
-  for index in order { copy_in(edit folder, found.library[index].tree) }
+  for index in order { copy_in(edit folder, found.library[index].layer.tree) }
   Set.of(folder.keys().filter(path => folder.get(path) == found.game.get(path)))
 }
 
@@ -128,14 +128,16 @@ test "leaving mods out gives the layers for a library of just the other installe
   // The verdicts on the others go by the whole library, since fewer files are shared in a smaller
   // one.
   with_all = planning.make_plan(found)
-  var others = List<Mod>()
+  var others = List<ScannedMod>()
   for index, mod in found.library {
     if left_out.has(mod.name) { continue }
     expect plan.verdicts[index] == with_all.verdicts[index]
-    if with_all.order.has(index) { others.push(mod) }
+    if with_all.order.has(index) {
+      others.push(ScannedMod { name: mod.name, tree: mod.layer.tree })
+    }
   }
 
-  smaller = Survey(found.game, found.clean.tree, others)
+  smaller = Survey(Scan { game: found.game, clean: found.clean.tree, library: others }, :at_top)
   expected = planning.make_plan(smaller)
   expect order_by_name(found, plan) == order_by_name(smaller, expected)
   expect plan.personal == expected.personal

@@ -5,11 +5,12 @@ import io
 import sockets
 import system
 import ./arrangement
+import ./detection { Reach }
 import ./planning
 import ./rebuilding
 import ./report { FolderLinks }
 import ./saving
-import ./scanning { Library }
+import ./scanning { Library, Scan }
 import ./surveying { Survey }
 
 // Nothing is written but a new folder, at a place that's outside each folder that it's made from.
@@ -66,7 +67,7 @@ Rebuild is cli.Cli { to as "--to FOLDER" }
 // A request that's turned down before any work is done.
 type Refusal { message: Text }
 
-data Inputs { game: Path, clean: Path, mods: Path, anywhere: Bool, left_out: Set<Text> }
+data Inputs { game: Path, clean: Path, mods: Path, reach: Reach, left_out: Set<Text> }
 
 fn Inputs.list_library(self) -> Library {
   claim if succeeds {
@@ -93,7 +94,7 @@ fn Inputs.check_apart(self, folder: Path) {
   }
 
   // Each mod would be found in its own folder.
-  if @anywhere and (io.is_within(folder, @game) or io.is_within(folder, @clean)) {
+  if @reach is :anywhere and (io.is_within(folder, @game) or io.is_within(folder, @clean)) {
     rule = "with --anywhere, the library has to be outside the game and its clean copy"
     fail Refusal { message: "{folder}: {rule}" }
   }
@@ -103,7 +104,7 @@ data Scanned { survey: Survey, links: FolderLinks }
 
 fn Inputs.scan(self, library: Library) -> Scanned {
   // With --anywhere, none of the library is read as part of the game or of its clean copy.
-  claim if succeeds and @anywhere {
+  claim if succeeds and @reach is :anywhere {
     io.is_within(path: @mods, folder: @game) returned false
       and io.is_within(path: @mods, folder: @clean) returned false
       and every mod in library.mods {
@@ -129,12 +130,7 @@ fn Inputs.scan(self, library: Library) -> Scanned {
     ),
   }
 
-  survey = if @anywhere {
-    Survey.anywhere(in_game, in_clean, mods)
-  } else {
-    Survey(in_game, in_clean, mods)
-  }
-
+  survey = Survey(Scan { game: in_game, clean: in_clean, library: mods }, @reach)
   Scanned { survey, links }
 }
 
@@ -232,7 +228,7 @@ fn run(command: Command) {
         game: game.path(),
         clean: options.clean.path(),
         mods: options.mods.path(),
-        anywhere: options.anywhere,
+        reach: if options.anywhere { :anywhere } else { :at_top },
         left_out: Set.of(options.leave_out.map(name => name.text())),
       }
 
@@ -243,7 +239,7 @@ fn run(command: Command) {
         game: game.path(),
         clean: options.clean.path(),
         mods: options.mods.path(),
-        anywhere: options.anywhere,
+        reach: if options.anywhere { :anywhere } else { :at_top },
         left_out: Set.of(options.leave_out.map(name => name.text())),
       }
 

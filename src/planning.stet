@@ -17,6 +17,25 @@ pub data Plan {
   personal: Layer,
 }
 
+// A mod that's left out was still judged along with the rest, so the files that it shares don't
+// become another's own.
+fn leave_out(survey: Survey, left_out: Set<Text>) -> List<Verdict> {
+  claim result.size == survey.library.size
+  claim every index, verdict in result {
+    if left_out.has(survey.library[index].name) {
+      verdict is :left_out
+    } else if verdict is :installed(path) {
+      survey.owns(index, path)
+    } else {
+      every path: Text { not survey.owns(index, path) }
+    }
+  }
+
+  List.filled_by(survey.library.size, index => {
+    if left_out.has(survey.library[index].name) { Verdict.left_out } else { survey.verdicts[index] }
+  })
+}
+
 // `left_out` has the names of the mods that the player says aren't installed.
 pub fn make_plan(survey: Survey, left_out: Set<Text> = Set()) -> Plan {
   // The layers reproduce the game, whatever was detected and however it was ordered.
@@ -59,7 +78,7 @@ pub fn make_plan(survey: Survey, left_out: Set<Text> = Set()) -> Plan {
   claim every path, entry in result.personal.entries {
     every index in result.order {
       entry is :folder
-        or survey.library[index].tree.get(path) != entry
+        or survey.library[index].layer.tree.get(path) != entry
         or any each in result.contradictions { result.overwrites[each.overruled].paths.has(path) }
     }
   }
@@ -69,7 +88,7 @@ pub fn make_plan(survey: Survey, left_out: Set<Text> = Set()) -> Plan {
 
   library = survey.library
   everything = List<Size>.filled_by(library.size, index => index)
-  verdicts = survey.verdicts(left_out)
+  verdicts = leave_out(survey, left_out)
   installed = everything.filter(index => verdicts[index] is :installed(_))
   Evidence { overwrites, hints } = evidence.gather(library, installed, survey.game)
   found = ordering.find_order(library.size, overwrites, hints)
@@ -81,7 +100,7 @@ pub fn make_plan(survey: Survey, left_out: Set<Text> = Set()) -> Plan {
   prove moves.no_move_helps(order, overwrites)
   prove every path, entry in survey.game {
     every index in order {
-      if library[index].tree.get(path) == entry {
+      if library[index].layer.tree.get(path) == entry {
         layers.laid(survey.stack(order), path) == entry
           or any each in found.contradictions { overwrites[each.overruled].paths.has(path) }
       }

@@ -1,5 +1,6 @@
-import ./detection { Mod }
-import ./samples { Sketch, library_of, survey, tree }
+import ./layers { Tree }
+import ./samples { Sketch, survey, tree }
+import ./scanning { Scan, ScannedMod }
 
 test "mods, their order and the player's changes are told apart" {
   plan = make_plan(
@@ -51,13 +52,8 @@ test "a mod that's left out makes no overwrite and no contradiction" {
 }
 
 test "leaving a mod out doesn't make the files that it shares another's own" {
-  library = library_of(["a=1", "a=1 b=1"])
-  found = if each(false, true) {
-    Survey.anywhere(tree("Data/a=1"), Map(), library)
-  } else {
-    Survey(tree("a=1"), Map(), library)
-  }
-
+  (game, reach) = each(("a=1", detection.Reach.at_top), ("Data/a=1", :anywhere))
+  found = survey("", game, ["a=1", "a=1 b=1"], reach)
   expect make_plan(found, Set.of(["a=1 b=1"])).verdicts == [:uncertain, :left_out]
 }
 
@@ -103,8 +99,8 @@ test "a mod that spells a folder in two ways is found in both" {
 }
 
 test "the layers reproduce any game" (clean: Sketch, game: Sketch, sketches: List<Sketch>) {
-  library = sketches.map(sketch => Mod { name: "", tree: sketch.tree() })
-  plan = make_plan(Survey(game.tree(), clean.tree(), library))
+  library = sketches.map(sketch => ScannedMod { name: "", tree: sketch.tree() })
+  plan = make_plan(Survey(Scan { game: game.tree(), clean: clean.tree(), library }, :at_top))
   mods = plan.order.map(index => Layer { entries: library[index].tree })
   expect layers.flatten([Layer { entries: clean.tree() }] + mods + [plan.personal]) == game.tree()
 }
@@ -114,12 +110,12 @@ test "a game that only had mods copied over it needs no last layer" (sketches: L
   library = List.filled_by(sketches.size, index => {
     var entries = sketches[index].0.tree()
     entries["readme{index}"] = samples.file("read me")
-    Mod { name: "", tree: entries }
+    ScannedMod { name: "", tree: entries }
   })
 
   turns = List<Size>.filled_by(library.size, index => index).sorted_by(index => sketches[index].1)
   game = layers.flatten(turns.map(index => Layer { entries: library[index].tree }))
-  plan = make_plan(Survey(game, Map(), library))
+  plan = make_plan(Survey(Scan { game, clean: Map(), library }, :at_top))
   expect plan.order.sorted() == turns.sorted() and plan.contradictions.is_empty()
   expect plan.personal == Layer { entries: Map() }
 }
@@ -128,7 +124,7 @@ test "a game that only had mods copied over it needs no last layer" (sketches: L
 // them.
 data Casing { is_upper: [Bool; 3] }
 
-fn Casing.spell(self, original: layers.Tree) -> layers.Tree {
+fn Casing.spell(self, original: Tree) -> Tree {
   Map.of_pairs(original.map((path, entry) => {
     var spelled = "{path}"
     for at, letter in ["a", "b", "c"] {
@@ -145,15 +141,16 @@ test "case alone is no change, and without its mods the game has each clean file
   game_casing: Casing,
   mods: List<(Sketch, Casing)>,
 ) {
-  var game = clean.tree(), library = List<Mod>()
+  var game = clean.tree(), library = List<ScannedMod>()
   for index, (sketch, casing) in mods {
     var entries = sketch.tree()
     entries["own{index}"] = samples.file("1")
     Layer { entries }.lay_over(edit game)
-    library.push(Mod { name: "", tree: casing.spell(entries) })
+    library.push(ScannedMod { name: "", tree: casing.spell(entries) })
   }
 
-  found = Survey(game_casing.spell(game), clean_casing.spell(clean.tree()), library)
+  scan = Scan { game: game_casing.spell(game), clean: clean_casing.spell(clean.tree()), library }
+  found = Survey(scan, :at_top)
   plan = make_plan(found)
   expect plan.personal == Layer { entries: Map() }
 

@@ -99,7 +99,7 @@ fn Report.installed_mods(edit self) {
   for position, index in @plan.order {
     mod = @survey.library[index]
     :installed(own_file) = @plan.verdicts[index] else panic("only installed mods are in the order")
-    fates = mod.tree.filter_map((path, entry) => {
+    fates = mod.layer.tree.filter_map((path, entry) => {
       if entry is :folder { none } else { some(fate_of(path, entry, modded, @survey.game)) }
     })
 
@@ -135,7 +135,7 @@ fn Report.copied_mods(edit self) {
 fn Report.respelled_mods(edit self) {
   respelled = @plan.order.filter(index => {
     mod = @survey.library[index]
-    mod.library_paths.any((path, source) => copies.is_respelled(path, source, mod.copies))
+    mod.layer.origins.any((path, source) => copies.is_respelled(path, source, mod.copies))
   })
 
   @section(

@@ -1,5 +1,5 @@
-import ./detection { Mod }
-import ./samples { Sketch, no_links, survey, tree }
+import ./samples { Sketch, no_links, scan_of, survey }
+import ./scanning { Scan }
 import ./surveying { Survey }
 
 fn links_of(found: Survey, detail: Detail, links: FolderLinks = no_links) -> List<Text> {
@@ -12,8 +12,8 @@ test "of the links that lead to no folder, just those that hide a clean one are 
 ) {
   links = game.tree().filter((_, entry) => entry is :link(_)).keys()
   folders = clean.tree().filter((_, entry) => entry is :folder).keys()
-  expect links_of(Survey(game.tree(), clean.tree(), []), :full)
-    == Set.of(links).intersection(Set.of(folders)).keys().sorted()
+  found = Survey(Scan { game: game.tree(), clean: clean.tree(), library: [] }, :at_top)
+  expect links_of(found, :full) == Set.of(links).intersection(Set.of(folders)).keys().sorted()
 }
 
 test "the links that hide a clean folder are sorted, and shortened like other lists" {
@@ -39,8 +39,9 @@ test "the links to folders share a list with those that hide one, and each is th
 
 // The mods are called A, B and so on.
 fn report_anywhere(game: Str, mods: [Str], detail: Detail = :full) -> Text {
-  library = List.filled_by(mods.size, at => Mod { name: "ABC"[at..at + 1], tree: tree(mods[at]) })
-  found = Survey.anywhere(tree(game), Map(), library)
+  var scan = scan_of("", game, mods)
+  for at, edit mod in scan.library { mod.name = "ABC"[at..at + 1] }
+  found = Survey(scan, :anywhere)
   describe(found, planning.make_plan(found), [], no_links, detail)
 }
 

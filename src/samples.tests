@@ -1,11 +1,11 @@
 // What the tests share: small trees and libraries, written by hand or generated, and a few helpers.
 import file_details
 import io
-import ./detection { Mod }
+import ./detection { Reach }
 import ./evidence { Overwrite }
 import ./layers { Contents, Entry, Tree }
 import ./report { FolderLinks }
-import ./scanning
+import ./scanning { Scan, ScannedMod }
 import ./surveying { Survey }
 
 pub const no_links = FolderLinks { game: [], clean: [], mods: [] }
@@ -33,12 +33,13 @@ pub fn tree(listing: Str) -> Tree {
 }
 
 // Each mod is called by its listing.
-pub fn library_of(listings: [Str]) -> List<Mod> {
-  listings.map(listing => Mod { name: listing, tree: tree(listing) })
+pub fn scan_of(clean: Str, game: Str, mods: [Str]) -> Scan {
+  library = mods.map(listing => ScannedMod { name: listing, tree: tree(listing) })
+  Scan { game: tree(game), clean: tree(clean), library }
 }
 
-pub fn survey(clean: Str, game: Str, mods: [Str]) -> Survey {
-  Survey(tree(game), tree(clean), library_of(mods))
+pub fn survey(clean: Str, game: Str, mods: [Str], reach: Reach = :at_top) -> Survey {
+  Survey(scan_of(clean, game, mods), reach)
 }
 
 pub fn overwrite(losers: List<Size>, winners: List<Size>, files: Size = 1) -> Overwrite {

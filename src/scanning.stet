@@ -5,7 +5,6 @@ import file_details
 import io
 import sha256
 import system
-import ./detection { Mod }
 import ./layers { Contents, Entry, Tree }
 
 // Works out the Contents of a file that arrives in pieces.
@@ -45,8 +44,11 @@ pub fn scan(top: io.Folder) -> Tree {
 
 pub data ModFolder { name: Text, path: Path }
 
-pub fn ModFolder.scan(self) -> Mod {
-  Mod { name: @name, tree: scan(io.Folder.open_to_read(@path)) }
+// A mod just as it is in the library.
+pub data ScannedMod { name: Text, tree: Tree }
+
+pub fn ModFolder.scan(self) -> ScannedMod {
+  ScannedMod { name: @name, tree: scan(io.Folder.open_to_read(@path)) }
 }
 
 // `skipped` names what doesn't lead to a folder, such as an archive that wasn't unpacked.
@@ -85,3 +87,6 @@ pub fn folder_links(top: Path, tree: Tree) -> List<Text> {
     leads_to_folder(link.any_links()) catch _ { false }
   })
 }
+
+// What was read from the three folders that the player named.
+pub data Scan { game: Tree, clean: Tree, library: List<ScannedMod> }

@@ -37,10 +37,10 @@ test "each folder in the library is a mod, and so is each link to one" {
   linked = tree("d=1 inner>../../mods/A")
   expect library.skipped == ["C.zip"]
   expect library.mods.map(mod => mod.scan()) == [
-    Mod { name: "A", tree: tree("Data/a=1") },
-    Mod { name: "B", tree: tree("b=1") },
-    Mod { name: "D", tree: linked },
-    Mod { name: "E", tree: linked },
+    ScannedMod { name: "A", tree: tree("Data/a=1") },
+    ScannedMod { name: "B", tree: tree("b=1") },
+    ScannedMod { name: "D", tree: linked },
+    ScannedMod { name: "E", tree: linked },
   ]
 }
 

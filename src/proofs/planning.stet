@@ -28,9 +28,10 @@ spec fn is_installed(verdicts: [Verdict], index: Size) -> Bool {
 
 proof fn last_winner_stays(survey: Survey, order: [Size], at: Int, path: Text) {
   require every index in order { index < survey.library.size }
-  require 0 <= at < order.size and evidence.wins(survey.library[order[at]].tree, path, survey.game)
+  require 0 <= at < order.size
+    and evidence.wins(survey.library[order[at]].layer.tree, path, survey.game)
   require every later in at + 1..order.size {
-    not evidence.loses(survey.library[order[later]].tree, path, survey.game)
+    not evidence.loses(survey.library[order[later]].layer.tree, path, survey.game)
   }
 
   decreases order.size
@@ -50,15 +51,17 @@ proof fn winner_is_laid(
   require every index in order { index < survey.library.size }
   require evidence.are_the_overwrites(overwrites, survey.library, order, survey.game)
   require ordering.accounts_for(order, contradictions, overwrites)
-  claim if any index in order { evidence.wins(survey.library[index].tree, path, survey.game) } {
+  claim if any index in order {
+    evidence.wins(survey.library[index].layer.tree, path, survey.game)
+  } {
     layers.laid(survey.stack(order), path) == survey.game.get(path)
       or any each in contradictions { overwrites[each.overruled].paths.has(path) }
   }
 
   prove every at, index in order {
-    if evidence.wins(survey.library[index].tree, path, survey.game)
+    if evidence.wins(survey.library[index].layer.tree, path, survey.game)
         and every later in at + 1..order.size {
-          not evidence.loses(survey.library[order[later]].tree, path, survey.game)
+          not evidence.loses(survey.library[order[later]].layer.tree, path, survey.game)
         } {
       layers.laid(survey.stack(order), path) == survey.game.get(path)
     }
