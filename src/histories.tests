@@ -4,7 +4,7 @@
 import ./layers { Entry, Tree }
 import ./planning { Plan }
 import ./report
-import ./samples { Sketch, Spot, every_move, every_order, file, survey, no_links }
+import ./samples { Sketch, Spot, every_move, every_order, file, survey }
 import ./scanning { Scan, ScannedMod }
 import ./surveying { Survey }
 
@@ -84,7 +84,7 @@ fn expect_best_order(found: Survey, plan: Plan) {
   expect overruled.all(path => plan.personal.entries.has(path))
   expect plan.overwrites.all(overwrite => overwrite.paths.all(path => explainable.has(path)))
 
-  printed = report.describe(found, plan, [], no_links, :full)
+  printed = report.describe(found, plan, :full)
     .split_text("\n\n")
     .filter(section => section.starts_with("Contradiction"))
   expect printed.size == plan.contradictions.size
@@ -108,8 +108,7 @@ test "whatever the player did, the plan agrees with trying every order" (history
 
 // Returns the names in the order, and the report's sections on its evidence and contradictions.
 fn order_by_name(found: Survey, plan: Plan) -> (List<Text>, List<Text>) {
-  sections =
-    report.describe(found, plan, [], no_links, :full).split_text("\n\n").map(section => "{section}")
+  sections = report.describe(found, plan, :full).split_text("\n\n").map(section => "{section}")
   (
     plan.order.map(index => copy found.library[index].name),
     sections.filter(section => section.cut(' ').0 is "Evidence" | "Contradiction"),

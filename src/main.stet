@@ -8,7 +8,7 @@ import ./arrangement
 import ./detection { Reach }
 import ./planning
 import ./rebuilding
-import ./report { FolderLinks }
+import ./report
 import ./saving
 import ./scanning { Library, Scan }
 import ./surveying { Survey }
@@ -100,9 +100,7 @@ fn Inputs.check_apart(self, folder: Path) {
   }
 }
 
-data Scanned { survey: Survey, links: FolderLinks }
-
-fn Inputs.scan(self, library: Library) -> Scanned {
+fn Inputs.scan(self, library: Library) -> Scan {
   // With --anywhere, none of the library is read as part of the game or of its clean copy.
   claim if succeeds and @reach is :anywhere {
     io.is_within(path: @mods, folder: @game) returned false
@@ -113,34 +111,20 @@ fn Inputs.scan(self, library: Library) -> Scanned {
       }
   }
 
-  game = io.Folder.open_to_read(@game)
-  clean = io.Folder.open_to_read(@clean)
-
+  // A folder that can't be opened is reported as that, wherever it is.
+  (game, clean) = (scanning.open(@game), scanning.open(@clean))
   @check_apart(@mods)
   for mod in library.mods { @check_apart(mod.path) }
-
-  mods = library.mods.map(mod => mod.scan())
-  (in_game, in_clean) = (scanning.scan(game), scanning.scan(clean))
-  links = FolderLinks {
-    game: scanning.folder_links(@game, in_game),
-    clean: scanning.folder_links(@clean, in_clean),
-    mods: List.filled_by(
-      mods.size,
-      at => scanning.folder_links(library.mods[at].path, mods[at].tree),
-    ),
-  }
-
-  survey = Survey(Scan { game: in_game, clean: in_clean, library: mods }, @reach)
-  Scanned { survey, links }
+  scanning.scan_all(game, clean, library)
 }
 
 fn preview(inputs: Inputs, detail: report.Detail) {
   claim never uses files except [files.read]
 
   library = inputs.list_library()
-  Scanned { survey, links } = inputs.scan(library)
+  survey = Survey(inputs.scan(library), inputs.reach)
   plan = planning.make_plan(survey, inputs.left_out)
-  Console.print(report.describe(survey, plan, library.skipped, links, detail).trim_end())
+  Console.print(report.describe(survey, plan, detail).trim_end())
 }
 
 // Saving would refuse a name that's taken too, but only after a scan that can take minutes.
@@ -179,8 +163,11 @@ fn apply(inputs: Inputs, to: Path, detail: report.Detail) {
   claim before saving.save_new_folder(destination, _, items) {
     destination == to
       and last Inputs.scan returned scanned
+      and last Survey.new(surveyed, reach) returned survey
       and last planning.make_plan(planned, left_out) returned plan
-      and identical(planned, scanned.survey)
+      and identical(surveyed, scanned)
+      and reach == inputs.reach
+      and identical(planned, survey)
       and left_out == inputs.left_out
       and arrangement.arranges(items, planned, plan)
   }
@@ -196,9 +183,9 @@ fn apply(inputs: Inputs, to: Path, detail: report.Detail) {
   library = inputs.list_library()
   sources = arrangement.list_sources(inputs.game, inputs.clean, inputs.mods, library.paths())
   check_destination(to, sources)
-  Scanned { survey, links } = inputs.scan(library)
+  survey = Survey(inputs.scan(library), inputs.reach)
   plan = planning.make_plan(survey, inputs.left_out)
-  full_report = report.describe(survey, plan, library.skipped, links, :full)
+  full_report = report.describe(survey, plan, :full)
   items = arrangement.list_items(survey, plan, full_report)
   prove every name in inputs.left_out {
     if not name.bytes.has('/') { arrangement.lacks_mod(items, name) }
@@ -207,7 +194,7 @@ fn apply(inputs: Inputs, to: Path, detail: report.Detail) {
   }
 
   save(to, sources, items)
-  Console.print(report.describe(survey, plan, library.skipped, links, detail))
+  Console.print(report.describe(survey, plan, detail))
   Console.print("Wrote the layers to {to}.")
 }
 

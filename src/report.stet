@@ -14,10 +14,6 @@ pub table Detail | max_items: Size | max_examples: Size {
   full           | Size.largest()  | Size.largest()
 }
 
-// The paths of the links that lead to folders, as they're spelled on disk. `mods` has a list for
-// each mod in the library.
-pub data FolderLinks { game: List<Text>, clean: List<Text>, mods: List<List<Text>> }
-
 type Report { survey: read Survey, plan: read Plan, detail: Detail, text: Text = "" }
 
 // Names come from other people's mods, so they mustn't reach the terminal as they are.
@@ -59,15 +55,17 @@ fn links_in(place: Str, paths: [Text]) -> List<Text> {
   paths.sorted().map(path => "{path}  (in {place})")
 }
 
-fn Report.unfollowed_links(edit self, links: FolderLinks) {
+fn Report.unfollowed_links(edit self) {
+  unread = @survey.unread
+
   // One in place of a clean folder hides that folder's files, wherever it leads.
   hiding = @survey.game.filter(
     (path, entry) => entry is :link(_) and @survey.clean.tree.get(path) is some(:folder)
   )
 
-  var lines = Set.of(links.game + hiding.keys()).keys().sorted()
-  lines += links_in("the clean game", links.clean)
-  for index, paths in links.mods { lines += links_in(@names([index]), paths) }
+  var lines = Set.of(unread.game_links + hiding.keys()).keys().sorted()
+  lines += links_in("the clean game", unread.clean_links)
+  for index, paths in unread.mod_links { lines += links_in(@names([index]), paths) }
   @section("Links that weren't followed, so what they lead to isn't in the layers:", lines)
 }
 
@@ -184,7 +182,7 @@ fn Report.contradictions(edit self) {
   }
 }
 
-fn Report.other_mods(edit self, skipped: [Text]) {
+fn Report.other_mods(edit self) {
   var left_out = List<Text>(), uncertain = List<Text>(), absent = List<Text>()
   for index, mod in @survey.library {
     match @plan.verdicts[index] {
@@ -201,7 +199,7 @@ fn Report.other_mods(edit self, skipped: [Text]) {
     uncertain,
   )
   @section("No trace of these mods:", absent)
-  @section("Skipped in the library, since they aren't folders:", skipped)
+  @section("Skipped in the library, since they aren't folders:", @survey.unread.skipped)
 }
 
 fn Report.describe_change(self, change: Change) -> Text {
@@ -236,14 +234,7 @@ fn Report.last_layer(edit self) {
   }
 }
 
-// `skipped` names what the library has besides mods.
-pub fn describe(
-  survey: Survey,
-  plan: Plan,
-  skipped: [Text],
-  links: FolderLinks,
-  detail: Detail,
-) -> Text {
+pub fn describe(survey: Survey, plan: Plan, detail: Detail) -> Text {
   var report = Report { survey, plan, detail }
   report.line("Scanned folder: {size_of(survey.game)}")
   report.line("Clean game: {size_of(survey.clean.tree)}")
@@ -251,13 +242,13 @@ pub fn describe(
     report.line("Names in the clean game were changed to the game's upper and lower case.")
   }
 
-  report.unfollowed_links(links)
+  report.unfollowed_links()
   report.installed_mods()
   report.copied_mods()
   report.respelled_mods()
   report.overwrites()
   report.contradictions()
-  report.other_mods(skipped)
+  report.other_mods()
   report.last_layer()
   report.text
 }

@@ -1,9 +1,9 @@
-import ./samples { Sketch, no_links, scan_of, survey }
-import ./scanning { Scan }
+import ./samples { Sketch, scan_of, survey }
+import ./scanning { Scan, Unread }
 import ./surveying { Survey }
 
-fn links_of(found: Survey, detail: Detail, links: FolderLinks = no_links) -> List<Text> {
-  samples.listed_links(describe(found, planning.make_plan(found), [], links, detail))
+fn links_of(found: Survey, detail: Detail) -> List<Text> {
+  samples.listed_links(describe(found, planning.make_plan(found), detail))
 }
 
 test "of the links that lead to no folder, just those that hide a clean one are listed" (
@@ -30,11 +30,16 @@ test "the links that hide a clean folder are sorted, and shortened like other li
 
 test "the links to folders share a list with those that hide one, and each is there once" {
   names = List.filled_by(19, n => "d{n.zero_pad(2)}")
-  links = FolderLinks { game: ["c", "b"], clean: names.reversed(), mods: [[], ["z", "a"]] }
-  found = survey("a/ b/", "a>x b>x c>x", ["one=1", "two=2"])
+  unread = Unread {
+    game_links: ["c", "b"],
+    clean_links: names.reversed(),
+    mod_links: [[], ["z", "a"]],
+  }
+
+  found = Survey(Scan { ..scan_of("a/ b/", "a>x b>x c>x", ["one=1", "two=2"]), unread }, :at_top)
   lines = ["a", "b", "c"] + names.map(name => "{name}  (in the clean game)")
-  expect links_of(found, :full, links) == lines + ["a  (in two=2)", "z  (in two=2)"]
-  expect links_of(found, :brief, links) == lines[..20] + ["and 4 more (--all lists them)"]
+  expect links_of(found, :full) == lines + ["a  (in two=2)", "z  (in two=2)"]
+  expect links_of(found, :brief) == lines[..20] + ["and 4 more (--all lists them)"]
 }
 
 // The mods are called A, B and so on.
@@ -42,7 +47,7 @@ fn report_anywhere(game: Str, mods: [Str], detail: Detail = :full) -> Text {
   var scan = scan_of("", game, mods)
   for at, edit mod in scan.library { mod.name = "ABC"[at..at + 1] }
   found = Survey(scan, :anywhere)
-  describe(found, planning.make_plan(found), [], no_links, detail)
+  describe(found, planning.make_plan(found), detail)
 }
 
 test "a copy from the top to the top is listed only beside another" {
@@ -78,7 +83,7 @@ test "mods that are left out follow the contradictions, and are in no other list
   found =
     survey("", "a=1 b=2 c=3 d=4", ["a=1 b=1", "a=2 b=2", "c=3", "d=4", "d=4 e=4", "f=5", "g=6"])
   plan = planning.make_plan(found, Set.of(["f=5", "d=4", "c=3"]))
-  expect describe(found, plan, [], no_links, :full).contains("""
+  expect describe(found, plan, :full).contains("""
      (overruled: left to the last layer)
           b
 
@@ -101,7 +106,6 @@ test "the mods that are left out are shortened like other lists" {
   names = List.filled_by(22, n => "f{n.zero_pad(2)}=1")
   found = survey("", names.join(" "), names.map(name => name[..]))
   plan = planning.make_plan(found, Set.of(names))
-  expect describe(found, plan, [], no_links, :brief)
-    .contains("  f19=1\n  and 2 more (--all lists them)\n\n")
-  expect describe(found, plan, [], no_links, :full).contains("  f19=1\n  f20=1\n  f21=1\n\n")
+  expect describe(found, plan, :brief).contains("  f19=1\n  and 2 more (--all lists them)\n\n")
+  expect describe(found, plan, :full).contains("  f19=1\n  f20=1\n  f21=1\n\n")
 }

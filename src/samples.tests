@@ -4,11 +4,8 @@ import io
 import ./detection { Reach }
 import ./evidence { Overwrite }
 import ./layers { Contents, Entry, Tree }
-import ./report { FolderLinks }
 import ./scanning { Scan, ScannedMod }
 import ./surveying { Survey }
-
-pub const no_links = FolderLinks { game: [], clean: [], mods: [] }
 
 pub fn file(text: Str) -> Entry { :file(Contents.of(text)) }
 

@@ -47,7 +47,7 @@ pub data ModFolder { name: Text, path: Path }
 // A mod just as it is in the library.
 pub data ScannedMod { name: Text, tree: Tree }
 
-pub fn ModFolder.scan(self) -> ScannedMod {
+fn ModFolder.scan(self) -> ScannedMod {
   ScannedMod { name: @name, tree: scan(io.Folder.open_to_read(@path)) }
 }
 
@@ -79,7 +79,7 @@ pub fn list_library(top: Path) -> Library {
 }
 
 // Returns the paths of the links that lead to folders, in the tree that was scanned at `top`.
-pub fn folder_links(top: Path, tree: Tree) -> List<Text> {
+fn folder_links(top: Path, tree: Tree) -> List<Text> {
   tree.filter((_, entry) => entry is :link(_)).keys().filter(path => {
     link = top.inside(path) else panic("a scan's paths are inside its top")
 
@@ -88,5 +88,32 @@ pub fn folder_links(top: Path, tree: Tree) -> List<Text> {
   })
 }
 
-// What was read from the three folders that the player named.
-pub data Scan { game: Tree, clean: Tree, library: List<ScannedMod> }
+// What a scan notices but doesn't read. The links are those that lead to folders, by their paths as
+// they're spelled on disk.
+pub data Unread {
+  skipped: List<Text> = [],  // what the library has besides mods
+  game_links: List<Text> = [],
+  clean_links: List<Text> = [],
+  mod_links: List<List<Text>> = [],  // a list for each mod in the library
+}
+
+// What was found in the three folders that the player named.
+pub data Scan { game: Tree, clean: Tree, library: List<ScannedMod>, unread: Unread = Unread {} }
+
+// The game or its clean copy, ready to be scanned.
+pub type OpenFolder { path: Path, top: io.Folder }
+
+pub fn open(path: Path) -> OpenFolder { OpenFolder { path, top: io.Folder.open_to_read(path) } }
+
+pub fn scan_all(game: OpenFolder, clean: OpenFolder, library: Library) -> Scan {
+  mods = library.mods.map(mod => mod.scan())
+  (in_game, in_clean) = (scan(game.top), scan(clean.top))
+  unread = Unread {
+    skipped: library.skipped,
+    game_links: folder_links(game.path, in_game),
+    clean_links: folder_links(clean.path, in_clean),
+    mod_links: List.filled_by(mods.size, at => folder_links(library.mods[at].path, mods[at].tree)),
+  }
+
+  Scan { game: in_game, clean: in_clean, library: mods, unread }
+}

@@ -6,7 +6,7 @@ import ./copies { Copies, Unpacked }
 import ./detection { Reach, Verdict }
 import ./layers { Entry, Layer, Tracked, Tree, fits_a_disk }
 import ./letter_case { Spellings, is_respelling }
-import ./scanning { Scan, ScannedMod }
+import ./scanning { Scan, ScannedMod, Unread }
 
 // A mod as it's laid on the game's top, in the game's case. The layer's origins are its paths in
 // the library.
@@ -22,6 +22,7 @@ pub type Survey {
   pub readonly whole_mods: List<Tree>,  // each with all of its folders, even those that aren't laid
   pub readonly library: List<LaidMod>,
   pub readonly verdicts: List<Verdict>,
+  pub readonly unread: Unread,
 }
   claim fits_a_disk(@game)
     and fits_a_disk(@clean.tree)
@@ -95,7 +96,16 @@ pub fn Survey.new(take scan: Scan, reach: Reach) -> Survey {
 
   // A folder that only joins another has no origin, so it's the trees that are compared.
   is_clean_respelled = clean.tree != scan.clean
-  Survey { reach, game: scan.game, clean, is_clean_respelled, whole_mods, library, verdicts }
+  Survey {
+    reach,
+    game: scan.game,
+    clean,
+    is_clean_respelled,
+    whole_mods,
+    library,
+    verdicts,
+    unread: scan.unread,
+  }
 }
 
 // Lays the mod's folders where they seem to have been copied.
