@@ -24,25 +24,23 @@ claim before saving.save_new_folder(to, sources, _) {
 data Options { command: Command }
 
 type Command =
-  | preview(game: cli.File, Preview)    // show the plan, and write nothing
-  | apply(game: cli.File, Apply)        // write the layers to a new folder
+  | preview(game: cli.File, Folders, Choices)  // show the plan, and write nothing
+  | apply(game: cli.File, Folders, Apply, Choices)  // write the layers to a new folder
   | rebuild(layers: cli.File, Rebuild)  // lay those layers over each other, in a new folder
 
-data Preview {
-  clean: cli.File,               // an unmodified copy of the game
-  mods: cli.File,                // the library, with a folder for each unpacked mod
+data Folders {
+  clean: cli.File,  // an unmodified copy of the game
+  mods: cli.File,   // the library, with a folder for each unpacked mod
+}
+
+data Choices {
   anywhere: Bool,                // find mods wherever in the game they were copied
   leave_out: List<cli.AnyText>,  // don't call this mod installed
   all: Bool,                     // don't shorten long lists
 }
 
 data Apply {
-  clean: cli.File,               // an unmodified copy of the game
-  mods: cli.File,                // the library, with a folder for each unpacked mod
-  to: cli.File,                  // where to write the layers. It mustn't exist yet
-  anywhere: Bool,                // find mods wherever in the game they were copied
-  leave_out: List<cli.AnyText>,  // don't call this mod installed
-  all: Bool,                     // don't shorten long lists
+  to: cli.File,  // where to write the layers. It mustn't exist yet
 }
 
 data Rebuild {
@@ -50,24 +48,34 @@ data Rebuild {
 }
 
 Options is cli.Cli { command as "COMMAND" }
-
-Preview is cli.Cli {
-  clean as "--clean FOLDER", mods as "--mods FOLDER", leave_out as "--leave-out MOD"
-}
-
-Apply is cli.Cli {
-  clean as "--clean FOLDER",
-  mods as "--mods FOLDER",
-  to as "--to FOLDER",
-  leave_out as "--leave-out MOD"
-}
-
+Folders is cli.Cli { clean as "--clean FOLDER", mods as "--mods FOLDER" }
+Choices is cli.Cli { leave_out as "--leave-out MOD" }
+Apply is cli.Cli { to as "--to FOLDER" }
 Rebuild is cli.Cli { to as "--to FOLDER" }
 
 // A request that's turned down before any work is done.
 type Refusal { message: Text }
 
-data Inputs { game: Path, clean: Path, mods: Path, reach: Reach, left_out: Set<Text> }
+// What preview and apply are both given.
+data Inputs {
+  game: Path,
+  clean: Path,
+  mods: Path,
+  reach: Reach,
+  left_out: Set<Text>,
+  detail: report.Detail,
+}
+
+fn Inputs.new(game: cli.File, folders: Folders, choices: Choices) -> Inputs {
+  Inputs {
+    game: game.path(),
+    clean: folders.clean.path(),
+    mods: folders.mods.path(),
+    reach: if choices.anywhere { :anywhere } else { :at_top },
+    left_out: Set.of(choices.leave_out.map(name => name.text())),
+    detail: if choices.all { :full } else { :brief },
+  }
+}
 
 fn Inputs.list_library(self) -> Library {
   claim if succeeds {
@@ -118,13 +126,13 @@ fn Inputs.scan(self, library: Library) -> Scan {
   scanning.scan_all(game, clean, library)
 }
 
-fn preview(inputs: Inputs, detail: report.Detail) {
+fn preview(inputs: Inputs) {
   claim never uses files except [files.read]
 
   library = inputs.list_library()
   survey = Survey(inputs.scan(library), inputs.reach)
   plan = planning.make_plan(survey, inputs.left_out)
-  Console.print(report.describe(survey, plan, detail).trim_end())
+  Console.print(report.describe(survey, plan, inputs.detail).trim_end())
 }
 
 // Saving would refuse a name that's taken too, but only after a scan that can take minutes.
@@ -147,7 +155,7 @@ fn save(to: Path, sources: [Path], items: [saving.Item]) {
   if received is some(signal) { Signals.exit_with_signal(signal) }
 }
 
-fn apply(inputs: Inputs, to: Path, detail: report.Detail) {
+fn apply(inputs: Inputs, to: Path) {
   claim if succeeds { saving.save_new_folder returned _ }
   claim before saving.save_new_folder(_, _, _) {
     any check_destination(_, kept_clear) returned _ {
@@ -194,7 +202,7 @@ fn apply(inputs: Inputs, to: Path, detail: report.Detail) {
   }
 
   save(to, sources, items)
-  Console.print(report.describe(survey, plan, detail))
+  Console.print(report.describe(survey, plan, inputs.detail))
   Console.print("Wrote the layers to {to}.")
 }
 
@@ -210,28 +218,9 @@ fn rebuild(from: Path, to: Path) {
 
 fn run(command: Command) {
   match command {
-    :preview(game, options) => {
-      inputs = Inputs {
-        game: game.path(),
-        clean: options.clean.path(),
-        mods: options.mods.path(),
-        reach: if options.anywhere { :anywhere } else { :at_top },
-        left_out: Set.of(options.leave_out.map(name => name.text())),
-      }
-
-      preview(inputs, if options.all { :full } else { :brief })
-    }
-    :apply(game, options) => {
-      inputs = Inputs {
-        game: game.path(),
-        clean: options.clean.path(),
-        mods: options.mods.path(),
-        reach: if options.anywhere { :anywhere } else { :at_top },
-        left_out: Set.of(options.leave_out.map(name => name.text())),
-      }
-
-      apply(inputs, options.to.path(), if options.all { :full } else { :brief })
-    }
+    :preview(game, folders, choices) => preview(Inputs(game, folders, choices))
+    :apply(game, folders, options, choices) =>
+      apply(Inputs(game, folders, choices), options.to.path())
     :rebuild(from, options) => rebuild(from.path(), options.to.path())
   }
 }
