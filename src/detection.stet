@@ -156,81 +156,139 @@ fn find_holders(library: [Tree]) -> Holders {
   holders
 }
 
-// These three are all that the reach changes about which files are found.
 table Reach.clean_scope(self) -> Scope {
   :at_top   => :same_folder
   :anywhere => :any_folder
 }
 
-// Whether a mod that has this name and entry in some folder can have put it at this path.
-fn Reach.allows(self, mod: Tree, path: Text, entry: Entry) -> Bool {
-  self is :anywhere or mod.get(path) == entry
+// The files of the library and of the clean game, ready to be looked up.
+type FileIndex {
+  library: [Tree],
+  clean: read Tree,
+  reach: Reach,
+  holders: Holders,
+  in_clean: Lookup,
 }
+  claim are_holders_of(@holders, @library) and is_lookup_of(@in_clean, @clean, @reach.clean_scope())
 
-// What a path in a mod has in common with each path in the game that it can have been copied to.
-fn Reach.key(self, path: Str) -> Text {
-  match self {
-    :at_top => path
-    :anywhere => Scope.any_folder.key(path)
+// What one of the game's files shows.
+type Trace = nothing | shared | only_in(mod: Size)
+
+// This is the rule for either reach. At the top, the mod also has to have the file at this path.
+fn FileIndex.trace(self, path: Text, game: Tree) -> Trace {
+  require game.has(path)
+  claim if result is :only_in(mod) { mod < @library.size }
+  claim every index, mod in @library {
+    owns(@library, index, path, @clean, game, @reach)
+      == (result is :only_in(holder)
+        and holder == index
+        and (@reach is :anywhere or mod.get(path) == game.get(path)))
   }
+
+  entry = game[path]
+  if not can_be_trace(path, entry, @clean) { return :nothing }
+  mods = @holders.get((Scope.any_folder.key(path), entry)) else return :nothing
+
+  clean_key = (@reach.clean_scope().key(path), entry)
+  proof lookup_finds(@in_clean, @clean, @reach.clean_scope(), path, clean_key)
+  if @in_clean.has(clean_key) { return :nothing }
+  if mods.all(mod => mod == mods[0]) { :only_in(mods[0]) } else { :shared }
 }
 
 // What the game has of a mod. `own_files` has paths in the game.
-pub data Traces { own_files: Set<Text> = Set(), only_shares: Bool = false }
+pub data Traces { own_files: Set<Text> = Set(), shares_a_file: Bool = false }
 
-// Returns each mod's traces.
-pub fn find_traces(library: [Tree], clean: Tree, game: Tree, reach: Reach) -> List<Traces> {
-  claim result.size == library.size
-  claim every index, traces in result {
-    every path: Text {
-      traces.own_files.has(path) == owns(library, index, path, clean, game, reach)
+// Asks about the paths at which the game has the mod's files, and stops at the first of its own.
+fn FileIndex.look_at_top(self, index: Size, game: Tree) -> Traces {
+  require index < @library.size and @reach is :at_top
+  claim are_own_files(result.own_files, @library, index, @clean, game, @reach)
+
+  var shares_a_file = false
+  for path, entry in @library[index] {
+    if game.get(path) != entry { continue }
+    match @trace(path, game) {
+      :nothing => {}
+      :shared => shares_a_file = true
+      :only_in(_) => return Traces { own_files: Set.of([path]), shares_a_file }
     }
   }
 
-  holders = find_holders(library)
-  clean_scope = reach.clean_scope()
-  in_clean = lookup_of(clean, clean_scope)
+  Traces { shares_a_file }
+}
 
-  var own_files = List.filled(library.size, Set<Text>()), shared_files = Lookup()
+// Asks about each of the game's paths, since all of a mod's own files say where it was copied.
+fn FileIndex.look_anywhere(self, game: Tree) -> List<Traces> {
+  require @reach is :anywhere
+  claim result.size == @library.size and every index, traces in result {
+    are_own_files(traces.own_files, @library, index, @clean, game, @reach)
+  }
+
+  var own_files = List.filled(@library.size, Set<Text>()), shared_files = Lookup()
   for path, entry in game {
-    invariant own_files.size == library.size and every index, paths in own_files {
+    invariant own_files.size == @library.size and every index, paths in own_files {
       every each: Text {
-        paths.has(each) == (not _rest.has(each) and owns(library, index, each, clean, game, reach))
+        paths.has(each)
+          == (not _rest.has(each) and owns(@library, index, each, @clean, game, @reach))
       }
     }
 
-    // Most of the game is just as it was, and needn't have its case folded.
-    if clean.get(path) == entry or not can_be_trace(path, entry, clean) { continue }
-    mods = holders.get((Scope.any_folder.key(path), entry)) else continue
-    clean_key = (clean_scope.key(path), entry)
-    proof lookup_finds(in_clean, clean, clean_scope, path, clean_key)
-    if in_clean.has(clean_key) { continue }
-
-    first = mods[0]
-    if mods.any(mod => mod != first) {
-      shared_files.add((reach.key(path), entry))
-    } else if reach.allows(library[first], path, entry) {
-      own_files[first].add(path)
+    match @trace(path, game) {
+      :nothing => {}
+      :shared => shared_files.add((Scope.any_folder.key(path), entry))
+      :only_in(mod) => own_files[mod].add(path)
     }
   }
 
-  List.filled_by(library.size, index => Traces {
+  sharers = Set.of(shared_files.keys().flat_map(key => copy @holders[key]))
+  List.filled_by(@library.size, index => Traces {
     own_files: own_files[index],
-    only_shares: own_files[index].is_empty()
-      and library[index].any((path, entry) => shared_files.has((reach.key(path), entry))),
+    shares_a_file: sharers.has(index),
   })
 }
 
-// At the top, a mod is recognized by the first of its own files in its layer. Anywhere, it's by the
-// first path that the layer has in place, or by the first of them all if it has none in place.
-pub fn Traces.verdict(self, layer: Tree, game: Tree, reach: Reach) -> Verdict {
+// These are just the mod's own files. At the top, one of them is enough.
+pub spec fn are_own_files(
+  paths: Set<Text>,
+  library: [Tree],
+  index: Int,
+  clean: Tree,
+  game: Tree,
+  reach: Reach,
+) -> Bool {
+  every path: Text {
+    if owns(library, index, path, clean, game, reach) {
+      paths.has(path) or (reach is :at_top and not paths.is_empty())
+    } else {
+      not paths.has(path)
+    }
+  }
+}
+
+// Returns each mod's traces.
+pub fn find_traces(library: [Tree], clean: Tree, game: Tree, reach: Reach) -> List<Traces> {
+  claim result.size == library.size and every index, traces in result {
+    are_own_files(traces.own_files, library, index, clean, game, reach)
+  }
+
+  in_clean = lookup_of(clean, reach.clean_scope())
+  files = FileIndex { library, clean, reach, holders: find_holders(library), in_clean }
+  match reach {
+    :at_top => List.filled_by(library.size, index => files.look_at_top(index, game))
+    :anywhere => files.look_anywhere(game)
+  }
+}
+
+// An installed mod is recognized by the first of the own files that were found that `layer` has in
+// place, or by the first of them all if it has none in place.
+pub fn Traces.verdict(self, layer: Tree, game: Tree) -> Verdict {
   claim if result is :installed(path) { @own_files.has(path) } else { @own_files.is_empty() }
 
   paths = @own_files.keys()
-  first = match reach {
-    :at_top => paths.min_by(path => layer.position(path) else panic("it's the whole mod"))
-    :anywhere => paths.min_by(path => (layer.get(path) != game.get(path), path[..]))
+  if paths.min_by(path => (layer.get(path) != game.get(path), path[..])) is some(first) {
+    :installed(first)
+  } else if @shares_a_file {
+    :uncertain
+  } else {
+    :absent
   }
-
-  if first is some(path) { :installed(path) } else if @only_shares { :uncertain } else { :absent }
 }

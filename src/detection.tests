@@ -2,7 +2,7 @@ import ./samples { Sketch, Spot, tree }
 
 fn judge(library: [Tree], clean: Tree, game: Tree, reach: Reach) -> List<Verdict> {
   traces = find_traces(library, clean, game, reach)
-  List.filled_by(library.size, index => traces[index].verdict(library[index], game, reach))
+  List.filled_by(library.size, index => traces[index].verdict(library[index], game))
 }
 
 fn verdicts(clean: Str, game: Str, mods: [Str], reach: Reach = :at_top) -> List<Verdict> {
@@ -122,8 +122,8 @@ test "anywhere, an empty file shows a mod only where it blanks a clean file" {
 test "anywhere, a mod is recognized by its first own file in place" {
   traces = Traces { own_files: Set.of(["d", "c", "a", "b"]) }
   game = tree("a=1 b=1 c=1 d=1")
-  expect traces.verdict(tree("d=1 c=1 b=2"), game, :anywhere) == :installed("c")
-  expect traces.verdict(Map(), game, :anywhere) == :installed("a")
+  expect traces.verdict(tree("d=1 c=1 b=2"), game) == :installed("c")
+  expect traces.verdict(Map(), game) == :installed("a")
 }
 
 test "at the top, a mod is recognized by the first own file in its layer" {

@@ -91,7 +91,7 @@ pub fn Survey.new(take scan: Scan, reach: Reach) -> Survey {
 
   verdicts = List.filled_by(
     library.size,
-    index => traces[index].verdict(library[index].layer.tree, scan.game, reach),
+    index => traces[index].verdict(library[index].layer.tree, scan.game),
   )
 
   // A folder that only joins another has no origin, so it's the trees that are compared.
