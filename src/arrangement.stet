@@ -34,7 +34,7 @@ fn Source.position(self) -> Size {
   }
 }
 
-spec fn is_folder(item: Item, folder: [u8]) -> Bool {
+spec fn makes_folder(item: Item, folder: [u8]) -> Bool {
   item.path == folder and item.filling is :copy_of(original) and original.entry is :folder
 }
 
@@ -46,16 +46,16 @@ spec fn is_copy(item: Item, folder: [u8], path: Text, entry: Entry) -> Bool {
 
 // The items make `folder`, and put all of the tree in it.
 spec fn has_layer(items: [Item], folder: [u8], tree: Tree) -> Bool {
-  (any item in items { is_folder(item, folder) }) and every path, entry in tree {
+  (any item in items { makes_folder(item, folder) }) and every path, entry in tree {
     any item in items { is_copy(item, folder, path, entry) }
   }
 }
 
 spec fn is_in_layer(item: Item, folder: [u8], tree: Tree) -> Bool {
-  is_folder(item, folder) or any path, entry in tree { is_copy(item, folder, path, entry) }
+  makes_folder(item, folder) or any path, entry in tree { is_copy(item, folder, path, entry) }
 }
 
-spec fn folder_of(mod: LaidMod) -> [u8] { mods_folder.bytes + ['/'] + mod.name }
+spec fn layer_path(mod: LaidMod) -> [u8] { mods_folder.bytes + ['/'] + mod.name }
 
 // The text is JSON for the names of the plan's mods, in its order, and for just its deletions.
 spec fn is_manifest_of(text: [u8], survey: Survey, plan: Plan) -> Bool {
@@ -78,7 +78,7 @@ pub spec fn arranges(items: [Item], survey: Survey, plan: Plan) -> Bool {
     and items[0].filling is :new_file(text)
     and is_manifest_of(text, survey, plan)
     and items[1].path == report_file
-    and is_folder(items[2], mods_folder)
+    and makes_folder(items[2], mods_folder)
     and has_layer(items, clean_folder, survey.clean.tree)
     and has_mods(items, survey.library, plan.order)
     and has_layer(items, personal_folder, plan.personal.entries)
@@ -96,13 +96,14 @@ pub spec fn lacks_mod(items: [Item], name: Text) -> Bool {
 
 spec fn has_mods(items: [Item], library: [LaidMod], order: [Size]) -> Bool {
   every index in order {
-    index < library.size and has_layer(items, folder_of(library[index]), library[index].layer.tree)
+    index < library.size and has_layer(items, layer_path(library[index]), library[index].layer.tree)
   }
 }
 
 spec fn is_in_mods(item: Item, library: [LaidMod], order: [Size]) -> Bool {
   any index in order {
-    index < library.size and is_in_layer(item, folder_of(library[index]), library[index].layer.tree)
+    index < library.size
+      and is_in_layer(item, layer_path(library[index]), library[index].layer.tree)
   }
 }
 

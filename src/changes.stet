@@ -40,16 +40,16 @@ fn find_twins(survey: Survey, plan: Plan) -> Map<Contents, List<Twin>> {
 }
 
 // Returns the last mod to supply each file that the last layer replaces or deletes.
-fn find_suppliers(survey: Survey, plan: Plan) -> Map<Text, Size> {
-  var suppliers = Map<Text, Size>()
+fn find_replaced_mods(survey: Survey, plan: Plan) -> Map<Text, Size> {
+  var replaced = Map<Text, Size>()
   for index in plan.order {
     for path, entry in survey.library[index].layer.tree {
       is_changed = plan.personal.entries.has(path) or plan.personal.deleted.has(path)
-      if is_changed and entry is not :folder { suppliers[path] = index }
+      if is_changed and entry is not :folder { replaced[path] = index }
     }
   }
 
-  suppliers
+  replaced
 }
 
 // Returns the changes in order of their paths.
@@ -57,7 +57,7 @@ pub fn list_changes(survey: Survey, plan: Plan) -> List<Change> {
   modded = survey.modded(plan.order)
   personal = plan.personal
   twins = find_twins(survey, plan)
-  suppliers = find_suppliers(survey, plan)
+  replaced = find_replaced_mods(survey, plan)
   parents = Set.of(personal.entries.keys().flat_map(path => layers.folders_above(path)))
 
   var changes = List<Change>()
@@ -73,7 +73,7 @@ pub fn list_changes(survey: Survey, plan: Plan) -> List<Change> {
       :added
     }
 
-    var change = Change { kind, path, is_folder, replaces: suppliers.get(path) }
+    var change = Change { kind, path, is_folder, replaces: replaced.get(path) }
     if kind is not :restored and entry is :file(contents) and twins.get(contents) is some(found) {
       change.twins = closest(found, path)
     }
@@ -84,7 +84,7 @@ pub fn list_changes(survey: Survey, plan: Plan) -> List<Change> {
   for path in personal.deleted {
     if layers.folders_above(path).any(above => personal.deleted.has(above)) { continue }
     is_folder = modded[path] is :folder
-    changes.push(Change { kind: :deleted, path, is_folder, replaces: suppliers.get(path) })
+    changes.push(Change { kind: :deleted, path, is_folder, replaces: replaced.get(path) })
   }
 
   changes.sorted_by(change => change.path[..])

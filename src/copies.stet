@@ -2,7 +2,7 @@
 part proofs/copies
 
 import unicode
-import ./layers { Entry, Tracked, Tree, fits_a_disk, is_folder }
+import ./layers { Entry, Tracked, Tree, fits_a_disk, is_folder_prefix }
 import ./letter_case { Spellings }
 
 // The game's folder that each of a mod's folders was copied onto, in the order that they were
@@ -12,8 +12,8 @@ pub type Copies = Map<Text, Text>
 pub fn top_to_top() -> Copies { Map.of_pairs([("", "")]) }
 
 // Whether the mod's `source` is at this path in another case than its copy alone would leave it.
-pub fn is_respelled(path: Str, source: Str, copies: Copies) -> Bool {
-  folders = layers.folders_holding(source)
+pub fn has_changed_case(path: Str, source: Str, copies: Copies) -> Bool {
+  folders = layers.folder_prefixes(source)
   from = folders.last_where(folder => copies.has(folder)) else panic("it was copied")
   path != "{copies[from]}{source.trim_prefix(from)}"
 }
@@ -21,7 +21,7 @@ pub fn is_respelled(path: Str, source: Str, copies: Copies) -> Bool {
 // A mod as it is in the library. `leaves` has the files, links and empty folders below each folder.
 pub type Unpacked { pub readonly tree: read Tree, pub readonly leaves: Map<Text, List<Text>> }
   claim every folder, paths in @leaves {
-    is_folder(folder) and every path in paths { path.starts_with(folder) }
+    is_folder_prefix(folder) and every path in paths { path.starts_with(folder) }
   }
 
 pub fn Unpacked.of(tree: Tree) -> Unpacked {
@@ -31,7 +31,7 @@ pub fn Unpacked.of(tree: Tree) -> Unpacked {
   var leaves = Map<Text, List<Text>>()
   for path, entry in tree {
     if entry is :folder and parents.has("{path}/") { continue }
-    for folder in layers.folders_holding(path) { leaves.get_or_insert(folder, []).push(path) }
+    for folder in layers.folder_prefixes(path) { leaves.get_or_insert(folder, []).push(path) }
   }
 
   Unpacked { tree, leaves }
@@ -39,8 +39,8 @@ pub fn Unpacked.of(tree: Tree) -> Unpacked {
 
 // The path is in this folder of the mod, and not in a copied one inside that.
 pub spec fn is_left_in(path: Text, folder: Text, copies: Copies) -> Bool {
-  is_folder(folder) and path.starts_with(folder) and every inner, _ in copies {
-    not (is_folder(inner) and path.starts_with(inner)) or inner.size <= folder.size
+  is_folder_prefix(folder) and path.starts_with(folder) and every inner, _ in copies {
+    not (is_folder_prefix(inner) and path.starts_with(inner)) or inner.size <= folder.size
   }
 }
 

@@ -23,7 +23,7 @@ pub spec fn is_inside(path: [u8], folder: [u8]) -> Bool {
   folder.size < path.size and path[folder.size] == '/' and path[..folder.size] == folder
 }
 
-// Returns the folders that a path is in, such as a and a/b for a/b/c.
+// Returns the folders that a path is in, as a tree lists them: a and a/b for a/b/c.
 pub fn folders_above(path: Str) -> List<Text> {
   claim every folder: Text { result.has(folder) == is_inside(path, folder) }
 
@@ -36,7 +36,9 @@ pub fn folders_above(path: Str) -> List<Text> {
 }
 
 spec fn name_start(path: [u8]) -> Int {
-  claim 0 <= result <= path.size and is_folder(path[..result]) and not path[result..].has('/')
+  claim 0 <= result <= path.size
+    and is_folder_prefix(path[..result])
+    and not path[result..].has('/')
 
   if path.size == 0 or path[path.size - 1] == '/' {
     path.size
@@ -48,8 +50,10 @@ spec fn name_start(path: [u8]) -> Int {
 pub spec fn folder_of(path: [u8]) -> [u8] { path[..name_start(path)] }
 pub spec fn name_of(path: [u8]) -> [u8] { path[name_start(path)..] }
 
-// A folder is written with its slash, and the top is empty.
-pub spec fn is_folder(folder: [u8]) -> Bool { folder.size == 0 or folder[folder.size - 1] == '/' }
+// A folder as the start of the paths inside it: it has its slash, and the top is empty.
+pub spec fn is_folder_prefix(folder: [u8]) -> Bool {
+  folder.size == 0 or folder[folder.size - 1] == '/'
+}
 
 // Returns the folder, with its slash, and the last name: a/b/ and c for a/b/c.
 pub fn split(path: Str) -> (Str, Str) {
@@ -59,9 +63,9 @@ pub fn split(path: Str) -> (Str, Str) {
   (path[..at], path[at..])
 }
 
-// Returns each folder that a path is in, with its slash: the top, a/ and a/b/ for a/b/c.
-pub fn folders_holding(path: Str) -> List<Text> {
-  claim every folder in result { is_folder(folder) and path.starts_with(folder) }
+// Returns the prefix of each folder that a path is in: the empty top, a/ and a/b/ for a/b/c.
+pub fn folder_prefixes(path: Str) -> List<Text> {
+  claim every folder in result { is_folder_prefix(folder) and path.starts_with(folder) }
 
   var folders: List<Text> = [""]
   for at in 0..path.size {

@@ -6,6 +6,7 @@ fn layer(listing: Str, deleted: Str = "") -> Layer {
 
 expect folders_above("a/b/c") == ["a", "a/b"]
 expect folders_above("a").is_empty()
+expect folder_prefixes("a/b/c") == ["", "a/", "a/b/"]
 
 test "a later layer overwrites files and merges folders" {
   expect flatten([layer("d/a=1 d/b=1"), layer("d/b=2 d/c=2")]) == tree("d/a=1 d/b=2 d/c=2")

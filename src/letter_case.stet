@@ -3,7 +3,7 @@
 part proofs/letter_case
 
 import unicode
-import ./layers { Entry, Tracked, Tree, fits_a_disk, folder_of, is_folder, name_of, split }
+import ./layers { Entry, Tracked, Tree, fits_a_disk, folder_of, is_folder_prefix, name_of, split }
 
 // The game's names, by their folder and their case-folded form.
 pub type Spellings { pub readonly game: read Tree, names: Map<(Text, Text), Text> }
@@ -77,7 +77,8 @@ fn Spellings.place_for(
   mod: Tree,
   taken: Tree,
 ) -> Text {
-  proved require is_folder(folder) and unicode.folded(folder) == unicode.folded(folder_of(path))
+  proved require is_folder_prefix(folder)
+    and unicode.folded(folder) == unicode.folded(folder_of(path))
   claim unicode.folded(result) == unicode.folded(path)
   claim result == path
     or (folder_of(result) == folder and has_room(taken, result, entry) and not @game.has(path))

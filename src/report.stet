@@ -133,7 +133,7 @@ fn Report.copied_mods(edit self) {
 fn Report.respelled_mods(edit self) {
   respelled = @plan.order.filter(index => {
     mod = @survey.library[index]
-    mod.layer.origins.any((path, source) => copies.is_respelled(path, source, mod.copies))
+    mod.layer.origins.any((path, source) => copies.has_changed_case(path, source, mod.copies))
   })
 
   @section(

@@ -58,7 +58,7 @@ type Shortlist {
 fn Shortlist.new(mod: Unpacked, own_files: Set<Text>, game: Tree) -> Shortlist {
   var targets = Map<Likeness, List<Target>>()
   for path in own_files {
-    for folder in layers.folders_holding(path) {
+    for folder in layers.folder_prefixes(path) {
       targets.get_or_insert(likeness(folder, path, game[path]), []).push(Target { path, folder })
     }
   }
