@@ -38,4 +38,10 @@ proof fn respelling_keeps_owners(scan: Scan, clean: Tracked, mods: [Tracked], wh
   }
 
   claim keeps_owners(scan, clean.tree, whole_mods)
+  claim every index in 0..mods.size {
+    every path: Text {
+      detection.owns(whole_mods, index, path, clean.tree, scan.game, :anywhere)
+        == detection.owns(trees_of(scan), index, path, clean.tree, scan.game, :anywhere)
+    }
+  }
 }
