@@ -120,7 +120,6 @@ pub fn Spellings.respell(self, tree: Tree) -> Tracked {
   var respelled = Tracked { tree }, used = Set<Text>()
   var new_folders = Map<Text, Text>.of_pairs([("", "")])
   paths = tree.keys().sorted()
-  prove every path: Text { paths.has(path) == tree.has(path) }
   for at, path in paths {
     invariant is_on_track(respelled, tree, @game, used, paths[..at])
     invariant every from, to in new_folders {

@@ -202,6 +202,8 @@ pub fn Lineup.improve(edit self, overwrites: [Overwrite]) -> Bool {
   var has_moved = false
   loop {
     invariant @gap_after.size == rules.size
+
+    // Every move explains more files, so the order is either better or as it was.
     invariant if has_moved {
       files_explained(@order, overwrites) > files_explained(old @order, overwrites)
     } else {

@@ -106,12 +106,4 @@ proof fn used_paths_suffice(
   }
 
   claim is_respelling(kept, original, game) and fits_a_disk(kept.tree)
-
-  prove every before, entry in original {
-    every path in used {
-      if stands_for(whole, path, before, entry, game) {
-        stands_for(kept, path, before, entry, game)
-      }
-    }
-  }
 }

@@ -191,7 +191,11 @@ proof fn move_commutes_with_filter(order: [Size], mod: Size, gap: Int, is_kept: 
       == moved(order, mod, gap).filter(is_kept)
 
   filter_join(order[..gap], order[gap..], is_kept)
+
+  // Before the gap, it doesn't matter which is taken out first.
   filters_commute(order[..gap], mod, is_kept)
+
+  // Nor does it after the gap.
   filters_commute(order[gap..], mod, is_kept)
 }
 
